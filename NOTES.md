@@ -1,0 +1,14 @@
+# Notes
+
+## Open questions
+- SPEC.md gives no input format. This program reads text, as README.md describes, with 32-bit parts and one grid size for all frames. Does the course already have a format?
+- A zero that falls exactly on a sample isn't marked, because that corner isn't above any noise floor. Nor is one exactly on a cell's side, where the phase jumps by half a turn and the cell has no whole-number winding. So a symmetric vortex at the center of a grid with an odd number of rows or columns gets no mark. Should a larger loop be tried there?
+
+## Rules that always hold
+1. The hue that I see is the angle of the interpolated value, so there's no false stripe where the phase wraps around.
+2. A vortex is marked only in a cell that the phase winds around, a whole number of times that isn't zero.
+3. Noise isn't marked: all four corners of a marked cell are above the noise floor.
+4. The same probability is equally bright in every frame.
+5. Every picture has the same legend, and a color in its wheel means what it means in the plot.
+6. A contour is drawn only where the size crosses that contour's level.
+7. If my input has a mistake, I'm told which line, and no picture is written.
