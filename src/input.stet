@@ -1,0 +1,119 @@
+// Reads frames from text. Each line is a row of samples such as `12,-7`, with spaces or tabs
+// between them. A blank line ends a frame, and a line that starts with # is a comment.
+must only panic explicitly
+
+import ./wave { Frame, Sample }
+
+pub type Problem =
+  | not_a_sample(position: Int)
+  | out_of_range(position: Int)
+  | wrong_columns(found: Int, expected: Int)
+  | wrong_rows(found: Int, expected: Int)
+  | no_frames
+
+// Lines, and the positions of samples in a line, are counted from 1.
+pub data Mistake { line: Int, problem: Problem }
+
+pub fn Mistake.message(self) -> Text {
+  match @problem {
+    :not_a_sample(position) => "line {@line}: sample {position} isn't two integers, as in 12,-7"
+    :out_of_range(position) =>
+      "line {@line}: sample {position} has a part that won't fit in 32 bits"
+    :wrong_columns(found, expected) => "line {@line}: this row has {found.with_noun("sample", "samples")}, but the first has {expected}"
+    :wrong_rows(found, expected) =>
+      "line {@line}: this frame has {found.with_noun("row", "rows")}, but the first has {expected}"
+    :no_frames => "the input has no samples"
+  }
+}
+
+// Takes the input a line at a time, so that only its samples are held in memory.
+pub type Parser {
+  frames: List<Frame> = [],
+  line: Int = 0,
+  columns: Size? = none,
+  // These describe the frame that's being read.
+  first_line: Int = 0,
+  rows: Size = 0,
+  samples: List<Sample> = [],
+}
+
+pub fn Parser.new() -> Parser { Parser {} }
+
+pub fn Parser.add_line(edit self, line: [u8]) {
+  @line += 1
+  text = line.trim()
+  if text.is_empty() { @end_frame() } else if text[0] != '#' { @add_row(text) }
+}
+
+// Returns at least one frame. They all have the same numbers of rows and columns.
+pub fn Parser.finish(take self) -> List<Frame> {
+  @end_frame()
+  if @frames.is_empty() { fail Mistake { line: @line, problem: :no_frames } }
+  take @frames
+}
+
+fn Parser.add_row(edit self, text: [u8]) {
+  found = read_row(text, edit @samples) catch problem { fail Mistake { line: @line, problem } }
+  expected = @columns else found
+  if found != expected {
+    fail Mistake { line: @line, problem: :wrong_columns(found, expected) }
+  }
+
+  if @rows == 0 { @first_line = @line }
+  @columns = found
+  @rows += 1
+}
+
+fn Parser.end_frame(edit self) {
+  if @rows == 0 { return }
+  if @frames.first() is some(first) and first.rows != @rows {
+    fail Mistake { line: @first_line, problem: :wrong_rows(@rows, first.rows) }
+  }
+
+  columns = @columns else panic("the first row sets the number of columns")
+  if columns == 0 or columns.checked_mul(@rows) != @samples.size {
+    panic("a parser was used after a mistake")
+  }
+
+  @frames.push(Frame { columns, rows: @rows, samples: copy @samples })
+  @samples.clear()
+  @rows = 0
+}
+
+// Adds a line's samples to `samples`, and returns how many it had.
+fn read_row(text: [u8], edit samples: List<Sample>) -> Size {
+  var at: Size = 0, position: Size = 0
+  while at < text.size {
+    position += 1
+    re = read_part(text, edit at, position)
+    if text.get(at) != ',' { fail Problem.not_a_sample(position) }
+    at += 1
+    im = read_part(text, edit at, position)
+    if at < text.size and not is_gap(text[at]) { fail Problem.not_a_sample(position) }
+    while at < text.size and is_gap(text[at]) { at += 1 }
+    samples.push(Sample { re, im })
+  }
+
+  position
+}
+
+fn is_gap(byte: u8) -> Bool { byte is ' ' | '\t' }
+
+// Reads the integer that starts at `at`, and moves past it.
+inline fn read_part(text: [u8], edit at: Size, position: Int) -> i32 {
+  sign = text.get(at) else fail Problem.not_a_sample(position)
+  at += Int(sign is '-' | '+')
+
+  start = at
+  var magnitude = 0
+  while at < text.size and text[at].is_digit() {
+    invariant 0 <= magnitude <= 1 << 31
+
+    magnitude = magnitude * 10 + (text[at] - '0')
+    if magnitude > 1 << 31 { fail Problem.out_of_range(position) }
+    at += 1
+  }
+
+  if at == start { fail Problem.not_a_sample(position) }
+  i32.of(if sign == '-' { -magnitude } else { magnitude }) else fail Problem.out_of_range(position)
+}
