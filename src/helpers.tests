@@ -1,0 +1,27 @@
+// Ways for tests to make frames.
+import random
+import ./wave { Frame, Sample }
+
+// `value` takes a column and a row, and returns the real and imaginary parts there.
+pub fn frame_by(columns: Size, rows: Size, value: fn(Int, Int) -> (Int, Int)) -> Frame {
+  samples = List.filled_by(columns * rows, at => {
+    (re, im) = value(at % columns, at / columns)
+    Sample { re: i32(re), im: i32(im) }
+  })
+
+  Frame { columns, rows, samples }
+}
+
+pub fn frame_of(columns: Size, values: [(Int, Int)]) -> Frame {
+  frame_by(columns, values.size / columns, (column, row) => values[row * columns + column])
+}
+
+// Each part is drawn evenly from -limit to limit.
+pub fn random_frame(columns: Size, rows: Size, limit: Int, seed: Int) -> Frame {
+  var rng = random.new(u64(seed))
+  frame_by(
+    columns,
+    rows,
+    (_, _) => (rng.below(2 * limit + 1) - limit, rng.below(2 * limit + 1) - limit),
+  )
+}

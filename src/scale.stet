@@ -1,0 +1,36 @@
+// The one brightness scale that all frames share.
+must not panic
+
+import ./wave { Frame }
+
+// Only this module can make a Scale. `peak` is the probability that gets full brightness.
+pub type Scale { pub readonly peak: u64 } where peak >= 1
+
+// The peak is the greatest probability in any frame, or 1 if everything is zero.
+pub fn Scale.of(frames: [Frame]) -> Scale {
+  // No sample is too bright to show.
+  claim every frame in frames {
+    every sample in frame.samples { sample.probability() <= result.peak }
+  }
+
+  // And the pictures are no darker than they have to be.
+  claim result.peak == 1 or any frame in frames {
+    any sample in frame.samples { sample.probability() == result.peak }
+  }
+
+  var peak: u64 = 1
+  for frame in frames { peak = max(peak, peak_of(frame)) }
+  Scale { peak }
+}
+
+// The size that gets full brightness.
+pub fn Scale.peak_size(self) -> F64 { F64(@peak).sqrt() }
+
+simd fn peak_of(frame: Frame) -> u64 {
+  claim every sample in frame.samples { sample.probability() <= result }
+  claim result == 0 or any sample in frame.samples { sample.probability() == result }
+
+  var peak: u64 = 0
+  for sample in frame.samples { peak = max(peak, sample.probability()) }
+  peak
+}

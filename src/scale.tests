@@ -1,0 +1,10 @@
+import ./helpers { frame_of }
+
+test "the brightest frame sets the scale, wherever it comes" {
+  var frames = List.filled(3, frame_of(2, [(1, 0), (0, -2)]))
+  frames[each(0..3)] = frame_of(2, [(0, 0), (-30, 40)])
+  expect Scale.of(frames).peak == 2500
+  expect Scale.of(frames).peak_size() == 50.0
+}
+
+expect Scale.of([frame_of(1, [(0, 0)])]).peak == 1
