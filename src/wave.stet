@@ -11,6 +11,9 @@ pub fn Sample.probability(self) -> u64 {
   u64(Int(@re) * @re) + u64(Int(@im) * @im)
 }
 
+// The cross product, which is positive if `other` is less than half a turn counterclockwise.
+pub fn Sample.cross(self, other: Sample) -> Int { Int(@re) * other.im - Int(@im) * other.re }
+
 // The grid at one moment. Its samples are stored row by row, from the top left.
 pub data Frame { columns: Size, rows: Size, samples: List<Sample> }
   where columns >= 1 and rows >= 1 and samples.size == columns * rows
@@ -20,6 +23,23 @@ pub fn Frame.row(self, row: Size) -> [Sample] {
   claim result.size == @columns
 
   @samples[row * @columns..(row + 1) * @columns]
+}
+
+// The square between four neighboring samples.
+pub data Cell { top_left: Sample, top_right: Sample, bottom_left: Sample, bottom_right: Sample }
+
+// A cell is named by the column and row of its top left corner.
+pub fn Frame.cell(self, column: Size, row: Size) -> Cell {
+  require column + 1 < @columns, row + 1 < @rows
+
+  top = @row(row)
+  bottom = @row(row + 1)
+  Cell {
+    top_left: top[column],
+    top_right: top[column + 1],
+    bottom_left: bottom[column],
+    bottom_right: bottom[column + 1],
+  }
 }
 
 expect Sample { re: 3, im: -4 }.probability() == 25
