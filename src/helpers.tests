@@ -1,4 +1,4 @@
-// Ways for tests to make frames.
+// What the tests of several modules share.
 import random
 import ./wave { Frame, Sample }
 
@@ -24,4 +24,17 @@ pub fn random_frame(columns: Size, rows: Size, limit: Int, seed: Int) -> Frame {
     rows,
     (_, _) => (rng.below(2 * limit + 1) - limit, rng.below(2 * limit + 1) - limit),
   )
+}
+
+// Plain bilinear interpolation: each sample counts by how near it is, out to a distance of 1.
+pub fn value_at(frame: Frame, x: F64, y: F64) -> (F64, F64) {
+  var re = 0.0, im = 0.0
+  for at, sample in frame.samples {
+    across = max(1.0 - (x - F64(at % frame.columns)).abs(), 0.0)
+    down = max(1.0 - (y - F64(at / frame.columns)).abs(), 0.0)
+    re += across * down * F64(sample.re)
+    im += across * down * F64(sample.im)
+  }
+
+  (re, im)
 }

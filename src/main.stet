@@ -3,11 +3,14 @@ import cli
 import io
 import system
 import ./input
+import ./scale { Scale }
+import ./vortex
 import ./wave { Frame }
 
 // Paints wave functions, with phase as hue and probability as brightness.
 data Options {
-  file: cli.FileOrDash?,  // rows of samples such as 12,-7, with a blank line between frames
+  file: cli.FileOrDash?,      // rows of samples such as 12,-7, with a blank line between frames
+  floor: vortex.NoiseFloor?,  // the noise floor, as a size (default: a thousandth of the peak)
 }
 
 Options is cli.Cli { file as "FILE" }
@@ -31,8 +34,11 @@ fn run(options: Options) {
     }
   }
 
+  scale = Scale.of(frames)
+  floor = options.floor else vortex.default_floor(scale)
   for index, frame in frames {
-    Console.print("frame {index + 1}: {frame.columns} by {frame.rows}")
+    vortices = vortex.find_all(frame, floor)
+    Console.print("frame {index + 1}: {vortices.size.with_noun("vortex", "vortices")}")
   }
 }
 

@@ -14,7 +14,7 @@ fn refusal(exit_code: u8, message: Str) -> CommandResult {
 
 test "frames come from a file or from standard input" with scenarios {
   with_tool(() => {
-    expected = CommandResult { stdout: "frame 1: 2 by 2\nframe 2: 2 by 2\n" }
+    expected = CommandResult { stdout: "frame 1: 1 vortex\nframe 2: 0 vortices\n" }
     expect run_command("in") == expected
     expect run_command("", input: two_frames) == expected
     expect run_command("-", input: two_frames) == expected
@@ -31,5 +31,13 @@ test "a mistake in the input is reported with its line" with scenarios {
 test "a missing file is reported" with scenarios {
   with_tool(() => {
     expect run_command("x") == refusal(2, "\"x\": no such file or folder")
+  })
+}
+
+test "--floor sets the noise floor" with scenarios {
+  with_tool(() => {
+    // The vortex's corners have a size of 127.3.
+    expect run_command("in --floor 127").stdout.contains("1 vortex")
+    expect run_command("in --floor 128").stdout.count("0 vortices") == 2
   })
 }

@@ -28,6 +28,8 @@ pub fn Frame.row(self, row: Size) -> [Sample] {
 // The square between four neighboring samples.
 pub data Cell { top_left: Sample, top_right: Sample, bottom_left: Sample, bottom_right: Sample }
 
+pub fn Cell.corners(self) -> [Sample; 4] { [@top_left, @top_right, @bottom_left, @bottom_right] }
+
 // A cell is named by the column and row of its top left corner.
 pub fn Frame.cell(self, column: Size, row: Size) -> Cell {
   require column + 1 < @columns, row + 1 < @rows

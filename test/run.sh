@@ -19,7 +19,7 @@ expect_text() {
 }
 
 printf '1,0 0,1\n' > in
-echo 'frame 1: 2 by 1' > expected
+echo 'frame 1: 0 vortices' > expected
 expect_exit 0 "$PROGRAM" in
 diff expected out
 

@@ -1,0 +1,99 @@
+// Decides which cells get a vortex mark, and where in its cell each mark goes.
+must only panic explicitly
+
+import ./scale { Scale }
+import ./wave { Cell, Frame, Sample }
+import ./winding
+
+// A size, in the input's units. Samples that are no larger are taken to be noise.
+pub type NoiseFloor = u32
+
+// The way to walk around a vortex so that the phase rises.
+pub type Spin = counterclockwise | clockwise
+
+pub data Vortex { column: Size, row: Size, spin: Spin }
+
+// A thousandth of the peak size, rounded down. Anything that small is painted black.
+pub fn default_floor(scale: Scale) -> NoiseFloor { u32(scale.peak.isqrt() / 1000) }
+
+// Lists a frame's vortices, row by row.
+pub fn find_all(frame: Frame, floor: NoiseFloor) -> List<Vortex> {
+  claim every vortex in result { is_vortex_of(frame, floor, vortex) }
+  claim every vortex: Vortex {
+    if is_vortex_of(frame, floor, vortex) { result.has(vortex) }
+  }
+
+  var found = List<Vortex>()
+  for row in 0..frame.rows - 1 {
+    for column in 0..frame.columns - 1 {
+      if spin_of(frame.cell(column, row), floor) is some(spin) {
+        found.push(Vortex { column, row, spin })
+      }
+    }
+  }
+
+  found
+}
+
+spec fn is_vortex_of(frame: Frame, floor: NoiseFloor, vortex: Vortex) -> Bool {
+  vortex.column + 1 < frame.columns
+    and vortex.row + 1 < frame.rows
+    and spin_of(frame.cell(vortex.column, vortex.row), floor) == vortex.spin
+}
+
+// Returns none if the cell isn't to be marked.
+fn spin_of(cell: Cell, floor: NoiseFloor) -> Spin? {
+  claim (result is not none)
+    == (has_loud_corners(cell, floor)
+      and not winding.has_zero_on_border(cell)
+      and winding.quarter_turns_around(cell) != 0)
+
+  // A mark stands for exactly one whole turn, in the direction that it shows.
+  claim if result == :counterclockwise { winding.quarter_turns_around(cell) == 4 }
+  claim if result == :clockwise { winding.quarter_turns_around(cell) == -4 }
+
+  turns = try winding.turns(cell)
+  if turns == 0 { return none }
+  if cell.corners().any(corner => corner.probability() <= u64(floor) * floor) { return none }
+  if turns > 0 { :counterclockwise } else { :clockwise }
+}
+
+spec fn has_loud_corners(cell: Cell, floor: Int) -> Bool {
+  is_loud(cell.top_left, floor)
+    and is_loud(cell.top_right, floor)
+    and is_loud(cell.bottom_left, floor)
+    and is_loud(cell.bottom_right, floor)
+}
+
+spec fn is_loud(sample: Sample, floor: Int) -> Bool {
+  sample.re * sample.re + sample.im * sample.im > floor * floor
+}
+
+// Where the interpolated value is zero, as a column and a row with fractions.
+pub fn Vortex.center(self, frame: Frame) -> (F64, F64) {
+  require @column + 1 < frame.columns, @row + 1 < frame.rows
+
+  cell = frame.cell(@column, @row)
+  turns = if @spin is :counterclockwise { 1.0 } else { -1.0 }
+
+  // Swapping columns with rows is a reflection, so it reverses the spin.
+  transposed = Cell { ..cell, top_right: cell.bottom_left, bottom_left: cell.top_right }
+  (F64(@column) + depth_of_zero(transposed, -turns), F64(@row) + depth_of_zero(cell, turns))
+}
+
+// How far down a vortex's cell its zero is, from 0 to 1.
+//
+// At that depth the values on the left and right sides are opposite, so their cross product is
+// zero. It's a quadratic in the depth, and its slope there has the sign of `turns`.
+fn depth_of_zero(cell: Cell, turns: F64) -> F64 {
+  top = i128(cell.top_left.cross(cell.top_right))
+  mixed = i128(cell.top_left.cross(cell.bottom_right)) + cell.bottom_left.cross(cell.top_right)
+  bottom = i128(cell.bottom_left.cross(cell.bottom_right))
+  (a, b, c) = (F64(top - mixed + bottom), F64(mixed - 2 * top), F64(top))
+
+  // Of the root's two formulas, use the one that doesn't cancel. Rounding is all that the `max`
+  // and the `clamp` correct.
+  slope = turns * max(b * b - 4.0 * a * c, 0.0).sqrt()
+  depth = if b * slope > 0.0 { -2.0 * c / (b + slope) } else { (slope - b) / (2.0 * a) }
+  depth.clamp(0.0, 1.0)
+}

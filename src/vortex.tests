@@ -1,0 +1,48 @@
+import ./helpers { frame_by, frame_of, random_frame, value_at }
+
+test "a vortex and an antivortex are each found in their own cell" {
+  // This is (z - a) times the conjugate of (z - b), with y pointing up.
+  frame = frame_by(8, 6, (column, row) => {
+    (ax, ay) = (10 * column - 15, 25 - 10 * row)
+    (bx, by) = (10 * column - 55, 35 - 10 * row)
+    (ax * bx + ay * by, ay * bx - ax * by)
+  })
+
+  expect find_all(frame, 0) == [
+    Vortex { column: 1, row: 2, spin: :counterclockwise },
+    Vortex { column: 5, row: 3, spin: :clockwise },
+  ]
+}
+
+test "one corner that's exactly at the noise floor is enough to withhold a mark" {
+  var corners = [(-30, 40), (30, 40), (-30, -40), (30, -40)]
+  edit faint = corners[each(0..4)]
+  faint = (faint.0 / 10, faint.1 / 10)
+  expect find_all(frame_of(2, corners), 4).size == 1
+  expect find_all(frame_of(2, corners), 5).is_empty()
+}
+
+test "a single row or column has no cells" {
+  expect find_all(frame_of(each(1, 4), [(9, 0), (0, 9), (-9, 0), (0, -9)]), 0).is_empty()
+}
+
+expect default_floor(Scale.of([frame_of(1, [(3000, -4000)])])) == 5
+expect default_floor(Scale.of([frame_of(1, [(999, 0)])])) == 0
+
+test "a center needn't be in the middle of its cell" {
+  frame = frame_by(3, 3, (column, row) => (4 * column - 5, 3 - 4 * row))
+  expect find_all(frame, 0).map(vortex => vortex.center(frame)) == [(1.25, 0.75)]
+}
+
+test "the interpolated value is zero at every center" {
+  limit = each(5, 1000, 2_147_483_647)
+  frame = random_frame(16, 16, limit, each(0..4))
+  vortices = find_all(frame, 0)
+  expect vortices.size > 20
+  for vortex in vortices {
+    (x, y) = vortex.center(frame)
+    expect (x.floor(), y.floor()) == (F64(vortex.column), F64(vortex.row))
+    (re, im) = value_at(frame, x, y)
+    expect re.hypot(im) < 1e-9 * F64(limit)
+  }
+}
