@@ -1,4 +1,5 @@
 // Slow and plain readers of what the program writes. They share no code with the writers.
+import crc { crc32 }
 import cursor/low_bits { Reader }
 
 // Maps each code's length and value to its symbol.
@@ -76,4 +77,63 @@ pub fn inflate(stream: [u8]) -> List<u8> {
 
   expect bits.remaining() == 0
   out
+}
+
+fn unzip(stream: [u8]) -> List<u8> {
+  expect stream[0] == 0x78 and stream.load_be16(0) % 31 == 0
+  data = inflate(stream[2..stream.size - 4])
+
+  var low = 1, high = 0
+  for byte in data {
+    low = (low + byte) % 65521
+    high = (high + low) % 65521
+  }
+
+  expect Int(stream.load_be32(stream.size - 4)) == high * 65536 + low
+  data
+}
+
+// Joins the data of all the chunks of one kind.
+fn chunk_data(file: [u8], kind: Str) -> List<u8> {
+  expect file.be64(0) == 0x8950_4e47_0d0a_1a0a
+  var data = List<u8>(), at = 8
+  while at < file.size {
+    end = at + 8 + file.load_be32(at)
+    expect file.be32(end) == crc32(0, file[at + 4..end])
+    if file[at + 4..at + 8] == kind.bytes { data.extend(file[at + 8..end]) }
+    at = end + 4
+  }
+
+  data
+}
+
+fn paeth(left: Int, up: Int, corner: Int) -> Int {
+  estimate = left + up - corner
+  var nearest = left
+  if (estimate - up).abs() < (estimate - nearest).abs() { nearest = up }
+  if (estimate - corner).abs() < (estimate - nearest).abs() { nearest = corner }
+  nearest
+}
+
+// Returns rows of 0xRRGGBB.
+pub fn decode_png(file: [u8]) -> List<List<u32>> {
+  header = chunk_data(file, "IHDR")
+  (width, height) = (Int(header.load_be32(0)), Int(header.load_be32(4)))
+  data = unzip(chunk_data(file, "IDAT"))
+  expect data.size == height * (1 + 3 * width)
+
+  var rows = List<List<u32>>(), above = List.filled(3 + 3 * width, 0)
+  for line in data.chunks(1 + 3 * width) {
+    expect line[0] is 1 | 4
+    var row: List<Int> = [0, 0, 0]
+    for at, byte in line[1..] {
+      predicted = if line[0] == 1 { row[at] } else { paeth(row[at], above[at + 3], above[at]) }
+      row.push((predicted + byte) % 256)
+    }
+
+    rows.push(row[3..].chunks(3).map(rgb => u32(rgb[0] * 65536 + rgb[1] * 256 + rgb[2])))
+    above = row
+  }
+
+  rows
 }
