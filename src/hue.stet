@@ -1,0 +1,46 @@
+// Turns a value's angle into a color, through two small tables that are computed at build time.
+import arrays
+import colors
+import math { tau }
+import ./band { Color, rgb }
+
+const steps_per_turn = 1024
+const slope_steps = 256
+
+// The angle, in steps, of each slope from 0 to 1. Symmetry gives the other seven octants.
+const arctangents: [u32; slope_steps + 1] = arrays.filled_by(slope => {
+  turns = (F64(slope) / F64(slope_steps)).atan() / tau
+  u32((turns * F64(steps_per_turn)).round().to_int() else panic("an angle is finite"))
+})
+
+const wheel: [Color; steps_per_turn] =
+  arrays.filled_by(step => { wheel_color(tau * F64(step) / F64(steps_per_turn)) })
+
+// Phase 0 is red, followed by yellow, green, cyan, blue and magenta. To the eye they're all equally
+// light, since a plain rainbow's bright yellow and cyan would pass for stripes of probability.
+pub fn wheel_color(phase: F64) -> Color {
+  hue = phase + F64(22).to_radians()  // This is where Oklab has red.
+
+  // A smooth curve just inside the most vivid colors that a screen has at this lightness.
+  chroma = 0.145 + 0.03 * (hue - 0.175).cos() + 0.02 * (2.0 * (hue - 2.618)).cos()
+  color = colors.oklab(0.72, chroma * hue.cos(), chroma * hue.sin())
+  rgb(color.red(), color.green(), color.blue())
+}
+
+// The color of a value's phase, at full brightness.
+pub inline fn color_of(re: F32, im: F32) -> Color { wheel[phase_step(re, im)] }
+
+// The angle counterclockwise from the positive real axis. Zero has no angle, and gets step 0.
+inline fn phase_step(re: F32, im: F32) -> u32 {
+  claim result < steps_per_turn
+
+  is_steep = im.abs() > re.abs()
+  rise = if is_steep { re.abs() } else { im.abs() }
+  run = if is_steep { im.abs() } else { re.abs() }
+  slope = rise / (run + F32.smallest_normal())
+
+  in_octant = arctangents[(slope * F32(slope_steps) + 0.5).to_int_clamped(0, slope_steps)]
+  in_quadrant = if is_steep { steps_per_turn / 4 -% in_octant } else { in_octant }
+  in_half = if re < 0.0 { steps_per_turn / 2 -% in_quadrant } else { in_quadrant }
+  (if im < 0.0 { steps_per_turn -% in_half } else { in_half }) % steps_per_turn
+}
