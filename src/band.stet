@@ -3,6 +3,9 @@
 // 0xRRGGBB
 pub type Color = u32
 
+pub const black: Color = 0
+pub const white: Color = 0xff_ff_ff
+
 pub fn rgb(red: u8, green: u8, blue: u8) -> Color {
   (u32(red) << 16) | (u32(green) << 8) | u32(blue)
 }
@@ -10,6 +13,20 @@ pub fn rgb(red: u8, green: u8, blue: u8) -> Color {
 pub fn channels(color: Color) -> [u8; 3] {
   [u8.wrap(color >> 16), u8.wrap(color >> 8), u8.wrap(color)]
 }
+
+// Lays one color over another, with an opacity from 0 to 1.
+pub inline fn mix(under: Color, over: Color, opacity: F32) -> Color {
+  weight = u32((opacity * 256.0 + 0.5).to_int_clamped(0, 256))
+
+  // Red and blue are far enough apart to share a multiplication.
+  red_blue = (under & 0xff_00_ff) *% (256 - weight) +% (over & 0xff_00_ff) *% weight +% 0x80_00_80
+  green = (under & 0xff_00) * (256 - weight) + (over & 0xff_00) * weight + 0x80_00
+  ((red_blue >> 8) & 0xff_00_ff) | ((green >> 8) & 0xff_00)
+}
+
+expect mix(0x12_34_56, white, 0.0) == 0x12_34_56
+expect mix(white, 0x12_34_56, 1.0) == 0x12_34_56
+expect mix(0xff_00_10, 0xff_fe_30, 0.5) == 0xff_7f_20
 
 // The rows `top..bottom` of a picture. Its methods take the whole picture's coordinates.
 pub type Band {
@@ -23,7 +40,7 @@ pub type Band {
 pub fn Band.new(width: Size, top: Size, bottom: Size) -> Band {
   require top <= bottom
 
-  Band { width, top, bottom, pixels: List.filled(width * (bottom - top), u32(0)) }
+  Band { width, top, bottom, pixels: List.filled(width * (bottom - top), black) }
 }
 
 pub fn Band.row(self, y: Int) -> edit [Color] {

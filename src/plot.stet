@@ -1,0 +1,38 @@
+// Paints a frame's values, with phase as hue and probability as brightness.
+import cpu/simd
+import ./band { Color, black, mix }
+import ./hue
+import ./interpolation { Interpolator, PixelRow, Zoom, span }
+import ./scale { Scale }
+import ./wave { Frame }
+
+// A wave function in one dimension has a single row, which is painted as a strip of this height.
+const strip_height = 121
+
+pub data Plot { frame: read Frame, scale: Scale, zoom: Zoom }
+
+pub fn Plot.width(self) -> Size { span(@frame.columns, @zoom) }
+
+pub fn Plot.height(self) -> Size {
+  if @frame.rows == 1 { strip_height } else { span(@frame.rows, @zoom) }
+}
+
+// Passes `put` the number and the colors of each row in `top..bottom` that the plot has.
+pub fn Plot.paint(self, top: Int, bottom: Int, put: fn(Int, [Color])) {
+  var interpolator = Interpolator(@frame, @scale, @zoom), row = PixelRow(@width())
+  var colors = List.filled(@width(), black)
+  for y in max(top, 0)..min(bottom, @height()) {
+    interpolator.fill(y, edit row)
+    shade(row.re, row.im, row.sizes, edit colors)
+    put(y, colors)
+  }
+}
+
+// A pixel's light is the square of its value, so scaling a color by the size makes its light
+// proportional to the probability.
+simd fn shade(re: [F32], im: [F32], sizes: [F32], edit colors: [Color]) {
+  require re.size == colors.size, im.size == colors.size, sizes.size == colors.size
+
+  simd.enable_gathers()
+  for x in 0..colors.size { colors[x] = mix(black, hue.color_of(re[x], im[x]), sizes[x]) }
+}

@@ -1,0 +1,63 @@
+import ./band { channels }
+import ./helpers { frame_of, random_frame, value_at }
+
+fn pixels(plot: Plot) -> List<List<Color>> {
+  var rows = List<List<Color>>()
+  plot.paint(0, plot.height(), (_, colors) => rows.push(copy colors))
+  rows
+}
+
+// The plain version, which uses no tables, vectors or stretched rows.
+fn plain_channels(plot: Plot, x: Int, y: Int) -> List<F64> {
+  (re, im) = value_at(plot.frame, F64(x) / F64(plot.zoom), F64(y) / F64(plot.zoom))
+  probability = (re * re + im * im) / F64(plot.scale.peak)
+  channels(hue.wheel_color(im.atan2(re))).map(full => (F64(full).powi(2) * probability).sqrt())
+}
+
+fn expect_like_plain(frame: Frame, zoom: Zoom) {
+  plot = Plot { frame, scale: Scale.of([frame]), zoom }
+  for y, row in pixels(plot) {
+    for x, color in row {
+      // The angle's step accounts for up to 2 levels of 255, and rounding the brightness for 1.
+      for channel, exact in plain_channels(plot, x, y) {
+        expect F64(channels(color)[channel]).is_near(exact, 3.0)
+      }
+    }
+  }
+}
+
+test "every pixel has the plain version's color" {
+  expect_like_plain(random_frame(5, 4, each(1, 1000, 2_147_483_647), each(0..3)), each(1, 2, 9))
+}
+
+test "so does every pixel of any cell" (corners: [wave.Sample; 4]) {
+  expect_like_plain(Frame { columns: 2, rows: 2, samples: corners.list() }, 5)
+}
+
+test "there's no stripe where the phase wraps around" {
+  // The phase goes from 174 to -174 degrees, or from 6 to 354. Interpolating those numbers would
+  // pass through every other hue.
+  re = each(-1000, 1000)
+  frame = frame_of(each(1, 2), [(re, 100), (re, -100)])
+  on_axis = channels(hue.color_of(F32(re), 0.0))
+  for color in pixels(Plot { frame, scale: Scale.of([frame]), zoom: 40 }).flatten() {
+    for channel, value in channels(color) { expect (Int(value) - on_axis[channel]).abs() < 20 }
+  }
+}
+
+test "a node between opposite values is black" {
+  frame = frame_of(2, [(500, 0), (-500, 0)])
+  expect pixels(Plot { frame, scale: Scale.of([frame]), zoom: 2 })
+    == List.filled(strip_height, [hue.color_of(1.0, 0.0), black, hue.color_of(-1.0, 0.0)].list())
+}
+
+test "painting in bands gives the same rows as painting all at once" {
+  frame = random_frame(4, 5, 1000, 1)
+  plot = Plot { frame, scale: Scale.of([frame]), zoom: each(1, 6) }
+  var rows = List<List<Color>>()
+  for top in -8..40 by 4 {
+    plot.paint(top, top + 4, (_, colors) => rows.push(copy colors))
+  }
+
+  expect rows == pixels(plot)
+}
