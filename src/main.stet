@@ -3,22 +3,26 @@ import cli
 import io
 import system
 import ./input
-import ./scale { Scale }
-import ./vortex
+import ./interpolation { Zoom }
+import ./series { Choices, Series }
+import ./vortex { NoiseFloor, Vortex }
 import ./wave { Frame }
 
 // Paints wave functions, with phase as hue and probability as brightness.
 data Options {
-  file: cli.FileOrDash?,      // rows of samples such as 12,-7, with a blank line between frames
-  floor: vortex.NoiseFloor?,  // the noise floor, as a size (default: a thousandth of the peak)
+  file: cli.FileOrDash?,  // rows of samples such as 12,-7, with a blank line between frames
+  out: cli.File,          // the folder for frame-0001.png and the rest
+  zoom: Zoom?,            // pixels between samples (default: enough to fill about 640)
+  floor: NoiseFloor?,     // the noise floor, as a size (default: a thousandth of the peak)
 }
 
-Options is cli.Cli { file as "FILE" }
+Options is cli.Cli { file as "FILE", out as "-o --out FOLDER" }
 
 type Failure { exit_code: u8, message: Text }
 
 const bad_input: u8 = 1
 const cannot_start: u8 = 2
+const cannot_save: u8 = 3
 
 fn read_frames(path: Path?) -> List<Frame> {
   var parser = input.Parser()
@@ -26,7 +30,33 @@ fn read_frames(path: Path?) -> List<Frame> {
   parser.finish()
 }
 
+// Numbers are padded to one width, so that the names sort in order.
+fn picture_name(index: Int, count: Int) -> Text {
+  "frame-{(index + 1).zero_pad(max("{count}".size, 4))}.png"
+}
+
+fn summary(vortices: [Vortex]) -> Text {
+  if vortices.is_empty() { return "no vortices" }
+
+  clockwise = vortices.count(found => found.spin is :clockwise)
+  total = vortices.size.with_noun("vortex", "vortices")
+  "{total} ({vortices.size - clockwise} counterclockwise, {clockwise} clockwise)"
+}
+
+fn save_pictures(series: Series, count: Size, folder: Path) {
+  io.make_folders(folder)
+  for index in 0..count {
+    name = picture_name(index, count)
+    picture = series.picture(index)
+    io.save("{folder}/{name}", picture.png_file, durable: false)  // It can be painted again.
+    Console.print("{name}: {summary(picture.vortices)}")
+  }
+}
+
 fn run(options: Options) {
+  // No picture is written unless the whole input was read without a mistake.
+  claim before io.save(_, _, _) { read_frames returned _ }
+
   frames = read_frames(options.file?.path()) catch e {
     fail match e {
       input.Mistake(mistake) => Failure { exit_code: bad_input, message: mistake.message() }
@@ -34,11 +64,16 @@ fn run(options: Options) {
     }
   }
 
-  scale = Scale.of(frames)
-  floor = options.floor else vortex.default_floor(scale)
-  for index, frame in frames {
-    vortices = vortex.find_all(frame, floor)
-    Console.print("frame {index + 1}: {vortices.size.with_noun("vortex", "vortices")}")
+  choices = Choices { zoom: options.zoom, floor: options.floor }
+  pictures = Series(frames, choices) catch series.TooLarge(_) {
+    fail Failure {
+      exit_code: cannot_start,
+      message: "at this zoom, a picture is too large for PNG",
+    }
+  }
+
+  save_pictures(pictures, frames.size, options.out.path()) catch error {
+    fail Failure { exit_code: cannot_save, message: "{error}" }
   }
 }
 

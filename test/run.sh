@@ -19,11 +19,11 @@ expect_text() {
 }
 
 printf '1,0 0,1\n' > in
-echo 'frame 1: 0 vortices' > expected
-expect_exit 0 "$PROGRAM" in
+echo 'frame-0001.png: no vortices' > expected
+expect_exit 0 "$PROGRAM" in -o pictures
 diff expected out
 
-expect_exit 2 "$PROGRAM" missing
+expect_exit 2 "$PROGRAM" missing -o pictures
 expect_text err 'no such file or folder'
 
 expect_exit 0 "$PROGRAM" --help

@@ -1,0 +1,68 @@
+// Lays out the pictures of one run. They share a size and a brightness scale.
+import ./band { Band, Color }
+import ./interpolation { Zoom }
+import ./plot { Plot }
+import ./png
+import ./scale { Scale }
+import ./vortex { NoiseFloor, Vortex }
+import ./wave { Frame }
+
+const background: Color = 0x1b_1d_22
+const margin = 24
+const default_plot_side = 640
+
+// What's none is chosen to suit the frames.
+pub data Choices { zoom: Zoom? = none, floor: NoiseFloor? = none }
+
+// The pictures would be wider or taller than a PNG file can be.
+pub data TooLarge {}
+
+pub type Series {
+  frames: [Frame],
+  scale: Scale,
+  zoom: Zoom,
+  floor: NoiseFloor,
+  width: png.Side,
+  height: png.Side,
+}
+  // The scale comes from all of the frames, and never from just the one that's being painted.
+  claim @scale == Scale.of(@frames)
+
+pub data Picture { png_file: List<u8>, vortices: List<Vortex> }
+
+pub fn Series.new(frames: [Frame], choices: Choices) -> Series {
+  require not frames.is_empty()
+  require frames.all(frame => frame.columns == frames[0].columns and frame.rows == frames[0].rows)
+
+  scale = Scale.of(frames)
+  zoom = choices.zoom else default_zoom(frames[0])
+  floor = choices.floor else vortex.default_floor(scale)
+
+  plot = Plot { frame: frames[0], scale, zoom }
+  width = png.Side.of(plot.width() + 2 * margin) else fail TooLarge {}
+  height = png.Side.of(plot.height() + 2 * margin) else fail TooLarge {}
+  Series { frames, scale, zoom, floor, width, height }
+}
+
+fn default_zoom(frame: Frame) -> Zoom {
+  cells = max(max(frame.columns, frame.rows) - 1, 1)
+  max(default_plot_side / cells, 1)
+}
+
+pub fn Series.picture(self, index: Size) -> Picture {
+  frame = @frames[index]
+  vortices = vortex.find_all(frame, @floor)
+  png_file = png.encode(@width, @height, (edit band) => {
+    for y in band.top..band.bottom { band.row(y).fill(background) }
+    @paint_plot(edit band, frame)
+  })
+
+  Picture { png_file, vortices }
+}
+
+fn Series.paint_plot(self, edit band: Band, frame: Frame) {
+  plot = Plot { frame, scale: @scale, zoom: @zoom }
+  plot.paint(band.top - margin, band.bottom - margin, (y, colors) => {
+    band.row(margin + y)[margin..margin + colors.size].copy_from(colors)
+  })
+}

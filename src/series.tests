@@ -1,0 +1,37 @@
+import ./band { channels }
+import ./decoding { decode_png }
+import ./helpers { frame_by }
+import ./hue
+
+fn flat(re: Int) -> Frame { frame_by(2, 2, (_, _) => (re, 0)) }
+
+fn pixels(series: Series, index: Size) -> List<List<Color>> {
+  decode_png(series.picture(index).png_file)
+}
+
+test "a value has one color in every frame, whatever else that frame holds" {
+  frames = [flat(500), frame_by(2, 2, (column, _) => (500 + 500 * column, 0))]
+  series = Series(frames, Choices { zoom: 4 })
+  (faint, bright) = (pixels(series, 0)[margin], pixels(series, 1)[margin])
+  expect faint[margin] == bright[margin]
+
+  // Only the peak of the whole series has full brightness.
+  full = hue.color_of(1.0, 0.0)
+  expect bright[margin + 4] == full
+  expect channels(faint[margin]).list() == channels(full).map(value => value.ceil_div(2))
+}
+
+test "a frame of zeros is black" {
+  expect pixels(Series([flat(0)], Choices { zoom: 4 }), 0)[margin + 2][margin + 2] == 0
+}
+
+test "the default zoom fits the longer side into 640 pixels, if it can" {
+  (columns, rows, zoom) = each((1, 1, 640), (65, 3, 10), (3, 66, 9), (2000, 1, 1))
+  expect default_zoom(frame_by(columns, rows, (_, _) => (0, 0))) == zoom
+}
+
+test "a picture that's too large for PNG is refused" {
+  samples = List.filled(2_100_000, wave.Sample { re: 0, im: 0 })
+  frame = Frame { columns: samples.size, rows: 1, samples }
+  expect Series([frame], Choices { zoom: 1024 }) fails TooLarge {}
+}
