@@ -12,3 +12,6 @@
 5. Every picture has the same legend, and a color in its wheel means what it means in the plot.
 6. A contour is drawn only where the size crosses that contour's level.
 7. If my input has a mistake, I'm told which line, and no picture is written.
+
+## Other rules
+- A cell that winds isn't marked if rounding to integers can explain it: each pair of its corners is within half a unit, in each part, of a line through zero. That's what the nodes of a stationary state look like.

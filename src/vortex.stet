@@ -46,16 +46,31 @@ fn spin_of(cell: Cell, floor: NoiseFloor) -> Spin? {
   claim (result is not none)
     == (has_loud_corners(cell, floor)
       and not winding.has_zero_on_border(cell)
-      and winding.quarter_turns_around(cell) != 0)
+      and winding.quarter_turns_around(cell) != 0
+      and not is_rounded_node(cell))
 
   // A mark stands for exactly one whole turn, in the direction that it shows.
   claim if result == :counterclockwise { winding.quarter_turns_around(cell) == 4 }
   claim if result == :clockwise { winding.quarter_turns_around(cell) == -4 }
 
   turns = try winding.turns(cell)
-  if turns == 0 { return none }
+  if turns == 0 or is_rounded_node(cell) { return none }
   if cell.corners().any(corner => corner.probability() <= u64(floor) * floor) { return none }
   if turns > 0 { :counterclockwise } else { :clockwise }
+}
+
+// A stationary state is often a real function times one phase, so its values lie on a line through
+// zero. Rounding them to integers scatters them a little to each side of that line, which would
+// otherwise string false vortices along every node.
+fn is_rounded_node(cell: Cell) -> Bool {
+  corners = cell.corners()
+  corners.all(a => corners.all(b => may_be_parallel(a, b)))
+}
+
+// Whether moving each part by less than a half could bring the cross product to zero.
+fn may_be_parallel(a: Sample, b: Sample) -> Bool {
+  reach = Int(a.re).abs() + Int(a.im).abs() + Int(b.re).abs() + Int(b.im).abs()
+  2 * i128(a.cross(b)).abs() < reach
 }
 
 spec fn has_loud_corners(cell: Cell, floor: Int) -> Bool {

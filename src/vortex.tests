@@ -22,6 +22,21 @@ test "one corner that's exactly at the noise floor is enough to withhold a mark"
   expect find_all(frame_of(2, corners), 5).is_empty()
 }
 
+test "a stationary state's nodes aren't marked, whatever its phase" {
+  phase = F64(each(0..72) * 5).to_radians()
+  frame = frame_by(12, 12, (column, row) => {
+    size = 30_000.0 * (0.9 * F64(column) + 0.05 * F64(row * row) + 0.3).sin()
+    ((size * phase.cos()).round().to_int_clamped(), (size * phase.sin()).round().to_int_clamped())
+  })
+
+  expect find_all(frame, 0).is_empty()
+}
+
+test "a vortex is marked however small or flattened it is, if rounding can't explain it" {
+  expect find_all(frame_of(2, [(0, 1), (1, 0), (-1, 0), (0, -1)]), 0).size == 1
+  expect find_all(frame_of(2, [(-9000, 1), (9000, 1), (-9000, -1), (9000, -1)]), 0).size == 1
+}
+
 test "a single row or column has no cells" {
   expect find_all(frame_of(each(1, 4), [(9, 0), (0, 9), (-9, 0), (0, -9)]), 0).is_empty()
 }
