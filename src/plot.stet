@@ -1,6 +1,7 @@
 // Paints a frame's values, with phase as hue and probability as brightness.
 import cpu/simd
 import ./band { Color, black, mix }
+import ./contour
 import ./hue
 import ./interpolation { Interpolator, PixelRow, Zoom, span }
 import ./scale { Scale }
@@ -9,7 +10,7 @@ import ./wave { Frame }
 // A wave function in one dimension has a single row, which is painted as a strip of this height.
 const strip_height = 121
 
-pub data Plot { frame: read Frame, scale: Scale, zoom: Zoom }
+pub data Plot { frame: read Frame, scale: Scale, zoom: Zoom, contours: contour.Levels = 0 }
 
 pub fn Plot.width(self) -> Size { span(@frame.columns, @zoom) }
 
@@ -19,12 +20,23 @@ pub fn Plot.height(self) -> Size {
 
 // Passes `put` the number and the colors of each row in `top..bottom` that the plot has.
 pub fn Plot.paint(self, top: Int, bottom: Int, put: fn(Int, [Color])) {
-  var interpolator = Interpolator(@frame, @scale, @zoom), row = PixelRow(@width())
+  (first, end) = (max(top, 0), min(bottom, @height()))
+  if first >= end { return }
+
+  // Contours look at the rows on each side. At the plot's edge, a row stands in for its neighbor.
+  var interpolator = Interpolator(@frame, @scale, @zoom)
+  var above = PixelRow(@width()), row = PixelRow(@width()), below = PixelRow(@width())
+  interpolator.fill(max(first - 1, 0), edit above)
+  interpolator.fill(first, edit row)
+
   var colors = List.filled(@width(), black)
-  for y in max(top, 0)..min(bottom, @height()) {
-    interpolator.fill(y, edit row)
+  for y in first..end {
+    interpolator.fill(min(y + 1, @height() - 1), edit below)
     shade(row.re, row.im, row.sizes, edit colors)
+    contour.draw(above.sizes, row.sizes, below.sizes, @contours, edit colors)
     put(y, colors)
+    swap(edit above, edit row)
+    swap(edit row, edit below)
   }
 }
 

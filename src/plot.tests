@@ -53,11 +53,19 @@ test "a node between opposite values is black" {
 
 test "painting in bands gives the same rows as painting all at once" {
   frame = random_frame(4, 5, 1000, 1)
-  plot = Plot { frame, scale: Scale.of([frame]), zoom: each(1, 6) }
+  plot = Plot { frame, scale: Scale.of([frame]), zoom: each(1, 6), contours: u8(each(0, 4)) }
   var rows = List<List<Color>>()
   for top in -8..40 by 4 {
     plot.paint(top, top + 4, (_, colors) => rows.push(copy colors))
   }
 
   expect rows == pixels(plot)
+}
+
+test "contours fall at even steps of the size, across rows and down columns" {
+  columns = each(1, 2)
+  frame = frame_of(columns, [(0, 0), (600, 800)])
+  bare = Plot { frame, scale: Scale.of([frame]), zoom: 40 }
+  (before, after) = (pixels(bare).flatten(), pixels(Plot { ..bare, contours: 3 }).flatten())
+  for at in 0..=40 { expect (before[at] != after[at]) == (at is 10 | 20 | 30) }
 }

@@ -1,5 +1,6 @@
 // Lays out the pictures of one run. They share a size and a brightness scale.
 import ./band { Band, Color }
+import ./contour
 import ./interpolation { Zoom }
 import ./plot { Plot }
 import ./png
@@ -12,7 +13,7 @@ const margin = 24
 const default_plot_side = 640
 
 // What's none is chosen to suit the frames.
-pub data Choices { zoom: Zoom? = none, floor: NoiseFloor? = none }
+pub data Choices { zoom: Zoom? = none, floor: NoiseFloor? = none, contours: contour.Levels = 0 }
 
 // The pictures would be wider or taller than a PNG file can be.
 pub data TooLarge {}
@@ -22,6 +23,7 @@ pub type Series {
   scale: Scale,
   zoom: Zoom,
   floor: NoiseFloor,
+  contours: contour.Levels,
   width: png.Side,
   height: png.Side,
 }
@@ -41,7 +43,7 @@ pub fn Series.new(frames: [Frame], choices: Choices) -> Series {
   plot = Plot { frame: frames[0], scale, zoom }
   width = png.Side.of(plot.width() + 2 * margin) else fail TooLarge {}
   height = png.Side.of(plot.height() + 2 * margin) else fail TooLarge {}
-  Series { frames, scale, zoom, floor, width, height }
+  Series { frames, scale, zoom, floor, contours: choices.contours, width, height }
 }
 
 fn default_zoom(frame: Frame) -> Zoom {
@@ -61,7 +63,7 @@ pub fn Series.picture(self, index: Size) -> Picture {
 }
 
 fn Series.paint_plot(self, edit band: Band, frame: Frame) {
-  plot = Plot { frame, scale: @scale, zoom: @zoom }
+  plot = Plot { frame, scale: @scale, zoom: @zoom, contours: @contours }
   plot.paint(band.top - margin, band.bottom - margin, (y, colors) => {
     band.row(margin + y)[margin..margin + colors.size].copy_from(colors)
   })
