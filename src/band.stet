@@ -49,3 +49,11 @@ pub fn Band.row(self, y: Int) -> edit [Color] {
   start = (y - @top) * @width
   @pixels[start..start + @width]
 }
+
+// Lays a color over a pixel. A row outside this band is left to the band that has it.
+pub fn Band.blend(edit self, x: Int, y: Int, color: Color, opacity: F32) {
+  if not (@top <= y < @bottom) { return }
+
+  edit pixel = @row(y)[x]
+  pixel = mix(pixel, color, opacity)
+}

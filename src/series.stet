@@ -2,6 +2,7 @@
 import ./band { Band, Color }
 import ./contour
 import ./interpolation { Zoom }
+import ./marker
 import ./plot { Plot }
 import ./png
 import ./scale { Scale }
@@ -9,7 +10,7 @@ import ./vortex { NoiseFloor, Vortex }
 import ./wave { Frame }
 
 const background: Color = 0x1b_1d_22
-const margin = 24
+const margin = 24  // It has room for a mark at the plot's edge.
 const default_plot_side = 640
 
 // What's none is chosen to suit the frames.
@@ -57,6 +58,7 @@ pub fn Series.picture(self, index: Size) -> Picture {
   png_file = png.encode(@width, @height, (edit band) => {
     for y in band.top..band.bottom { band.row(y).fill(background) }
     @paint_plot(edit band, frame)
+    @paint_marks(edit band, frame, vortices)
   })
 
   Picture { png_file, vortices }
@@ -67,4 +69,19 @@ fn Series.paint_plot(self, edit band: Band, frame: Frame) {
   plot.paint(band.top - margin, band.bottom - margin, (y, colors) => {
     band.row(margin + y)[margin..margin + colors.size].copy_from(colors)
   })
+}
+
+// The vortices are in order of their rows, so a search finds those that can reach the band.
+fn Series.paint_marks(self, edit band: Band, frame: Frame, vortices: [Vortex]) {
+  first = vortices.partition_point(found => @pixel_at(F64(found.row + 1)) + marker.reach < band.top)
+  end = vortices.partition_point(found => @pixel_at(F64(found.row)) - marker.reach < band.bottom)
+  for found in vortices[first..end] {
+    (column, row) = found.center(frame)
+    marker.draw(edit band, @pixel_at(column), @pixel_at(row), found.spin)
+  }
+}
+
+// Converts a column or a row of the grid to one of the picture.
+fn Series.pixel_at(self, position: F64) -> Int {
+  margin + ((position * F64(@zoom)).round().to_int() else panic("a position is inside the grid"))
 }

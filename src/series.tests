@@ -1,6 +1,6 @@
-import ./band { channels }
+import ./band { channels, white }
 import ./decoding { decode_png }
-import ./helpers { frame_by }
+import ./helpers { frame_by, random_frame }
 import ./hue
 
 fn flat(re: Int) -> Frame { frame_by(2, 2, (_, _) => (re, 0)) }
@@ -34,4 +34,31 @@ test "a picture that's too large for PNG is refused" {
   samples = List.filled(2_100_000, wave.Sample { re: 0, im: 0 })
   frame = Frame { columns: samples.size, rows: 1, samples }
   expect Series([frame], Choices { zoom: 1024 }) fails TooLarge {}
+}
+
+test "a plus or a minus is drawn at the zero" {
+  sign = each(1, -1)
+  frames = [frame_by(2, 2, (column, row) => (400 * column - 100, sign * (300 - 400 * row)))]
+  rows = pixels(Series(frames, Choices { zoom: 32 }), 0)
+  (x, y) = (margin + 8, margin + 24)
+  expect [rows[y][x - 3], rows[y][x + 3], rows[y - 7][x], rows[y + 7][x]] == [white; 4]
+  expect (rows[y - 3][x] == white) == (sign == 1)
+
+  quiet = pixels(Series(frames, Choices { zoom: 32, floor: 142 }), 0)
+  expect not quiet[y][..x + marker.reach].has(white)
+}
+
+test "no mark is cut off where two bands meet" {
+  frames = [random_frame(4, 12, 1000, 1)]
+  series = Series(frames, Choices { zoom: each(1, 7) })
+  vortices = vortex.find_all(frames[0], 0)
+  expect vortices.size > 5
+
+  var whole = Band(80, 0, 130)
+  series.paint_marks(edit whole, frames[0], vortices)
+  for y in 0..130 {
+    var thin = Band(80, y, y + 1)
+    series.paint_marks(edit thin, frames[0], vortices)
+    expect thin.row(y) == whole.row(y)
+  }
 }
