@@ -50,6 +50,8 @@ pub fn Band.row(self, y: Int) -> edit [Color] {
   @pixels[start..start + @width]
 }
 
+pub fn Band.fill(edit self, color: Color) { @pixels.fill(color) }
+
 // Lays a color over a pixel. A row outside this band is left to the band that has it.
 pub fn Band.blend(edit self, x: Int, y: Int, color: Color, opacity: F32) {
   if not (@top <= y < @bottom) { return }

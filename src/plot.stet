@@ -8,7 +8,7 @@ import ./scale { Scale }
 import ./wave { Frame }
 
 // A wave function in one dimension has a single row, which is painted as a strip of this height.
-const strip_height = 121
+const strip_height = 512
 
 pub data Plot { frame: read Frame, scale: Scale, zoom: Zoom, contours: contour.Levels = 0 }
 

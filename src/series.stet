@@ -1,7 +1,10 @@
-// Lays out the pictures of one run. They share a size and a brightness scale.
-import ./band { Band, Color }
+// Lays out the pictures of one run. They share a size, a brightness scale and a legend.
+// The plot is at the top left, with the legend to its right and a caption at the bottom.
+import ./band { Band }
 import ./contour
+import ./font
 import ./interpolation { Zoom }
+import ./legend
 import ./marker
 import ./plot { Plot }
 import ./png
@@ -9,8 +12,8 @@ import ./scale { Scale }
 import ./vortex { NoiseFloor, Vortex }
 import ./wave { Frame }
 
-const background: Color = 0x1b_1d_22
 const margin = 24  // It has room for a mark at the plot's edge.
+const caption_height = 12 + font.height
 const default_plot_side = 640
 
 // What's none is chosen to suit the frames.
@@ -25,6 +28,7 @@ pub type Series {
   zoom: Zoom,
   floor: NoiseFloor,
   contours: contour.Levels,
+  legend_panel: Band,
   width: png.Side,
   height: png.Side,
 }
@@ -42,9 +46,11 @@ pub fn Series.new(frames: [Frame], choices: Choices) -> Series {
   floor = choices.floor else vortex.default_floor(scale)
 
   plot = Plot { frame: frames[0], scale, zoom }
-  width = png.Side.of(plot.width() + 2 * margin) else fail TooLarge {}
-  height = png.Side.of(plot.height() + 2 * margin) else fail TooLarge {}
-  Series { frames, scale, zoom, floor, contours: choices.contours, width, height }
+  width = png.Side.of(plot.width() + legend.width + 3 * margin) else fail TooLarge {}
+  height = png.Side.of(max(plot.height(), legend.height) + caption_height + 2 * margin)
+    else fail TooLarge {}
+  legend_panel = legend.paint(scale, choices.contours, floor)
+  Series { frames, scale, zoom, floor, contours: choices.contours, legend_panel, width, height }
 }
 
 fn default_zoom(frame: Frame) -> Zoom {
@@ -55,10 +61,13 @@ fn default_zoom(frame: Frame) -> Zoom {
 pub fn Series.picture(self, index: Size) -> Picture {
   frame = @frames[index]
   vortices = vortex.find_all(frame, @floor)
+  caption = "FRAME {index + 1} OF {@frames.size}"
   png_file = png.encode(@width, @height, (edit band) => {
-    for y in band.top..band.bottom { band.row(y).fill(background) }
+    band.fill(legend.background)
     @paint_plot(edit band, frame)
     @paint_marks(edit band, frame, vortices)
+    @copy_legend(edit band)
+    font.draw(edit band, caption, margin, @height - margin - font.height, legend.label_color)
   })
 
   Picture { png_file, vortices }
@@ -69,6 +78,13 @@ fn Series.paint_plot(self, edit band: Band, frame: Frame) {
   plot.paint(band.top - margin, band.bottom - margin, (y, colors) => {
     band.row(margin + y)[margin..margin + colors.size].copy_from(colors)
   })
+}
+
+fn Series.copy_legend(self, edit band: Band) {
+  right = @width - margin
+  for y in max(band.top, margin)..min(band.bottom, margin + legend.height) {
+    band.row(y)[right - legend.width..right].copy_from(@legend_panel.row(y - margin))
+  }
 }
 
 // The vortices are in order of their rows, so a search finds those that can reach the band.

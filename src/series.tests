@@ -1,4 +1,4 @@
-import ./band { channels, white }
+import ./band { Color, channels, white }
 import ./decoding { decode_png }
 import ./helpers { frame_by, random_frame }
 import ./hue
@@ -60,5 +60,16 @@ test "no mark is cut off where two bands meet" {
     var thin = Band(80, y, y + 1)
     series.paint_marks(edit thin, frames[0], vortices)
     expect thin.row(y) == whole.row(y)
+  }
+}
+
+test "every picture has the legend of the whole series" {
+  frames = [flat(7), random_frame(2, 2, 5000, 1)]
+  series = Series(frames, Choices { zoom: 4, contours: 2, floor: 9 })
+  expected = legend.paint(Scale.of(frames), 2, 9)
+  rows = pixels(series, each(0, 1))
+  left = margin + 5 + margin
+  for y in 0..legend.height {
+    expect rows[margin + y][left..left + legend.width] == expected.row(y)
   }
 }

@@ -1,0 +1,92 @@
+// The legend is painted once, and copied into every picture.
+import ./band { Band, Color, black, mix }
+import ./contour
+import ./font
+import ./marker
+import ./plot { Plot }
+import ./scale { Scale }
+import ./vortex { NoiseFloor, Spin }
+import ./wave { Frame, Sample }
+
+pub const width = 280
+pub const height = 512
+
+pub const background: Color = 0x1b_1d_22
+pub const label_color: Color = 0xa4_aa_b6
+const heading_color: Color = 0xf0_f2_f5
+const line_height = 24
+
+const wheel_radius = 84
+const bar_height = 18
+const full_gray: Color = 0xa4_a4_a4  // It's as light as the hues are.
+
+pub fn paint(scale: Scale, contours: contour.Levels, floor: NoiseFloor) -> Band {
+  var panel = Band(width, 0, height)
+  panel.fill(background)
+
+  font.draw(edit panel, "PHASE", 0, 0, heading_color)
+  paint_wheel(edit panel, width / 2, 124, contours)
+
+  font.draw(edit panel, "PROBABILITY", 0, 256, heading_color)
+  paint_bar(edit panel, 280)
+  paint_fact(edit panel, 338, "PEAK SIZE", size_text(scale.peak_size()))
+  if contours > 0 {
+    step = scale.peak_size() / (F64(contours) + 1.0)
+    paint_fact(edit panel, 338 + line_height, "CONTOUR STEP", size_text(step))
+  }
+
+  font.draw(edit panel, "VORTICES", 0, 412, heading_color)
+  for line, spin in Spin.all { paint_mark(edit panel, 438 + line * line_height, spin) }
+  paint_fact(edit panel, 496, "NOISE FLOOR", "{floor}")
+  panel
+}
+
+// The wheel is the complex plane out to the peak size. It's a plot of x + iy, so its hues,
+// brightness and contours can't disagree with a frame's.
+fn paint_wheel(edit panel: Band, x: Int, y: Int, contours: contour.Levels) {
+  corners =
+    [(-1, 1), (1, 1), (-1, -1), (1, -1)].map(((re, im)) => Sample { re: i32(re), im: i32(im) })
+  plane = Frame { columns: 2, rows: 2, samples: corners }
+  unit = Scale.of([Frame { columns: 1, rows: 1, samples: [Sample { re: 1, im: 0 }] }])
+
+  square = Plot { frame: plane, scale: unit, zoom: 2 * wheel_radius, contours }
+  square.paint(0, square.height(), (row, colors) => {
+    for column, color in colors {
+      (right, down) = (column - wheel_radius, row - wheel_radius)
+      inside = F32(wheel_radius) + 0.5 - F32(right).hypot(F32(down))
+      panel.blend(x + right, y + down, color, inside.clamp(0.0, 1.0))
+    }
+  })
+
+  outside = wheel_radius + 8
+  font.draw(edit panel, "0", x + outside, y - font.height / 2, label_color)
+  font.draw(edit panel, "π/2", x, y - outside - font.height, label_color, :center)
+  font.draw(edit panel, "π", x - outside, y - font.height / 2, label_color, :right)
+  font.draw(edit panel, "3π/2", x, y + outside, label_color, :center)
+}
+
+// Probability rises evenly along the bar, from zero to the peak.
+fn paint_bar(edit panel: Band, top: Int) {
+  for y in top..top + bar_height {
+    for x in 0..width {
+      panel.row(y)[x] = mix(black, full_gray, (F32(x) / F32(width - 1)).sqrt())
+    }
+  }
+
+  below = top + bar_height + 6
+  font.draw(edit panel, "0", 0, below, label_color)
+  font.draw(edit panel, "50%", width / 2, below, label_color, :center)
+  font.draw(edit panel, "PEAK", width, below, label_color, :right)
+}
+
+fn paint_mark(edit panel: Band, top: Int, spin: Spin) {
+  marker.draw(edit panel, marker.reach, top + font.height / 2, spin)
+  font.draw(edit panel, spin.name.upper_ascii(), 3 * marker.reach, top, label_color)
+}
+
+fn paint_fact(edit panel: Band, top: Int, name: Str, value: Str) {
+  font.draw(edit panel, name, 0, top, label_color)
+  font.draw(edit panel, value, width, top, label_color, :right)
+}
+
+fn size_text(size: F64) -> Text { "{size.round_to(if size < 1000.0 { 3 } else { 0 })}" }
