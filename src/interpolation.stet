@@ -6,8 +6,13 @@ import ./wave { Frame, Sample }
 // The distance in pixels from one sample to the next. Every sample falls exactly on a pixel.
 pub type Zoom = Int where 1 <= it <= 1024
 
+// A wave function in one dimension has a single row or column, which is spread into a strip.
+pub const strip_breadth = 512
+
 // The pixels from the first of `samples` to the last, including both.
-pub fn span(samples: Int, zoom: Zoom) -> Int { (samples - 1) * zoom + 1 }
+pub fn span(samples: Int, zoom: Zoom) -> Int {
+  if samples == 1 { strip_breadth } else { (samples - 1) * zoom + 1 }
+}
 
 // Each pixel's value, in the input's units, and its size, as a share of the peak size.
 pub data PixelRow { re: List<F32>, im: List<F32>, sizes: List<F32> }
@@ -69,9 +74,9 @@ simd fn stretch(samples: [Sample], zoom: Zoom, edit re: [F32], edit im: [F32]) {
     }
   }
 
-  last = samples[samples.size - 1]
-  re[re.size - 1] = F32(last.re)
-  im[im.size - 1] = F32(last.im)
+  last = samples.size - 1
+  re[last * zoom..].fill(F32(samples[last].re))
+  im[last * zoom..].fill(F32(samples[last].im))
 }
 
 simd fn blend(upper: [F32], lower: [F32], share: F32, edit out: [F32]) {

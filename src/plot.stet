@@ -7,16 +7,11 @@ import ./interpolation { Interpolator, PixelRow, Zoom, span }
 import ./scale { Scale }
 import ./wave { Frame }
 
-// A wave function in one dimension has a single row, which is painted as a strip of this height.
-const strip_height = 512
-
 pub data Plot { frame: read Frame, scale: Scale, zoom: Zoom, contours: contour.Levels = 0 }
 
 pub fn Plot.width(self) -> Size { span(@frame.columns, @zoom) }
 
-pub fn Plot.height(self) -> Size {
-  if @frame.rows == 1 { strip_height } else { span(@frame.rows, @zoom) }
-}
+pub fn Plot.height(self) -> Size { span(@frame.rows, @zoom) }
 
 // Passes `put` the number and the colors of each row in `top..bottom` that the plot has.
 pub fn Plot.paint(self, top: Int, bottom: Int, put: fn(Int, [Color])) {

@@ -47,8 +47,10 @@ test "there's no stripe where the phase wraps around" {
 
 test "a node between opposite values is black" {
   frame = frame_of(2, [(500, 0), (-500, 0)])
-  expect pixels(Plot { frame, scale: Scale.of([frame]), zoom: 2 })
-    == List.filled(strip_height, [hue.color_of(1.0, 0.0), black, hue.color_of(-1.0, 0.0)].list())
+  expect pixels(Plot { frame, scale: Scale.of([frame]), zoom: 2 }) == List.filled(
+    interpolation.strip_breadth,
+    [hue.color_of(1.0, 0.0), black, hue.color_of(-1.0, 0.0)].list(),
+  )
 }
 
 test "painting in bands gives the same rows as painting all at once" {
@@ -67,5 +69,14 @@ test "contours fall at even steps of the size, across rows and down columns" {
   frame = frame_of(columns, [(0, 0), (600, 800)])
   bare = Plot { frame, scale: Scale.of([frame]), zoom: 40 }
   (before, after) = (pixels(bare).flatten(), pixels(Plot { ..bare, contours: 3 }).flatten())
-  for at in 0..=40 { expect (before[at] != after[at]) == (at is 10 | 20 | 30) }
+  stride = if columns == 1 { bare.width() } else { 1 }
+  for at in 0..=40 {
+    expect (before[at * stride] != after[at * stride]) == (at is 10 | 20 | 30)
+  }
+}
+
+test "a single sample fills a square" {
+  frame = frame_of(1, [(0, 7)])
+  expect pixels(Plot { frame, scale: Scale.of([frame]), zoom: 3, contours: 4 })
+    == List.filled(512, List.filled(512, hue.color_of(0.0, 1.0)))
 }
