@@ -60,16 +60,26 @@ fn find_runs(data: [u8]) -> List<Run> {
 fn repeats_8_times(data: [u8], at: Int) -> Bool { data.load_le64(at) == data.load_le64(at - 1) }
 
 fn count_symbols(data: [u8], runs: [Run]) -> [Int; symbol_count] {
-  var counts = [0; symbol_count], at = 0
+  var counts = [0; symbol_count], tallies = [[0; 256]; 4], at = 0
   for run in runs {
-    for byte in data[at..run.start] { counts[byte] += 1 }
+    tally(data[at..run.start], edit tallies)
     counts[encode_length(run.length).symbol] += 1
     at = run.start + run.length
   }
 
-  for byte in data[at..] { counts[byte] += 1 }
+  tally(data[at..], edit tallies)
+  for byte in 0..256 { counts[byte] = tallies.sum(lane => lane[byte]) }
   counts[end_of_block] = 1
   counts
+}
+
+// Neighboring bytes are often equal. With a tally each, one count needn't wait for the last.
+fn tally(bytes: [u8], edit tallies: [[Int; 256]; 4]) {
+  for group in 0..bytes.size / 4 {
+    for lane in 0..4 { tallies[lane][bytes[4 * group + lane]] += 1 }
+  }
+
+  for byte in bytes.last_items(bytes.size % 4) { tallies[0][byte] += 1 }
 }
 
 data EncodedLength { symbol: Int, extra: Int, extra_bits: Int }

@@ -1,5 +1,6 @@
 // What the tests of several modules share.
 import random
+import ./hue
 import ./wave { Frame, Sample }
 
 // `value` takes a column and a row, and returns the real and imaginary parts there.
@@ -37,4 +38,11 @@ pub fn value_at(frame: Frame, x: F64, y: F64) -> (F64, F64) {
   }
 
   (re, im)
+}
+
+// The color of one value's phase, at full brightness.
+pub fn color_of(re: F32, im: F32) -> u32 {
+  var out = [u32(0)]
+  hue.paint([re], [im], edit out)
+  out[0]
 }

@@ -27,20 +27,29 @@ pub fn wheel_color(phase: F64) -> Color {
   rgb(color.red(), color.green(), color.blue())
 }
 
-// The color of a value's phase, at full brightness.
-pub inline fn color_of(re: F32, im: F32) -> Color { wheel[phase_step(re, im)] }
+// Gives each value the color of its phase, at full brightness.
+pub simd fn paint(re: [F32], im: [F32], edit out: [Color]) {
+  require re.size == out.size, im.size == out.size
 
-// The angle counterclockwise from the positive real axis. Zero has no angle, and gets step 0.
-inline fn phase_step(re: F32, im: F32) -> u32 {
-  claim result < steps_per_turn
+  // The lookups have passes of their own, or they'd keep the arithmetic from being vectorized.
+  for x in 0..out.size { out[x] = nearest_slope(re[x], im[x]) }
+  for x in 0..out.size { out[x] = arctangents[out[x]] }
+  for x in 0..out.size { out[x] = unfolded(out[x], re[x], im[x]) }
+  for x in 0..out.size { out[x] = wheel[out[x]] }
+}
 
+// Folds a value into the first octant, and returns its slope there. Zero gets a slope of 0.
+inline fn nearest_slope(re: F32, im: F32) -> u32 {
   is_steep = im.abs() > re.abs()
   rise = if is_steep { re.abs() } else { im.abs() }
   run = if is_steep { im.abs() } else { re.abs() }
   slope = rise / (run + F32.smallest_normal())
+  u32((slope * F32(slope_steps) + 0.5).to_int_clamped(0, slope_steps))
+}
 
-  in_octant = arctangents[(slope * F32(slope_steps) + 0.5).to_int_clamped(0, slope_steps)]
-  in_quadrant = if is_steep { steps_per_turn / 4 -% in_octant } else { in_octant }
+// Reflects an angle from the first octant back into the value's own.
+inline fn unfolded(angle: u32, re: F32, im: F32) -> u32 {
+  in_quadrant = if im.abs() > re.abs() { steps_per_turn / 4 -% angle } else { angle }
   in_half = if re < 0.0 { steps_per_turn / 2 -% in_quadrant } else { in_quadrant }
   (if im < 0.0 { steps_per_turn -% in_half } else { in_half }) % steps_per_turn
 }

@@ -1,4 +1,7 @@
 import ./band { channels }
+import ./helpers { color_of }
+
+fn phase_step(re: F32, im: F32) -> u32 { unfolded(arctangents[nearest_slope(re, im)], re, im) }
 
 test "the axes and diagonals get their exact steps" {
   directions = [(1, 0), (1, 1), (0, 1), (-1, 1), (-1, 0), (-1, -1), (0, -1), (1, -1)]

@@ -1,5 +1,4 @@
 // Paints a frame's values, with phase as hue and probability as brightness.
-import cpu/simd
 import ./band { Color, black, mix }
 import ./contour
 import ./hue
@@ -27,7 +26,8 @@ pub fn Plot.paint(self, top: Int, bottom: Int, put: fn(Int, [Color])) {
   var colors = List.filled(@width(), black)
   for y in first..end {
     interpolator.fill(min(y + 1, @height() - 1), edit below)
-    shade(row.re, row.im, row.sizes, edit colors)
+    hue.paint(row.re, row.im, edit colors)
+    shade(row.sizes, edit colors)
     contour.draw(above.sizes, row.sizes, below.sizes, @contours, edit colors)
     put(y, colors)
     swap(edit above, edit row)
@@ -37,9 +37,8 @@ pub fn Plot.paint(self, top: Int, bottom: Int, put: fn(Int, [Color])) {
 
 // A pixel's light is the square of its value, so scaling a color by the size makes its light
 // proportional to the probability.
-simd fn shade(re: [F32], im: [F32], sizes: [F32], edit colors: [Color]) {
-  require re.size == colors.size, im.size == colors.size, sizes.size == colors.size
+simd fn shade(sizes: [F32], edit colors: [Color]) {
+  require sizes.size == colors.size
 
-  simd.enable_gathers()
-  for x in 0..colors.size { colors[x] = mix(black, hue.color_of(re[x], im[x]), sizes[x]) }
+  for x in 0..colors.size { colors[x] = mix(black, colors[x], sizes[x]) }
 }

@@ -1,5 +1,5 @@
 import ./band { channels }
-import ./helpers { frame_of, random_frame, value_at }
+import ./helpers { color_of, frame_of, random_frame, value_at }
 
 fn pixels(plot: Plot) -> List<List<Color>> {
   var rows = List<List<Color>>()
@@ -39,7 +39,7 @@ test "there's no stripe where the phase wraps around" {
   // pass through every other hue.
   re = each(-1000, 1000)
   frame = frame_of(each(1, 2), [(re, 100), (re, -100)])
-  on_axis = channels(hue.color_of(F32(re), 0.0))
+  on_axis = channels(color_of(F32(re), 0.0))
   for color in pixels(Plot { frame, scale: Scale.of([frame]), zoom: 40 }).flatten() {
     for channel, value in channels(color) { expect (Int(value) - on_axis[channel]).abs() < 20 }
   }
@@ -49,7 +49,7 @@ test "a node between opposite values is black" {
   frame = frame_of(2, [(500, 0), (-500, 0)])
   expect pixels(Plot { frame, scale: Scale.of([frame]), zoom: 2 }) == List.filled(
     interpolation.strip_breadth,
-    [hue.color_of(1.0, 0.0), black, hue.color_of(-1.0, 0.0)].list(),
+    [color_of(1.0, 0.0), black, color_of(-1.0, 0.0)].list(),
   )
 }
 
@@ -78,5 +78,5 @@ test "contours fall at even steps of the size, across rows and down columns" {
 test "a single sample fills a square" {
   frame = frame_of(1, [(0, 7)])
   expect pixels(Plot { frame, scale: Scale.of([frame]), zoom: 3, contours: 4 })
-    == List.filled(512, List.filled(512, hue.color_of(0.0, 1.0)))
+    == List.filled(512, List.filled(512, color_of(0.0, 1.0)))
 }

@@ -1,7 +1,6 @@
 import ./band { Color, channels, white }
 import ./decoding { decode_png }
-import ./helpers { frame_by, random_frame }
-import ./hue
+import ./helpers { color_of, frame_by, random_frame }
 
 fn flat(re: Int) -> Frame { frame_by(2, 2, (_, _) => (re, 0)) }
 
@@ -16,7 +15,7 @@ test "a value has one color in every frame, whatever else that frame holds" {
   expect faint[margin] == bright[margin]
 
   // Only the peak of the whole series has full brightness.
-  full = hue.color_of(1.0, 0.0)
+  full = color_of(1.0, 0.0)
   expect bright[margin + 4] == full
   expect channels(faint[margin]).list() == channels(full).map(value => value.ceil_div(2))
 }

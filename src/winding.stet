@@ -12,11 +12,23 @@ pub fn turns(cell: Cell) -> Int? {
   claim (result is none) == has_zero_on_border(cell)
   claim if result is some(n) { 4 * n == quarter_turns_around(cell) }
 
+  if keeps_a_sign(cell) { return 0 }
+
   left = try crossings(cell.top_left, cell.bottom_left)
   bottom = try crossings(cell.bottom_left, cell.bottom_right)
   right = try crossings(cell.bottom_right, cell.top_right)
   top = try crossings(cell.top_right, cell.top_left)
   left + bottom + right + top
+}
+
+// Whether one of the parts has the same sign at all four corners. That settles nearly every cell.
+fn keeps_a_sign(cell: Cell) -> Bool {
+  [a, b, c, d] = cell.corners()
+  have_one_sign(a.re, b.re, c.re, d.re) or have_one_sign(a.im, b.im, c.im, d.im)
+}
+
+fn have_one_sign(a: i32, b: i32, c: i32, d: i32) -> Bool {
+  min(min(a, b), min(c, d)) > 0 or max(max(a, b), max(c, d)) < 0
 }
 
 // Returns 1 if the line between two values crosses the positive real axis upward, -1 if it crosses
