@@ -84,6 +84,15 @@ spec fn is_loud(sample: Sample, floor: Int) -> Bool {
   sample.re * sample.re + sample.im * sample.im > floor * floor
 }
 
+// The exception for rounded nodes never hides a plain vortex, with a corner inside each quadrant.
+// Two neighboring quadrants are enough.
+pub proof fn a_plain_vortex_is_not_a_node(cell: Cell) {
+  require cell.corners().any(corner => corner.re > 0 and corner.im > 0)
+  require cell.corners().any(corner => corner.re < 0 and corner.im > 0)
+
+  claim not is_rounded_node(cell)
+}
+
 // Where the interpolated value is zero, as a column and a row with fractions.
 pub fn Vortex.center(self, frame: Frame) -> (F64, F64) {
   require @column + 1 < frame.columns, @row + 1 < frame.rows

@@ -33,6 +33,10 @@ pub fn Cell.corners(self) -> [Sample; 4] { [@top_left, @top_right, @bottom_left,
 // A cell is named by the column and row of its top left corner.
 pub fn Frame.cell(self, column: Size, row: Size) -> Cell {
   require column + 1 < @columns, row + 1 < @rows
+  claim result.top_left == @samples[row * @columns + column]
+  claim result.top_right == @samples[row * @columns + column + 1]
+  claim result.bottom_left == @samples[(row + 1) * @columns + column]
+  claim result.bottom_right == @samples[(row + 1) * @columns + column + 1]
 
   top = @row(row)
   bottom = @row(row + 1)
