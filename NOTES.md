@@ -15,3 +15,4 @@
 
 ## Other rules
 - A cell that winds isn't marked if rounding to integers can explain it: each pair of its corners is within half a unit, in each part, of a line through zero. That's what the nodes of a stationary state look like.
+- A picture replaces any file of its name, whole or not at all. Nothing is ever removed, so if a longer run left more pictures in the folder, the command warns about them.

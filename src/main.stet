@@ -53,6 +53,12 @@ fn save_pictures(series: Series, count: Size, folder: Path) {
     io.save("{folder}/{name}", picture.png_file, durable: false)  // It can be painted again.
     Console.print("{name}: {summary(picture.vortices)}")
   }
+
+  // These would pass for part of this series, though they have another brightness scale.
+  next = picture_name(count, count)
+  if io.exists("{folder}/{next}") {
+    Log.line("wavecolor: warning: {next} and any after it are left from an earlier run")
+  }
 }
 
 fn run(options: Options) {

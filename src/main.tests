@@ -37,6 +37,18 @@ test "a file that can't be read or written is reported" with scenarios {
   })
 }
 
+test "pictures that a longer run left are kept, with a warning" with scenarios {
+  with_tool(() => {
+    for _ in 0..2 { expect run_command("in -o out --zoom 8").stderr == "" }
+    expect run_command("-o out", input: "1,1") == CommandResult {
+      stdout: "frame-0001.png: no vortices\n",
+      stderr: "wavecolor: warning: frame-0002.png and any after it are left from an earlier run\n",
+    }
+
+    expect read_file_bytes("out/frame-0002.png") is not none
+  })
+}
+
 test "a wrong option is refused" with scenarios {
   options = each("", "-o out --zoom 0", "-o out --zoom 1025", "-o out --floor=-1")
   with_tool(() => { expect run_command("in {options}").exit_code == 2 })
