@@ -41,8 +41,8 @@ fn summary(vortices: [Vortex]) -> Text {
   if vortices.is_empty() { return "no vortices" }
 
   clockwise = vortices.count(found => found.spin is :clockwise)
-  total = vortices.size.with_noun("vortex", "vortices")
-  "{total} ({vortices.size - clockwise} counterclockwise, {clockwise} clockwise)"
+  noun = if vortices.size == 1 { "vortex" } else { "vortices" }
+  "{vortices.size} {noun} ({vortices.size - clockwise} counterclockwise, {clockwise} clockwise)"
 }
 
 fn save_pictures(series: Series, count: Size, folder: Path) {

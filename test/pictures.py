@@ -1,0 +1,99 @@
+#!/usr/bin/env python3
+"""Reads the built program's pictures with zlib, and compares them with Python's own arithmetic."""
+import cmath
+import os
+import random
+import struct
+import subprocess
+import zlib
+
+MARGIN = 24
+
+
+def paint(frames, *options):
+    """Returns the lines that the program prints."""
+    with open("frames.txt", "w") as file:
+        for frame in frames:
+            for row in frame:
+                print(" ".join(f"{z.real:.0f},{z.imag:.0f}" for z in row), file=file)
+            print(file=file)
+    command = [os.environ["PROGRAM"], "-o", "pictures", *options, "frames.txt"]
+    return subprocess.run(command, check=True, capture_output=True, text=True).stdout.splitlines()
+
+
+def filtered_rows(number):
+    with open(f"pictures/frame-{number:04}.png", "rb") as file:
+        assert file.read(8) == b"\x89PNG\r\n\x1a\n"
+        chunks = {}
+        while head := file.read(8):
+            size, kind = struct.unpack(">I4s", head)
+            data = file.read(size)
+            assert file.read(4) == struct.pack(">I", zlib.crc32(kind + data))
+            chunks.setdefault(kind, []).append(data)
+    assert list(chunks) == [b"IHDR", b"gAMA", b"IDAT", b"IEND"]
+    width, height, *layout = struct.unpack(">II5B", chunks[b"IHDR"][0])
+    assert layout == [8, 2, 0, 0, 0]
+    data = zlib.decompress(b"".join(chunks[b"IDAT"]))
+    stride = 1 + 3 * width
+    assert len(data) == height * stride
+    return [data[at : at + stride] for at in range(0, len(data), stride)]
+
+
+def pixels(number):
+    lines = filtered_rows(number)
+    rows, above = [], [0] * (len(lines[0]) + 2)
+    for kind, *differences in lines:
+        assert kind in (1, 4)
+        row = [0, 0, 0]
+        for at, difference in enumerate(differences):
+            left, up, corner = row[at], above[at + 3], above[at]
+            predicted = left
+            if kind == 4 and up != corner:
+                predicted = min(left, up, corner, key=lambda n: abs(left + up - corner - n))
+            row.append((predicted + difference) % 256)
+        rows.append(list(zip(row[3::3], row[4::3], row[5::3])))
+        above = row
+    return rows
+
+
+def test_each_pixel_has_the_color_of_its_value_in_the_wheel():
+    # The peak size is 8400 and the wheel's radius is 84, so each of its pixels is 100 units.
+    frames = [[[-4000 + 2000j, -6000 - 2000j], [2000 + 4000j, 4000 - 2000j]], [[8400, 0], [0, 0]]]
+    paint(frames, "--zoom", "20", "--contours", "0", "--floor", "8400")
+    first, second = pixels(1), pixels(2)
+    legend_left = MARGIN + 21 + MARGIN
+    for y in range(MARGIN + 512):
+        assert first[y][legend_left:] == second[y][legend_left:]
+
+    (a, b), (c, d) = frames[0]
+    for y in range(21):
+        for x in range(21):
+            z = ((a * (20 - x) + b * x) * (20 - y) + (c * (20 - x) + d * x) * y) / 400 / 100
+            in_wheel = first[MARGIN + 124 - round(z.imag)][legend_left + 140 + round(z.real)]
+            in_plot = first[MARGIN + y][MARGIN + x]
+            # The nearest pixel of the wheel is up to 0.7 of a pixel from the value.
+            assert all(abs(p - q) <= 3 for p, q in zip(in_plot, in_wheel)), (x, y)
+
+
+def test_a_large_frame_of_noise():
+    rng = random.Random(1)
+    side = 1000
+
+    def part():
+        return rng.randrange(-(2**31), 2**31)
+
+    frame = [[complex(part(), part()) for _ in range(side)] for _ in range(side)]
+    counts = {-1: 0, 0: 0, 1: 0}
+    for top, bottom in zip(frame, frame[1:]):
+        for a, b, c, d in zip(bottom, bottom[1:], top[1:], top):
+            counts[round(sum(map(cmath.phase, (b / a, c / b, d / c, a / d))) / cmath.tau)] += 1
+
+    spins = f"{counts[1]} counterclockwise, {counts[-1]} clockwise"
+    expected = f"frame-0001.png: {counts[1] + counts[-1]} vortices ({spins})"
+    printed = paint([frame], "--floor", "0", "--zoom", "4")
+    assert printed == [expected], (printed, expected)
+    assert len(filtered_rows(1)) > 4 * side
+
+
+test_each_pixel_has_the_color_of_its_value_in_the_wheel()
+test_a_large_frame_of_noise()
