@@ -8,7 +8,9 @@ import ./deflate
 // PNG's own limit on a width or a height.
 pub type Side = Int where 1 <= it < 1 << 31
 
-const band_height = 48
+const max_band_height = 48
+const band_pixels = 1 << 24  // A very wide picture gets thinner bands, to save memory.
+const max_chunk_size = (1 << 31) - 1
 const bytes_per_pixel = 3
 
 const signature: [u8; 8] = [0x89, 'P', 'N', 'G', '\r', '\n', 0x1a, '\n']
@@ -22,6 +24,7 @@ const gamma: u32 = 50_000
 data Piece { compressed: List<u8>, checksum: Adler }
 
 pub fn encode(width: Side, height: Side, paint: pure fn(edit Band)) -> List<u8> {
+  band_height = (band_pixels / width).clamp(1, max_band_height)
   pieces = parallel.filled_by(height.ceil_div(band_height), index => {
     top = index * band_height
     var band = Band(width, top, min(top + band_height, height))
@@ -36,7 +39,7 @@ pub fn encode(width: Side, height: Side, paint: pure fn(edit Band)) -> List<u8> 
   put_chunk(edit file, "gAMA", gamma.be_bytes())
   put_chunk(edit file, "IDAT", zlib_header)
   for piece in pieces {
-    put_chunk(edit file, "IDAT", piece.compressed)
+    for data in piece.compressed.chunks(max_chunk_size) { put_chunk(edit file, "IDAT", data) }
     checksum = checksum.followed_by(piece.checksum)
   }
 

@@ -3,7 +3,7 @@ import ./decoding { decode_png }
 
 test "a picture reads back, whether it's flat, nearly flat or noise" {
   width = each(1, 37)
-  height = each(1, band_height, 2 * band_height + 1)
+  height = each(1, max_band_height, 2 * max_band_height + 1)
   mask = each(0, 0x03_03_03, 0xff_ff_ff)
 
   var rng = random.new(1)
