@@ -61,3 +61,29 @@ test "the interpolated value is zero at every center" {
     expect re.hypot(im) < 1e-9 * F64(limit)
   }
 }
+
+fn expect_center_at_zero(corners: [Sample]) {
+  frame = Frame { columns: 2, rows: 2, samples: corners }
+  for vortex in find_all(frame, 0) {
+    (x, y) = vortex.center(frame)
+    (re, im) = value_at(frame, x, y)
+    expect re.hypot(im) < 1e-6 * Scale.of([frame]).peak_size()
+  }
+}
+
+test "that holds for corners of very different sizes" (sizes: [u32; 8]) {
+  parts = sizes.map(size => i32(size / 2))
+  expect_center_at_zero([
+    Sample { re: -parts[0], im: parts[1] },
+    Sample { re: parts[2], im: parts[3] },
+    Sample { re: -parts[4], im: -parts[5] },
+    Sample { re: parts[6], im: -parts[7] },
+  ])
+}
+
+test "and for every cell with parts from -1 to 2, where the quadratic often degenerates" {
+  for digits in 0..1 << 16 {
+    parts = List.filled_by(8, at => i32(((digits >> (2 * at)) & 3) - 1))
+    expect_center_at_zero(parts.chunks(2).map(pair => Sample { re: pair[0], im: pair[1] }))
+  }
+}
