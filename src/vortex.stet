@@ -25,7 +25,17 @@ pub fn find_all(frame: Frame, floor: NoiseFloor) -> List<Vortex> {
 
   var found = List<Vortex>()
   for row in 0..frame.rows - 1 {
+    invariant every vortex: Vortex {
+      if vortex.row < row and is_vortex_of(frame, floor, vortex) { found.has(vortex) }
+    }
+
     for column in 0..frame.columns - 1 {
+      invariant every vortex: Vortex {
+        if comes_before(vortex, column, row) and is_vortex_of(frame, floor, vortex) {
+          found.has(vortex)
+        }
+      }
+
       if spin_of(frame.cell(column, row), floor) is some(spin) {
         found.push(Vortex { column, row, spin })
       }
@@ -33,6 +43,10 @@ pub fn find_all(frame: Frame, floor: NoiseFloor) -> List<Vortex> {
   }
 
   found
+}
+
+spec fn comes_before(vortex: Vortex, column: Int, row: Int) -> Bool {
+  vortex.row < row or (vortex.row == row and vortex.column < column)
 }
 
 spec fn is_vortex_of(frame: Frame, floor: NoiseFloor, vortex: Vortex) -> Bool {
