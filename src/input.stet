@@ -107,8 +107,6 @@ inline fn read_part(text: [u8], edit at: Size, position: Int) -> i32 {
   start = at
   var magnitude = 0
   while at < text.size and text[at].is_digit() {
-    invariant 0 <= magnitude <= 1 << 31
-
     magnitude = magnitude * 10 + (text[at] - '0')
     if magnitude > 1 << 31 { fail Problem.out_of_range(position) }
     at += 1

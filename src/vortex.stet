@@ -25,6 +25,7 @@ pub fn find_all(frame: Frame, floor: NoiseFloor) -> List<Vortex> {
 
   var found = List<Vortex>()
   for row in 0..frame.rows - 1 {
+    // No vortex has been missed in the cells so far.
     invariant every vortex: Vortex {
       if vortex.row < row and is_vortex_of(frame, floor, vortex) { found.has(vortex) }
     }
