@@ -1,5 +1,4 @@
 // Turns a value's angle into a color, through two small tables that are computed at build time.
-import arrays
 import colors
 import math { tau }
 import ./band { Color, rgb }
@@ -8,13 +7,13 @@ const steps_per_turn = 1024
 const slope_steps = 256
 
 // The angle, in steps, of each slope from 0 to 1. Symmetry gives the other seven octants.
-const arctangents: [u32; slope_steps + 1] = arrays.filled_by(slope => {
+const arctangents: List<u32> = List.filled_by(slope_steps + 1, slope => {
   turns = (F64(slope) / F64(slope_steps)).atan() / tau
   u32((turns * F64(steps_per_turn)).round().to_int() else panic("an angle is finite"))
 })
 
-const wheel: [Color; steps_per_turn] =
-  arrays.filled_by(step => { wheel_color(tau * F64(step) / F64(steps_per_turn)) })
+const wheel: List<Color> =
+  List.filled_by(steps_per_turn, step => { wheel_color(tau * F64(step) / F64(steps_per_turn)) })
 
 // Phase 0 is red, followed by yellow, green, cyan, blue and magenta. To the eye they're all equally
 // light, since a plain rainbow's bright yellow and cyan would pass for stripes of probability.
