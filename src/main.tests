@@ -62,5 +62,65 @@ test "--floor sets the noise floor" with scenarios {
   })
 }
 
+// Hydrogen's 3p state has a vortex at its center, and a ring-shaped node around that.
+const coarse_3p = """
+  220,-220 277,-357 262,-472 177,-530 60,-541 -60,-541 -177,-530 -262,-472 -277,-357 -220,-220
+  357,-277 393,-393 296,-414 138,-321 30,-212 -30,-212 -138,-321 -296,-414 -393,-393 -357,-277
+  472,-262 414,-296 152,-152 -92,154 -84,419 84,419 92,154 -152,-152 -414,-296 -472,-262
+  530,-177 321,-138 -154,92 -475,475 -261,784 261,784 475,475 154,92 -321,-138 -530,-177
+  541,-60 212,-30 -419,84 -784,261 -402,402 402,402 784,261 419,84 -212,-30 -541,-60
+  541,60 212,30 -419,-84 -784,-261 -402,-402 402,-402 784,-261 419,-84 -212,30 -541,60
+  530,177 321,138 -154,-92 -475,-475 -261,-784 261,-784 475,-475 154,-92 -321,138 -530,177
+  472,262 414,296 152,152 -92,-154 -84,-419 84,-419 92,-154 -152,152 -414,296 -472,262
+  357,277 393,393 296,414 138,321 30,212 -30,212 -138,321 -296,414 -393,393 -357,277
+  220,220 277,357 262,472 177,530 60,541 -60,541 -177,530 -262,472 -277,357 -220,220
+  """
+
+fn expect_summary(options: Str, frame: Str, expected: Str) {
+  expect run_command("-o out {options}", input: frame)
+    == CommandResult { stdout: "frame-0001.png: {expected}\n" }
+}
+
+test "a nodal line adds nothing to the count" with scenarios {
+  straight_node = "1000,0 866,500 500,866 0,1000\n-1000,30 -851,-526 -526,-851 30,-1000\n"
+  with_tool(() => {
+    expect_summary("", coarse_3p, "1 vortex (1 counterclockwise, 0 clockwise)")
+    expect_summary("", straight_node, "no vortices")
+  })
+}
+
+const one_of_each = "2 vortices (1 counterclockwise, 1 clockwise)"
+
+test "a side flips above 135 degrees, and not at exactly 135" with scenarios {
+  with_tool(() => {
+    expect_summary("", "-100,-100 100,0 -100,-100\n-100,0 -100,100 -100,0\n", one_of_each)
+    expect_summary("", "-100,-100 100,0 -100,-100\n-100,0 -100,99 -100,0\n", "no vortices")
+  })
+}
+
+test "a cell below the noise floor takes part in its chain" with scenarios {
+  with_tool(() => {
+    expect_summary("--floor 20", "-100,-100 100,0 -10,-10\n-100,0 -100,99 -10,0\n", "no vortices")
+  })
+}
+
+test "a zero sample links the cells around it" with scenarios {
+  top = "-100,100 20,100 100,100 20,100 -100,100\n"
+  with_tool(() => {
+    expect_summary("", "{top}-100,-100 20,-100 0,0 20,-100 -100,-100\n", "no vortices")
+    expect_summary("", "{top}-100,-100 20,-100 100,-100 20,-100 -100,-100\n", one_of_each)
+  })
+}
+
+test "a chain that winds one way keeps its marks, whatever other frames hold" with scenarios {
+  frames = "-100,100 20,100 100,100\n-100,-100 20,-100 100,-100\n\n"
+    + "70,-10 -80,20 -30,10\n-70,0 90,10 -70,-50\n"
+  with_tool(() => {
+    stdout = "frame-0001.png: 1 vortex (1 counterclockwise, 0 clockwise)\n"
+      + "frame-0002.png: 2 vortices (0 counterclockwise, 2 clockwise)\n"
+    expect run_command("-o out", input: frames) == CommandResult { stdout }
+  })
+}
+
 expect picture_name(0, 9999) == "frame-0001.png"
 expect picture_name(0, 10_000) == "frame-00001.png"

@@ -32,6 +32,30 @@ test "a stationary state's nodes aren't marked, whatever its phase" {
   expect find_all(frame, 0).is_empty()
 }
 
+// Rounds a wave function on 128 by 128 samples, from -extent to extent with y pointing up. `value`
+// takes x and y, and returns a signed size and a phase.
+fn sampled(extent: F64, value: fn(F64, F64) -> (F64, F64)) -> Frame {
+  frame_by(128, 128, (column, row) => {
+    (size, phase) = value(extent * (F64(column) / 63.5 - 1.0), extent * (1.0 - F64(row) / 63.5))
+    ((size * phase.cos()).round().to_int_clamped(), (size * phase.sin()).round().to_int_clamped())
+  })
+}
+
+test "hydrogen's 3p state has a vortex at its center, and none on its ring-shaped node" {
+  frame = sampled(25.0, (x, y) => {
+    r = x.hypot(y)
+    (7500.0 * r * (6.0 - r) * (-r / 3.0).exp(), y.atan2(x))
+  })
+
+  expect find_all(frame, default_floor(Scale.of([frame])))
+    == [Vortex { column: 63, row: 63, spin: :counterclockwise }]
+}
+
+test "straight nodes aren't marked, though the phase varies along them" {
+  frame = sampled(4.0, (x, y) => (30_000.0 * (2.0 * y).sin(), 3.0 * x))
+  expect find_all(frame, default_floor(Scale.of([frame]))).size == 0
+}
+
 test "a vortex is marked however small or flattened it is, if rounding can't explain it" {
   expect find_all(frame_of(2, [(0, 1), (1, 0), (-1, 0), (0, -1)]), 0).size == 1
   expect find_all(frame_of(2, [(-9000, 1), (9000, 1), (-9000, -1), (9000, -1)]), 0).size == 1
