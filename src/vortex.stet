@@ -1,6 +1,7 @@
 // Decides which cells get a vortex mark, and where in its cell each mark goes.
 must only panic explicitly
 
+import ./chain { Position }
 import ./scale { Scale }
 import ./wave { Cell, Frame, Sample }
 import ./winding
@@ -54,6 +55,7 @@ spec fn is_vortex_of(frame: Frame, floor: NoiseFloor, vortex: Vortex) -> Bool {
   vortex.column + 1 < frame.columns
     and vortex.row + 1 < frame.rows
     and spin_of(frame.cell(vortex.column, vortex.row), floor) == vortex.spin
+    and not chain.is_in_two_way_chain(frame, Position { column: vortex.column, row: vortex.row })
 }
 
 // Returns none if the cell isn't to be marked.

@@ -1,3 +1,5 @@
+import graph
+import random
 import ./helpers { frame_by, frame_of, random_frame, value_at }
 
 test "a vortex and an antivortex are each found in their own cell" {
@@ -54,6 +56,70 @@ test "hydrogen's 3p state has a vortex at its center, and none on its ring-shape
 test "straight nodes aren't marked, though the phase varies along them" {
   frame = sampled(4.0, (x, y) => (30_000.0 * (2.0 * y).sin(), 3.0 * x))
   expect find_all(frame, default_floor(Scale.of([frame]))).size == 0
+}
+
+fn flips_by_angles(a: Sample, b: Sample) -> Bool {
+  if [a, b].has(Sample { re: 0, im: 0 }) { return true }
+
+  apart = (F64(a.im).atan2(F64(a.re)) - F64(b.im).atan2(F64(b.re))).abs().to_degrees()
+  min(apart, 360.0 - apart) > 135.0 + 1e-12
+}
+
+// The plain version, which merges the cells on each side of every flip in the frame.
+fn plain_vortices(frame: Frame, floor: NoiseFloor) -> List<Vortex> {
+  width = frame.columns - 1
+  cells = List.filled_by(width * (frame.rows - 1), at => frame.cell(at % width, at / width))
+  var sets = graph.UnionFind()
+  for at, cell in cells {
+    if at % width > 0 and flips_by_angles(cell.top_left, cell.bottom_left) {
+      _ = sets.union(at, at - 1)
+    }
+
+    if at >= width and flips_by_angles(cell.top_left, cell.top_right) {
+      _ = sets.union(at, at - width)
+    }
+  }
+
+  var clockwise = Set<Int>(), counterclockwise = Set<Int>()
+  for at, cell in cells {
+    if winding.turns(cell) == -1 { clockwise.add(sets.find(at)) }
+    if winding.turns(cell) == 1 { counterclockwise.add(sets.find(at)) }
+  }
+
+  nodes = clockwise.intersection(counterclockwise)
+  var vortices = List<Vortex>()
+  for at, cell in cells {
+    if spin_of(cell, floor) is some(spin) and not nodes.has(sets.find(at)) {
+      vortices.push(Vortex { column: at % width, row: at / width, spin })
+    }
+  }
+
+  vortices
+}
+
+test "a mark is withheld exactly where its chain winds both ways" {
+  // Small parts give many zeros, rounded nodes and angles of exactly 135 degrees.
+  limit = each(1, 2, 5, 1000, 2_147_483_647)
+  (columns, rows) = each((2, 40), (40, 2), (5, 4), (23, 17))
+  floor = u32(each(0, limit / 2))
+  for seed in 0..10 {
+    frame = random_frame(columns, rows, limit, seed)
+    expect find_all(frame, floor) == plain_vortices(frame, floor)
+  }
+}
+
+test "a vortex inside a ring-shaped node is the only mark, wherever the ring is" {
+  var rng = random.new(u64(each(0..20)))
+  (center_x, center_y) = (rng.float(), rng.float())
+  (radius, stretch, phase) = (8.0 + 40.0 * rng.float(), 1.0 + rng.float(), 7.0 * rng.float())
+  (spin, turns) = each((Spin.counterclockwise, 1.0), (Spin.clockwise, -1.0))
+  frame = sampled(63.5, (x, y) => {
+    (across, up) = (x - 0.5 - center_x, stretch * (y - 0.5 - center_y))
+    r = across.hypot(up)
+    (1000.0 * r * (radius - r), turns * up.atan2(across) + phase)
+  })
+
+  expect find_all(frame, 0) == [Vortex { column: 64, row: 62, spin }]
 }
 
 test "a vortex is marked however small or flattened it is, if rounding can't explain it" {
