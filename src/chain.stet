@@ -3,18 +3,93 @@
 // all the cells that links connect. One that winds both ways is taken for a node.
 must only panic explicitly
 
+import bitset { BitSet }
 import ./wave { Frame, Sample }
 import ./winding
 
 // Names a cell, by its top left corner.
 pub data Position { column: Int, row: Int }
 
+// One frame's chains. Each is explored once, and only if one of its cells is asked about.
+// The sets hold cells, by `number_of`.
+pub type Chains { frame: read Frame, explored: BitSet, two_way: BitSet }
+
+pub fn Chains.new(frame: Frame) -> Chains {
+  Chains { frame, explored: BitSet(), two_way: BitSet() }
+}
+
+// Whether this cell's chain has one cell that winds clockwise and another counterclockwise.
+pub fn Chains.winds_both_ways(edit self, at: Position) -> Bool {
+  if not @explored.has(number_of(@frame, at)) {
+    cells = explore(@frame, at, edit @explored)
+    if any_winds(@frame, cells, 1) and any_winds(@frame, cells, -1) {
+      for cell in cells { @two_way.add(number_of(@frame, cell)) }
+    }
+  }
+
+  @two_way.has(number_of(@frame, at))
+}
+
+fn any_winds(frame: Frame, cells: [Position], turns: Int) -> Bool {
+  cells.any(at => winding.turns(frame.cell(at.column, at.row)) == turns)
+}
+
+// Returns the cells of a chain that hasn't been explored, and adds them to `explored`.
+fn explore(frame: Frame, start: Position, edit explored: BitSet) -> List<Position> {
+  explored.add(number_of(frame, start))
+  var cells: List<Position> = [start], done = 0
+  while done < cells.size {
+    for link in links_from(frame, cells[done]) {
+      if link is some(next) and explored.add(number_of(frame, next)) { cells.push(next) }
+    }
+
+    done += 1
+  }
+
+  cells
+}
+
+// For each of a cell's sides, the cell that it links to, if any.
+fn links_from(frame: Frame, at: Position) -> [Position?; 4] {
+  Position { column, row } = at
+  cell = frame.cell(column, row)
+  [
+    link_to(frame, column - 1, row, cell.top_left, cell.bottom_left),
+    link_to(frame, column + 1, row, cell.top_right, cell.bottom_right),
+    link_to(frame, column, row - 1, cell.top_left, cell.top_right),
+    link_to(frame, column, row + 1, cell.bottom_left, cell.bottom_right),
+  ]
+}
+
+fn link_to(frame: Frame, column: Int, row: Int, a: Sample, b: Sample) -> Position? {
+  next = Position { column, row }
+  if is_cell(frame, next) and flips(a, b) { next } else { none }
+}
+
+// Whether either end of a side is zero, or their phases are more than 135 degrees apart.
+fn flips(a: Sample, b: Sample) -> Bool {
+  claim result == is_flip(a, b)
+
+  dot = i128(Int(a.re) * b.re) + Int(a.im) * b.im
+  a.probability() == 0 or b.probability() == 0 or i128(a.cross(b)).abs() < -dot
+}
+
+fn is_cell(frame: Frame, at: Position) -> Bool {
+  0 <= at.column < frame.columns - 1 and 0 <= at.row < frame.rows - 1
+}
+
+fn number_of(frame: Frame, at: Position) -> Size { at.row * frame.columns + at.column }
+
+// The rest defines chains for the claims.
+
 pub spec fn is_in_two_way_chain(frame: Frame, at: Position) -> Bool {
   chain_winds(frame, at, 1) and chain_winds(frame, at, -1)
 }
 
 spec fn chain_winds(frame: Frame, at: Position, turns: Int) -> Bool {
-  any other: Position { are_chained(frame, at, other) and cell_winds(frame, other, turns) }
+  any other: Position {
+    are_chained(frame, at, other) and cell_winds(frame, other, turns)
+  }
 }
 
 spec fn cell_winds(frame: Frame, at: Position, turns: Int) -> Bool {
@@ -28,9 +103,10 @@ spec fn are_chained(frame: Frame, a: Position, b: Position) -> Bool {
 }
 
 spec fn are_within(frame: Frame, a: Position, b: Position, links: Int) -> Bool {
-  a == b or (links > 0 and any last: Position {
-    are_within(frame, a, last, links - 1) and are_linked(frame, last, b)
-  })
+  a == b
+    or (links > 0 and any last: Position {
+      are_within(frame, a, last, links - 1) and are_linked(frame, last, b)
+    })
 }
 
 spec fn are_linked(frame: Frame, a: Position, b: Position) -> Bool {
@@ -42,11 +118,9 @@ spec fn links_right_or_down(frame: Frame, a: Position, b: Position) -> Bool {
 
   cell = frame.cell(a.column, a.row)
   (b.column == a.column + 1 and b.row == a.row and is_flip(cell.top_right, cell.bottom_right))
-    or (b.column == a.column and b.row == a.row + 1 and is_flip(cell.bottom_left, cell.bottom_right))
-}
-
-spec fn is_cell(frame: Frame, at: Position) -> Bool {
-  0 <= at.column < frame.columns - 1 and 0 <= at.row < frame.rows - 1
+    or (b.column == a.column
+      and b.row == a.row + 1
+      and is_flip(cell.bottom_left, cell.bottom_right))
 }
 
 // An angle is over 135 degrees if its cosine is negative, with a square of over a half.

@@ -1,6 +1,7 @@
 // What the tests of several modules share.
 import random
 import ./hue
+import ./vortex { Vortex }
 import ./wave { Frame, Sample }
 
 // `value` takes a column and a row, and returns the real and imaginary parts there.
@@ -25,6 +26,19 @@ pub fn random_frame(columns: Size, rows: Size, limit: Int, seed: Int) -> Frame {
     rows,
     (_, _) => (rng.below(2 * limit + 1) - limit, rng.below(2 * limit + 1) - limit),
   )
+}
+
+// The marks that a frame's cells would get if each were a frame by itself, with no chain.
+pub fn vortices_of_each_cell(frame: Frame) -> List<Vortex> {
+  var vortices = List<Vortex>()
+  for row in 0..frame.rows - 1 {
+    for column in 0..frame.columns - 1 {
+      alone = Frame { columns: 2, rows: 2, samples: frame.cell(column, row).corners().list() }
+      for found in vortex.find_all(alone, 0) { vortices.push(Vortex { ..found, column, row }) }
+    }
+  }
+
+  vortices
 }
 
 // Plain bilinear interpolation: each sample counts by how near it is, out to a distance of 1.

@@ -1,6 +1,6 @@
 import ./band { Color, channels, white }
 import ./decoding { decode_png }
-import ./helpers { color_of, frame_by, random_frame }
+import ./helpers { color_of, frame_by, random_frame, vortices_of_each_cell }
 
 fn flat(re: Int) -> Frame { frame_by(2, 2, (_, _) => (re, 0)) }
 
@@ -50,7 +50,7 @@ test "a plus or a minus is drawn at the zero" {
 test "no mark is cut off where two bands meet" {
   frames = [random_frame(4, 12, 1000, 1)]
   series = Series(frames, Choices { zoom: each(1, 7) })
-  vortices = vortex.find_all(frames[0], 0)
+  vortices = vortices_of_each_cell(frames[0])
   expect vortices.size > 5
 
   var whole = Band(80, 0, 130)

@@ -1,7 +1,7 @@
 // Decides which cells get a vortex mark, and where in its cell each mark goes.
 must only panic explicitly
 
-import ./chain { Position }
+import ./chain { Chains, Position }
 import ./scale { Scale }
 import ./wave { Cell, Frame, Sample }
 import ./winding
@@ -24,7 +24,7 @@ pub fn find_all(frame: Frame, floor: NoiseFloor) -> List<Vortex> {
     if is_vortex_of(frame, floor, vortex) { result.has(vortex) }
   }
 
-  var found = List<Vortex>()
+  var found = List<Vortex>(), chains = Chains(frame)
   for row in 0..frame.rows - 1 {
     // No vortex has been missed in the cells so far.
     invariant every vortex: Vortex {
@@ -38,7 +38,8 @@ pub fn find_all(frame: Frame, floor: NoiseFloor) -> List<Vortex> {
         }
       }
 
-      if spin_of(frame.cell(column, row), floor) is some(spin) {
+      if spin_of(frame.cell(column, row), floor) is some(spin)
+          and not chains.winds_both_ways(Position { column, row }) {
         found.push(Vortex { column, row, spin })
       }
     }
@@ -58,7 +59,7 @@ spec fn is_vortex_of(frame: Frame, floor: NoiseFloor, vortex: Vortex) -> Bool {
     and not chain.is_in_two_way_chain(frame, Position { column: vortex.column, row: vortex.row })
 }
 
-// Returns none if the cell isn't to be marked.
+// Judges a cell by itself. Returns none if it isn't to be marked, whatever its chain.
 fn spin_of(cell: Cell, floor: NoiseFloor) -> Spin? {
   claim (result is not none)
     == (has_loud_corners(cell, floor)

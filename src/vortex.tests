@@ -1,6 +1,6 @@
 import graph
 import random
-import ./helpers { frame_by, frame_of, random_frame, value_at }
+import ./helpers { frame_by, frame_of, random_frame, value_at, vortices_of_each_cell }
 
 test "a vortex and an antivortex are each found in their own cell" {
   // This is (z - a) times the conjugate of (z - b), with y pointing up.
@@ -142,7 +142,7 @@ test "a center needn't be in the middle of its cell" {
 test "the interpolated value is zero at every center" {
   limit = each(5, 1000, 2_147_483_647)
   frame = random_frame(16, 16, limit, each(0..4))
-  vortices = find_all(frame, 0)
+  vortices = vortices_of_each_cell(frame)
   expect vortices.size > 20
   for vortex in vortices {
     (x, y) = vortex.center(frame)

@@ -6,6 +6,7 @@ import random
 import struct
 import subprocess
 import zlib
+from collections import Counter
 
 MARGIN = 24
 
@@ -75,6 +76,31 @@ def test_each_pixel_has_the_color_of_its_value_in_the_wheel():
             assert all(abs(p - q) <= 3 for p, q in zip(in_plot, in_wheel)), (x, y)
 
 
+def flips(a, b):
+    return abs(cmath.phase(a / b)) > 0.75 * cmath.pi
+
+
+def count_vortices(frame):
+    """Counts the marks by their turns, in a frame with no zeros and no rounded nodes."""
+    turns, links = {}, {}
+    for y, (top, bottom) in enumerate(zip(frame, frame[1:])):
+        for x, (a, b, c, d) in enumerate(zip(bottom, bottom[1:], top[1:], top)):
+            sides = {(x, y + 1): (b, a), (x + 1, y): (c, b), (x, y - 1): (d, c), (x - 1, y): (a, d)}
+            turns[x, y] = round(sum(cmath.phase(p / q) for p, q in sides.values()) / cmath.tau)
+            links[x, y] = [neighbor for neighbor, ends in sides.items() if flips(*ends)]
+
+    counts = Counter()
+    for start in links:
+        chain, pending = [], [start]
+        for cell in pending:
+            if cell in turns:
+                chain.append(turns.pop(cell))
+                pending += links[cell]
+        if not (1 in chain and -1 in chain):
+            counts.update(chain)
+    return counts
+
+
 def test_a_large_frame_of_noise():
     rng = random.Random(1)
     side = 1000
@@ -83,11 +109,7 @@ def test_a_large_frame_of_noise():
         return rng.randrange(-(2**31), 2**31)
 
     frame = [[complex(part(), part()) for _ in range(side)] for _ in range(side)]
-    counts = {-1: 0, 0: 0, 1: 0}
-    for top, bottom in zip(frame, frame[1:]):
-        for a, b, c, d in zip(bottom, bottom[1:], top[1:], top):
-            counts[round(sum(map(cmath.phase, (b / a, c / b, d / c, a / d))) / cmath.tau)] += 1
-
+    counts = count_vortices(frame)
     spins = f"{counts[1]} counterclockwise, {counts[-1]} clockwise"
     expected = f"frame-0001.png: {counts[1] + counts[-1]} vortices ({spins})"
     printed = paint([frame], "--floor", "0", "--zoom", "4")
@@ -95,5 +117,15 @@ def test_a_large_frame_of_noise():
     assert len(filtered_rows(1)) > 4 * side
 
 
+def test_a_chain_that_fills_a_large_frame():
+    # Only the zeros between them link the vortices in two opposite corners.
+    frame = [[0] * 1000 for _ in range(1000)]
+    frame[0][:2], frame[1][:2] = [-100 - 100j, 100], [-100, -100 + 99j]
+    assert paint([frame]) == ["frame-0001.png: 1 vortex (0 counterclockwise, 1 clockwise)"]
+    frame[-2][-2:], frame[-1][-2:] = [100, -100 - 100j], [-100 + 99j, -100]
+    assert paint([frame]) == ["frame-0001.png: no vortices"]
+
+
 test_each_pixel_has_the_color_of_its_value_in_the_wheel()
 test_a_large_frame_of_noise()
+test_a_chain_that_fills_a_large_frame()
