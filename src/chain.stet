@@ -3,6 +3,8 @@
 // all the cells that links connect. One that winds both ways is taken for a node.
 must only panic explicitly
 
+part chain_lemmas
+
 import bitset { BitSet }
 import ./wave { Frame, Sample }
 import ./winding
@@ -12,7 +14,12 @@ pub data Position { column: Int, row: Int }
 
 // One frame's chains. Each is explored once, and only if one of its cells is asked about.
 // The sets hold cells, by `number_of`.
-pub type Chains { frame: read Frame, explored: BitSet, two_way: BitSet }
+pub type Chains { pub readonly frame: read Frame, explored: BitSet, two_way: BitSet }
+  claim holds_whole_chains(@frame, @explored)
+  claim every at: Position {
+    holds(@frame, @two_way, at)
+      == (holds(@frame, @explored, at) and is_in_two_way_chain(@frame, at))
+  }
 
 pub fn Chains.new(frame: Frame) -> Chains {
   Chains { frame, explored: BitSet(), two_way: BitSet() }
@@ -20,29 +27,100 @@ pub fn Chains.new(frame: Frame) -> Chains {
 
 // Whether this cell's chain has one cell that winds clockwise and another counterclockwise.
 pub fn Chains.winds_both_ways(edit self, at: Position) -> Bool {
+  require is_cell(@frame, at)
+  claim result == is_in_two_way_chain(@frame, at)
+
   if not @explored.has(number_of(@frame, at)) {
     cells = explore(@frame, at, edit @explored)
+    proof a_chain_winds_as_its_cells_do(@frame, at, cells, 1)
+    proof a_chain_winds_as_its_cells_do(@frame, at, cells, -1)
     if any_winds(@frame, cells, 1) and any_winds(@frame, cells, -1) {
-      for cell in cells { @two_way.add(number_of(@frame, cell)) }
+      add_cells(@frame, cells, edit @two_way)
     }
   }
 
   @two_way.has(number_of(@frame, at))
 }
 
+fn add_cells(frame: Frame, cells: [Position], edit set: BitSet) {
+  proved require every at in cells { is_cell(frame, at) }
+  claim every at: Position {
+    holds(frame, set, at) == (holds(frame, old set, at) or cells.has(at))
+  }
+
+  for index, cell in cells {
+    invariant every at: Position {
+      holds(frame, set, at) == (holds(frame, old set, at) or cells[..index].has(at))
+    }
+
+    add_cell(frame, cell, edit set)
+  }
+}
+
 fn any_winds(frame: Frame, cells: [Position], turns: Int) -> Bool {
+  proved require every at in cells { is_cell(frame, at) }
+  claim result == any at in cells { cell_winds(frame, at, turns) }
+
   cells.any(at => winding.turns(frame.cell(at.column, at.row)) == turns)
 }
 
 // Returns the cells of a chain that hasn't been explored, and adds them to `explored`.
 fn explore(frame: Frame, start: Position, edit explored: BitSet) -> List<Position> {
-  explored.add(number_of(frame, start))
+  require is_cell(frame, start)
+  proved require holds_whole_chains(frame, explored), not holds(frame, explored, start)
+  claim is_chain_of(frame, start, result)
+  claim every at: Position {
+    holds(frame, explored, at) == (holds(frame, old explored, at) or result.has(at))
+  }
+
+  add_cell(frame, start, edit explored)
+  proof chained_to_itself(frame, start)
   var cells: List<Position> = [start], done = 0
   while done < cells.size {
-    for link in links_from(frame, cells[done]) {
-      if link is some(next) and explored.add(number_of(frame, next)) { cells.push(next) }
+    invariant 0 <= done <= cells.size and cells.has(start)
+    invariant every at in cells { is_cell(frame, at) and are_chained(frame, start, at) }
+    invariant every at: Position {
+      holds(frame, explored, at) == (holds(frame, old explored, at) or cells.has(at))
     }
 
+    invariant every at in cells { not holds(frame, old explored, at) }
+    invariant every index in 0..done { has_links_of(frame, cells, cells[index]) }
+
+    spec before = cells
+    current = cells[done]
+    prove not holds(frame, old explored, current)
+    links = links_from(frame, current)
+    prove every next: Position {
+      if are_linked(frame, current, next) { are_chained(frame, start, next) }
+    } by {
+      a_link_extends_a_chain(frame, start, current, next)
+    }
+
+    for side, link in links {
+      invariant every at: Position {
+        holds(frame, explored, at) == (holds(frame, old explored, at) or cells.has(at))
+      }
+
+      invariant every at in cells { is_cell(frame, at) and are_chained(frame, start, at) }
+      invariant every at in cells { not holds(frame, old explored, at) }
+      invariant before.is_prefix_of(cells)
+      invariant every at in before { cells.has(at) }
+      invariant every index in 0..side {
+        if links[index] is some(next) { holds(frame, explored, next) }
+      }
+
+      if link is some(next) and add_cell(frame, next, edit explored) { cells.push(next) }
+    }
+
+    prove every next: Position {
+      if are_linked(frame, current, next) { cells.has(next) }
+    } by {
+      prove not holds(frame, old explored, next)
+      prove links.has(next)
+      prove holds(frame, explored, next)
+    }
+
+    prove has_links_of(frame, cells, cells[done])
     done += 1
   }
 
@@ -51,6 +129,9 @@ fn explore(frame: Frame, start: Position, edit explored: BitSet) -> List<Positio
 
 // For each of a cell's sides, the cell that it links to, if any.
 fn links_from(frame: Frame, at: Position) -> [Position?; 4] {
+  require is_cell(frame, at)
+  claim every next: Position { result.has(next) == are_linked(frame, at, next) }
+
   Position { column, row } = at
   cell = frame.cell(column, row)
   [
@@ -71,14 +152,32 @@ fn flips(a: Sample, b: Sample) -> Bool {
   claim result == is_flip(a, b)
 
   dot = i128(Int(a.re) * b.re) + Int(a.im) * b.im
-  a.probability() == 0 or b.probability() == 0 or i128(a.cross(b)).abs() < -dot
+  cross = i128(a.cross(b))
+  prove dot * dot + cross * cross == (a.re * a.re + a.im * a.im) * (b.re * b.re + b.im * b.im)
+  proof squares_keep_their_order(cross.abs(), -dot)
+  a.probability() == 0 or b.probability() == 0 or cross.abs() < -dot
 }
 
 fn is_cell(frame: Frame, at: Position) -> Bool {
   0 <= at.column < frame.columns - 1 and 0 <= at.row < frame.rows - 1
 }
 
-fn number_of(frame: Frame, at: Position) -> Size { at.row * frame.columns + at.column }
+fn number_of(frame: Frame, at: Position) -> Size {
+  require is_cell(frame, at)
+
+  at.row * frame.columns + at.column
+}
+
+// Returns true if the cell wasn't in the set.
+fn add_cell(frame: Frame, cell: Position, edit set: BitSet) -> ignorable Bool {
+  require is_cell(frame, cell)
+  claim result == not holds(frame, old set, cell)
+  claim every at: Position {
+    holds(frame, set, at) == (holds(frame, old set, at) or at == cell)
+  }
+
+  set.add(number_of(frame, cell))
+}
 
 // The rest defines chains for the claims.
 
@@ -99,6 +198,7 @@ spec fn cell_winds(frame: Frame, at: Position, turns: Int) -> Bool {
 spec data Links { count: Int }
 
 spec fn are_chained(frame: Frame, a: Position, b: Position) -> Bool {
+  opaque
   any links: Links { are_within(frame, a, b, links.count) }
 }
 
@@ -110,6 +210,7 @@ spec fn are_within(frame: Frame, a: Position, b: Position, links: Int) -> Bool {
 }
 
 spec fn are_linked(frame: Frame, a: Position, b: Position) -> Bool {
+  opaque
   links_right_or_down(frame, a, b) or links_right_or_down(frame, b, a)
 }
 
@@ -125,8 +226,32 @@ spec fn links_right_or_down(frame: Frame, a: Position, b: Position) -> Bool {
 
 // An angle is over 135 degrees if its cosine is negative, with a square of over a half.
 spec fn is_flip(a: Sample, b: Sample) -> Bool {
+  opaque
   dot = a.re * b.re + a.im * b.im
   (a.re == 0 and a.im == 0)
     or (b.re == 0 and b.im == 0)
     or (dot < 0 and 2 * dot * dot > (a.re * a.re + a.im * a.im) * (b.re * b.re + b.im * b.im))
+}
+
+spec fn is_chain_of(frame: Frame, start: Position, cells: [Position]) -> Bool {
+  cells.has(start) and every at in cells {
+    is_cell(frame, at) and are_chained(frame, start, at) and has_links_of(frame, cells, at)
+  }
+}
+
+spec fn has_links_of(frame: Frame, cells: [Position], at: Position) -> Bool {
+  every next: Position {
+    if are_linked(frame, at, next) { cells.has(next) }
+  }
+}
+
+spec fn holds(frame: Frame, set: BitSet, at: Position) -> Bool {
+  opaque
+  is_cell(frame, at) and set.has(number_of(frame, at))
+}
+
+spec fn holds_whole_chains(frame: Frame, set: BitSet) -> Bool {
+  every a: Position, b: Position {
+    if are_linked(frame, a, b) { holds(frame, set, a) == holds(frame, set, b) }
+  }
 }

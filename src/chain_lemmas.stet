@@ -1,0 +1,115 @@
+// Why exploring from any cell of a chain gives the answer for all of its cells.
+part of chain
+
+proof fn chained_to_itself(frame: Frame, a: Position) {
+  claim are_chained(frame, a, a)
+
+  chained_within(frame, a, a, Links { count: 0 })
+}
+
+proof fn chained_within(frame: Frame, a: Position, b: Position, links: Links) {
+  require are_within(frame, a, b, links.count)
+  claim are_chained(frame, a, b)
+}
+
+proof fn a_link_extends_a_chain(frame: Frame, a: Position, b: Position, c: Position) {
+  require are_chained(frame, a, b), are_linked(frame, b, c)
+  claim are_chained(frame, a, c)
+
+  prove every links: Links {
+    if are_within(frame, a, b, links.count) { are_chained(frame, a, c) }
+  } by {
+    chained_within(frame, a, c, Links { count: max(links.count, 0) + 1 })
+  }
+}
+
+proof fn a_chain_winds_as_its_cells_do(
+  frame: Frame,
+  start: Position,
+  cells: [Position],
+  turns: Int,
+) {
+  require is_chain_of(frame, start, cells)
+  claim every at in cells {
+    chain_winds(frame, at, turns) == any other in cells { cell_winds(frame, other, turns) }
+  }
+
+  prove every at in cells {
+    every other: Position { are_chained(frame, at, other) == cells.has(other) }
+  } by {
+    any_cell_has_the_same_chain(frame, start, cells, at, other)
+  }
+}
+
+proof fn any_cell_has_the_same_chain(
+  frame: Frame,
+  start: Position,
+  cells: [Position],
+  a: Position,
+  b: Position,
+) {
+  require is_chain_of(frame, start, cells), cells.has(a)
+  claim are_chained(frame, a, b) == cells.has(b)
+
+  prove every links: Links {
+    if are_within(frame, a, b, links.count) { cells.has(b) }
+  } by {
+    links_stay_inside(frame, cells, a, b, links.count)
+  }
+
+  if cells.has(b) {
+    prove every links: Links {
+      if are_within(frame, start, a, links.count) { are_chained(frame, a, b) }
+    } by {
+      the_start_can_move(frame, start, a, b, links.count)
+    }
+  }
+}
+
+proof fn links_stay_inside(frame: Frame, cells: [Position], a: Position, b: Position, links: Int) {
+  require every at in cells { has_links_of(frame, cells, at) }
+  require cells.has(a), are_within(frame, a, b, links)
+  claim cells.has(b)
+
+  prove every last: Position {
+    if links > 0 and are_within(frame, a, last, links - 1) { cells.has(last) }
+  } by {
+    links_stay_inside(frame, cells, a, last, links - 1)
+  }
+}
+
+proof fn a_link_can_come_first(frame: Frame, a: Position, b: Position, c: Position, links: Int) {
+  require are_linked(frame, a, b), are_within(frame, b, c, links)
+  claim are_within(frame, a, c, max(links, 0) + 1)
+
+  prove are_within(frame, a, a, max(links, 0))
+  prove every last: Position {
+    if links > 0 and are_within(frame, b, last, links - 1) { are_within(frame, a, last, links) }
+  } by {
+    a_link_can_come_first(frame, a, b, last, links - 1)
+  }
+}
+
+proof fn the_start_can_move(frame: Frame, start: Position, a: Position, b: Position, links: Int) {
+  require are_within(frame, start, a, links), are_chained(frame, start, b)
+  claim are_chained(frame, a, b)
+
+  prove every last: Position {
+    if links > 0 and are_within(frame, start, last, links - 1) and are_linked(frame, last, a) {
+      are_chained(frame, a, b)
+    }
+  } by {
+    the_start_can_move(frame, start, last, b, links - 1)
+    prove every rest: Links {
+      if are_within(frame, last, b, rest.count) { are_chained(frame, a, b) }
+    } by {
+      a_link_can_come_first(frame, a, last, b, rest.count)
+      chained_within(frame, a, b, Links { count: max(rest.count, 0) + 1 })
+    }
+  }
+}
+
+proof fn squares_keep_their_order(a: Int, b: Int) {
+  require a >= 0
+  claim (a < b) == (b > 0 and a * a < b * b)
+}
