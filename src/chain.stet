@@ -48,13 +48,7 @@ fn add_cells(frame: Frame, cells: [Position], edit set: BitSet) {
     holds(frame, set, at) == (holds(frame, old set, at) or cells.has(at))
   }
 
-  for index, cell in cells {
-    invariant every at: Position {
-      holds(frame, set, at) == (holds(frame, old set, at) or cells[..index].has(at))
-    }
-
-    add_cell(frame, cell, edit set)
-  }
+  for cell in cells { add_cell(frame, cell, edit set) }
 }
 
 fn any_winds(frame: Frame, cells: [Position], turns: Int) -> Bool {
@@ -74,21 +68,13 @@ fn explore(frame: Frame, start: Position, edit explored: BitSet) -> List<Positio
   }
 
   add_cell(frame, start, edit explored)
-  proof chained_to_itself(frame, start)
   var cells: List<Position> = [start], done = 0
   while done < cells.size {
-    invariant 0 <= done <= cells.size and cells.has(start)
     invariant every at in cells { is_cell(frame, at) and are_chained(frame, start, at) }
-    invariant every at: Position {
-      holds(frame, explored, at) == (holds(frame, old explored, at) or cells.has(at))
-    }
-
     invariant every at in cells { not holds(frame, old explored, at) }
     invariant every index in 0..done { has_links_of(frame, cells, cells[index]) }
 
-    spec before = cells
     current = cells[done]
-    prove not holds(frame, old explored, current)
     links = links_from(frame, current)
     prove every next: Position {
       if are_linked(frame, current, next) { are_chained(frame, start, next) }
@@ -102,9 +88,6 @@ fn explore(frame: Frame, start: Position, edit explored: BitSet) -> List<Positio
       }
 
       invariant every at in cells { is_cell(frame, at) and are_chained(frame, start, at) }
-      invariant every at in cells { not holds(frame, old explored, at) }
-      invariant before.is_prefix_of(cells)
-      invariant every at in before { cells.has(at) }
       invariant every index in 0..side {
         if links[index] is some(next) { holds(frame, explored, next) }
       }
@@ -112,15 +95,6 @@ fn explore(frame: Frame, start: Position, edit explored: BitSet) -> List<Positio
       if link is some(next) and add_cell(frame, next, edit explored) { cells.push(next) }
     }
 
-    prove every next: Position {
-      if are_linked(frame, current, next) { cells.has(next) }
-    } by {
-      prove not holds(frame, old explored, next)
-      prove links.has(next)
-      prove holds(frame, explored, next)
-    }
-
-    prove has_links_of(frame, cells, cells[done])
     done += 1
   }
 
@@ -147,13 +121,13 @@ fn link_to(frame: Frame, column: Int, row: Int, a: Sample, b: Sample) -> Positio
   if is_cell(frame, next) and flips(a, b) { next } else { none }
 }
 
-// Whether either end of a side is zero, or their phases are more than 135 degrees apart.
+// Whether either end of a side is zero, or their phases are more than 135 degrees apart. At
+// exactly 135, the dot product is negative and as large as the cross product.
 fn flips(a: Sample, b: Sample) -> Bool {
   claim result == is_flip(a, b)
 
   dot = i128(Int(a.re) * b.re) + Int(a.im) * b.im
   cross = i128(a.cross(b))
-  prove dot * dot + cross * cross == (a.re * a.re + a.im * a.im) * (b.re * b.re + b.im * b.im)
   proof squares_keep_their_order(cross.abs(), -dot)
   a.probability() == 0 or b.probability() == 0 or cross.abs() < -dot
 }
@@ -195,13 +169,14 @@ spec fn cell_winds(frame: Frame, at: Position, turns: Int) -> Bool {
   is_cell(frame, at) and winding.turns(frame.cell(at.column, at.row)) == turns
 }
 
-spec data Links { count: Int }
+spec data Links { count: Int }  // Unlike a plain Int, this count has no limit.
 
 spec fn are_chained(frame: Frame, a: Position, b: Position) -> Bool {
   opaque
   any links: Links { are_within(frame, a, b, links.count) }
 }
 
+// Whether at most this many links lead from one cell to the other.
 spec fn are_within(frame: Frame, a: Position, b: Position, links: Int) -> Bool {
   a == b
     or (links > 0 and any last: Position {

@@ -1,12 +1,6 @@
 // Why exploring from any cell of a chain gives the answer for all of its cells.
 part of chain
 
-proof fn chained_to_itself(frame: Frame, a: Position) {
-  claim are_chained(frame, a, a)
-
-  chained_within(frame, a, a, Links { count: 0 })
-}
-
 proof fn chained_within(frame: Frame, a: Position, b: Position, links: Links) {
   require are_within(frame, a, b, links.count)
   claim are_chained(frame, a, b)
@@ -82,7 +76,6 @@ proof fn a_link_can_come_first(frame: Frame, a: Position, b: Position, c: Positi
   require are_linked(frame, a, b), are_within(frame, b, c, links)
   claim are_within(frame, a, c, max(links, 0) + 1)
 
-  prove are_within(frame, a, a, max(links, 0))
   prove every last: Position {
     if links > 0 and are_within(frame, b, last, links - 1) { are_within(frame, a, last, links) }
   } by {
@@ -104,7 +97,6 @@ proof fn the_start_can_move(frame: Frame, start: Position, a: Position, b: Posit
       if are_within(frame, last, b, rest.count) { are_chained(frame, a, b) }
     } by {
       a_link_can_come_first(frame, a, last, b, rest.count)
-      chained_within(frame, a, b, Links { count: max(rest.count, 0) + 1 })
     }
   }
 }
