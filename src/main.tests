@@ -1,5 +1,8 @@
 // These tests run the real main on a simulated machine.
 import server/scenarios { CommandResult, read_file_bytes, run_command }
+import ./band { Color, white }
+import ./decoding { decode_png }
+import ./helpers { random_frame, vortices_of_each_cell }
 
 // A vortex, and then a flat frame.
 const two_frames = "-90,90 90,90\n-90,-90 90,-90\n\n40,0 40,0\n40,0 40,0\n"
@@ -119,6 +122,33 @@ test "a chain that winds one way keeps its marks, whatever other frames hold" wi
     stdout = "frame-0001.png: 1 vortex (1 counterclockwise, 0 clockwise)\n"
       + "frame-0002.png: 2 vortices (0 counterclockwise, 2 clockwise)\n"
     expect run_command("-o out", input: frames) == CommandResult { stdout }
+  })
+}
+
+// The sign of the mark whose center is at this pixel, if there is one.
+fn mark_at(rows: [List<Color>], x: Int, y: Int) -> vortex.Spin? {
+  bar_and_ring = [(0, 0), (-3, 0), (3, 0), (-7, 0), (7, 0), (0, -7), (0, 7)]
+  if bar_and_ring.any(((right, down)) => rows[y + down][x + right] != white) { return none }
+  if rows[y - 3][x] == white { :counterclockwise } else { :clockwise }
+}
+
+test "the printed counts are those of the marks in the picture" with scenarios {
+  frame = random_frame(9, 9, 1000, each(0..3))
+  input = frame.samples.chunks(9).map(row => row.map(z => "{z.re},{z.im}").join(" ")).join("\n")
+  with_tool(() => {
+    printed = run_command("-o out --zoom 64", input: input).stdout
+    rows = decode_png(read_file_bytes("out/frame-0001.png") else panic("no picture was saved"))
+    var marks = List<vortex.Spin>()
+    for y in 24..=24 + 8 * 64 {
+      for x in 24..=24 + 8 * 64 {
+        if mark_at(rows, x, y) is some(spin) { marks.push(spin) }
+      }
+    }
+
+    minuses = marks.count(spin => spin is :clockwise)
+    spins = "{marks.size - minuses} counterclockwise, {minuses} clockwise"
+    expect printed == "frame-0001.png: {marks.size.with_noun("vortex", "vortices")} ({spins})\n"
+    expect marks.size < vortices_of_each_cell(frame).size
   })
 }
 
