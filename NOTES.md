@@ -1,8 +1,7 @@
 # Notes
 
 ## Open questions
-- SPEC.md gives no input format. This program reads text, as README.md describes, with 32-bit parts and one grid size for all frames. Does the course already have a format?
-- A zero that falls exactly on a sample isn't marked, because that corner isn't above any noise floor. Nor is one exactly on a cell's side, where the phase jumps by half a turn and the cell has no whole-number winding. So a symmetric vortex at the center of a grid with an odd number of rows or columns gets no mark. Should a larger loop be tried there?
+None.
 
 ## Rules that always hold
 1. The hue that I see is the angle of the interpolated value, so there's no false stripe where the phase wraps around.
@@ -12,6 +11,9 @@
 5. Every picture has the same legend, and a color in its wheel means what it means in the plot.
 6. A contour is drawn only where the size crosses that contour's level.
 7. If my input has a mistake, I'm told which line, and no picture is written.
+8. No mark stands in a chain that winds both ways. README.md says what a chain is.
+9. Every other cell that winds is marked, if its corners are above the noise floor and rounding can't explain it.
+10. The printed counts are those of the marks in the picture.
 
 ## Other rules
 - A cell that winds isn't marked if rounding to integers can explain it: each pair of its corners is within half a unit, in each part, of a line through zero. That's what the nodes of a stationary state look like.

@@ -35,14 +35,25 @@ Multiply floating-point values by one large number for all frames, such as 30000
 - **⊕** marks a zero around which the phase rises counterclockwise, and **⊖** clockwise. A zero exactly on a sample or on a cell's side gets no mark, so center a symmetric state on a grid with even sides.
 - **The wheel** is the complex plane out to the peak size, with the same colors and contours.
 
+## Nodal lines
+Samples can't always tell a nodal line from a string of close vortices, so one rule decides:
+- A cell's side *flips* if either end is `0,0`, or the phases at its ends differ by more than 135 degrees, the shorter way.
+- Two cells of a frame that share a flipping side are linked. A *chain* is all the cells that links connect, whether they wind or not.
+- If a chain has a cell that winds clockwise and another that winds counterclockwise, none of its cells is marked or counted. A cell takes part even if the noise floor or rounding leaves it unmarked.
+
+The limit is that real, opposite vortices in one chain go unmarked. A finer grid may separate them.
+
 ## What's proved
 - A cell is listed as a vortex only if the phase makes exactly one turn around it, in the direction given, and all four corners are above the noise floor. Values that only cross the real axis on one side of zero, or that are all real, never count as a turn.
-- Every such cell is listed, unless it's taken for the rounded node of a stationary state (see NOTES.md). One with a corner inside each quadrant never is. That nodes are recognized is only tested.
+- No cell is listed whose chain winds both ways.
+- Every other cell with such a turn and such corners is listed, unless it's taken for the rounded node of a stationary state (see NOTES.md). One with a corner inside each quadrant is never taken for that.
 - A run's scale comes from all its frames: its peak is the greatest probability of any sample, or 1 if all are zero. That the pixels follow it is only tested.
 - No picture is saved until reading the input has finished without an error.
 
 ## What's only tested
 - Interpolation, hue, brightness and contours are compared with plain versions, and there's a test for a false stripe where the phase wraps.
+- The rules for chains and for rounding clear the marks from real nodes, both straight and ring-shaped.
+- The printed counts are those of the marks in the picture.
 - Marks are drawn at the interpolated zero, a value has one color in every frame and in the wheel, and each picture has the same legend.
 - The input is read correctly, and each kind of mistake is reported with its line.
 - The PNG files are read back by a separate decoder, and by Python's zlib.
@@ -50,4 +61,4 @@ Multiply floating-point values by one large number for all frames, such as 30000
 Indexes and sums in the painting and compressing code are checked at run time where they aren't proved.
 
 ## Speed
-On four cores, 500 frames of 256 by 256 samples (356 MB of text) take about 3 seconds and 270 MB of memory. Every frame is held, at 8 bytes a sample, because the scale isn't known until the last has been read.
+On four cores, 500 frames of 256 by 256 samples (356 MB of text) take about 3 seconds and 270 MB of memory. Every frame is held, at 8 bytes a sample, because the scale isn't known until the last has been read. A chain takes another 16 bytes a cell while it's explored.
