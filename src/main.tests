@@ -3,6 +3,7 @@ import server/scenarios { CommandResult, read_file_bytes, run_command }
 import ./band { Color, white }
 import ./decoding { decode_png }
 import ./helpers { random_frame, vortices_of_each_cell }
+import ./lettering { read_label }
 
 // A vortex, and then a flat frame.
 const two_frames = "-90,90 90,90\n-90,-90 90,-90\n\n40,0 40,0\n40,0 40,0\n"
@@ -13,6 +14,11 @@ fn with_tool(scene: fn()) {
 
 fn refusal(exit_code: u8, message: Str) -> CommandResult {
   CommandResult { exit_code, stderr: "wavecolor: {message}\n" }
+}
+
+fn saved_pixels(number: Int) -> List<List<Color>> {
+  file = read_file_bytes("out/frame-{number.zero_pad(4)}.png") else panic("no picture was saved")
+  decode_png(file)
 }
 
 test "each frame of a file or of standard input gets a picture" with scenarios {
@@ -62,6 +68,63 @@ test "--floor sets the noise floor" with scenarios {
     // The vortex's corners have a size of 127.3.
     expect run_command("in -o out --zoom 8 --floor 127").stdout.contains("1 vortex")
     expect run_command("in -o out --zoom 8 --floor 128").stdout.count("no vortices") == 2
+  })
+}
+
+// Its corners have a size of exactly 5.
+const faint_vortex = "-3,4 3,4\n-3,-4 3,-4\n"
+
+test "the default noise floor is a thousandth of the peak size of all the frames" with scenarios {
+  (options, peak, is_marked) =
+    each(("", "0,4999", true), ("", "3000,-4000", false), ("--floor 0", "3000,-4000", true))
+
+  faint_index = each(0..3)
+  var frames: List<Text> = ["0,0 0,0\n0,0 0,0\n", "0,0 0,0\n0,0 {peak}\n"]
+  frames.insert(faint_index, faint_vortex)
+  with_tool(() => {
+    printed = run_command("-o out --zoom 32 {options}", input: frames.join("\n")).stdout
+    counts = if is_marked { "1 vortex (1 counterclockwise, 0 clockwise)" } else { "no vortices" }
+    expect printed.lines()[faint_index] == "frame-000{faint_index + 1}.png: {counts}"
+    expect (mark_at(saved_pixels(faint_index + 1), 24 + 16, 24 + 16) is not none) == is_marked
+  })
+}
+
+// The peak size, the contour step and the noise floor. Each ends at the picture's right margin.
+fn legend_numbers(rows: [List<Color>]) -> List<Text> {
+  left = rows[0].size - 24 + 2 - 11 * 12
+  [338, 362, 496].map(top => "{read_label(rows, left, 24 + top, 11).trim()}")
+}
+
+test "every legend gives the run's peak size, contour step and noise floor" with scenarios {
+  (options, peak, size, step, floor) = each(
+    ("", "18000,-24000", "30000", "6000", "30"),
+    ("--contours 2 --floor 789", "10,10", "14.142", "4.714", "789"),
+    ("--contours 0", "0,-5999", "5999", "", "5"),
+    ("--contours 255", "-2147483648,-2147483648", "3037000500", "11863283", "3037000"),
+    ("--floor 4294967295", "0,0", "1", "0.2", "4294967295"),
+  )
+
+  with_tool(() => {
+    expect run_command("-o out --zoom 1 {options}", input: "0,0 0,0\n\n0,0 {peak}").exit_code == 0
+    for number in 1..=2 {
+      rows = saved_pixels(number)
+      expect legend_numbers(rows) == [size, step, floor]
+      expect read_label(rows, 24, rows.size - 24 - 14, 12) == "????? {number} ?? 2"  // FRAME 1 OF 2
+    }
+  })
+}
+
+test "the plot's contours are at multiples of the legend's step, in every frame" with scenarios {
+  // In the first frame the size rises by 10 a pixel, to half of the peak.
+  (options, step, lines) = each(("", "240", [24, 48].list()), ("--contours 5", "200", [20, 40, 60]))
+  input = "0,0 600,0\n\n0,0 0,1200\n"
+  with_tool(() => {
+    expect run_command("-o out --zoom 60 --contours 0", input: input).exit_code == 0
+    bare = saved_pixels(1)[24]
+    expect run_command("-o out --zoom 60 {options}", input: input).exit_code == 0
+    rows = saved_pixels(1)
+    expect legend_numbers(rows)[1] == step
+    expect List.filled_by(61, x => x).filter(x => rows[24][24 + x] != bare[24 + x]) == lines
   })
 }
 
@@ -137,7 +200,7 @@ test "the printed counts are those of the marks in the picture" with scenarios {
   input = frame.samples.chunks(9).map(row => row.map(z => "{z.re},{z.im}").join(" ")).join("\n")
   with_tool(() => {
     printed = run_command("-o out --zoom 64", input: input).stdout
-    rows = decode_png(read_file_bytes("out/frame-0001.png") else panic("no picture was saved"))
+    rows = saved_pixels(1)
     var marks = List<vortex.Spin>()
     for y in 24..=24 + 8 * 64 {
       for x in 24..=24 + 8 * 64 {
