@@ -15,7 +15,11 @@ pub type Spin = counterclockwise | clockwise
 pub data Vortex { column: Size, row: Size, spin: Spin }
 
 // A thousandth of the peak size, rounded down. Anything that small is painted black.
-pub fn default_floor(scale: Scale) -> NoiseFloor { u32(scale.peak.isqrt() / 1000) }
+pub fn default_floor(scale: Scale) -> NoiseFloor {
+  claim 1_000_000 * result * result <= scale.peak < 1_000_000 * (result + 1) * (result + 1)
+
+  u32(scale.peak.isqrt() / 1000)
+}
 
 // Lists a frame's vortices, row by row.
 pub fn find_all(frame: Frame, floor: NoiseFloor) -> List<Vortex> {
@@ -24,6 +28,8 @@ pub fn find_all(frame: Frame, floor: NoiseFloor) -> List<Vortex> {
     if is_vortex_of(frame, floor, vortex) { result.has(vortex) }
   }
 
+  claim is_in_order(result)
+
   var found = List<Vortex>(), chains = Chains(frame)
   for row in 0..frame.rows - 1 {
     // No vortex has been missed in the cells so far.
@@ -31,12 +37,16 @@ pub fn find_all(frame: Frame, floor: NoiseFloor) -> List<Vortex> {
       if vortex.row < row and is_vortex_of(frame, floor, vortex) { found.has(vortex) }
     }
 
+    invariant is_in_order(found), every vortex in found { vortex.row < row }
+
     for column in 0..frame.columns - 1 {
       invariant every vortex: Vortex {
         if comes_before(vortex, column, row) and is_vortex_of(frame, floor, vortex) {
           found.has(vortex)
         }
       }
+
+      invariant is_in_order(found), every vortex in found { comes_before(vortex, column, row) }
 
       if spin_of(frame.cell(column, row), floor) is some(spin)
           and not chains.winds_both_ways(Position { column, row }) {
@@ -46,6 +56,13 @@ pub fn find_all(frame: Frame, floor: NoiseFloor) -> List<Vortex> {
   }
 
   found
+}
+
+// Row by row, and from left to right in each. So no cell comes twice, even with another spin.
+pub spec fn is_in_order(vortices: [Vortex]) -> Bool {
+  every later, vortex in vortices {
+    every earlier in 0..later { comes_before(vortices[earlier], vortex.column, vortex.row) }
+  }
 }
 
 spec fn comes_before(vortex: Vortex, column: Int, row: Int) -> Bool {
