@@ -2,6 +2,7 @@
 must only panic explicitly
 
 import ./chain { Chains, Position }
+import ./rounding { is_rounded_node }
 import ./scale { Scale }
 import ./wave { Cell, Frame, Sample }
 import ./winding
@@ -82,7 +83,7 @@ fn spin_of(cell: Cell, floor: NoiseFloor) -> Spin? {
     == (has_loud_corners(cell, floor)
       and not winding.has_zero_on_border(cell)
       and winding.quarter_turns_around(cell) != 0
-      and not is_rounded_node(cell))
+      and not rounding.rounding_explains(cell))
 
   // A mark stands for exactly one whole turn, in the direction that it shows.
   claim if result == :counterclockwise { winding.quarter_turns_around(cell) == 4 }
@@ -92,20 +93,6 @@ fn spin_of(cell: Cell, floor: NoiseFloor) -> Spin? {
   if turns == 0 or is_rounded_node(cell) { return none }
   if cell.corners().any(corner => corner.probability() <= u64(floor) * floor) { return none }
   if turns > 0 { :counterclockwise } else { :clockwise }
-}
-
-// A stationary state is often a real function times one phase, so its values lie on a line through
-// zero. Rounding them to integers scatters them a little to each side of that line, which would
-// otherwise string false vortices along every node.
-fn is_rounded_node(cell: Cell) -> Bool {
-  corners = cell.corners()
-  corners.all(a => corners.all(b => may_be_parallel(a, b)))
-}
-
-// Whether moving each part by less than a half could bring the cross product to zero.
-fn may_be_parallel(a: Sample, b: Sample) -> Bool {
-  reach = Int(a.re).abs() + Int(a.im).abs() + Int(b.re).abs() + Int(b.im).abs()
-  2 * i128(a.cross(b)).abs() < reach
 }
 
 spec fn has_loud_corners(cell: Cell, floor: Int) -> Bool {
@@ -126,6 +113,40 @@ pub proof fn a_plain_vortex_is_not_a_node(cell: Cell) {
   require cell.corners().any(corner => corner.re < 0 and corner.im > 0)
 
   claim not is_rounded_node(cell)
+}
+
+// More generally, it hides only a cell whose values are all within √2 units of one line through
+// zero.
+pub proof fn only_a_flat_vortex_is_hidden(cell: Cell, floor: NoiseFloor, a: Sample, b: Sample) {
+  require has_loud_corners(cell, floor), not winding.has_zero_on_border(cell)
+  require winding.quarter_turns_around(cell) != 0
+  require cell.corners().has(a), cell.corners().has(b), rounding.strays_from(a, b)
+
+  claim spin_of(cell, floor) is not none
+
+  rounding.a_stray_cannot_be_aligned(a, b)
+}
+
+// And it's wide enough. Values of one phase, or its opposite, never get a mark by being rounded.
+pub proof fn a_stationary_state_has_no_marks(
+  cell: Cell,
+  floor: NoiseFloor,
+  re: Int,
+  im: Int,
+  divisor: Int,
+) {
+  require re != 0 or im != 0
+  require every corner in cell.corners() { rounding.is_rounded_multiple(corner, re, im, divisor) }
+
+  claim spin_of(cell, floor) is none
+
+  prove rounding.rounding_explains(cell) by {
+    prove every a in cell.corners() {
+      every b in cell.corners() { rounding.can_be_aligned(a, b) }
+    } by {
+      rounding.rounded_multiples_can_be_aligned(a, b, re, im, divisor)
+    }
+  }
 }
 
 // Where the interpolated value is zero, as a column and a row with fractions.

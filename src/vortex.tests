@@ -127,6 +127,14 @@ test "a vortex is marked however small or flattened it is, if rounding can't exp
   expect find_all(frame_of(2, [(-9000, 1), (9000, 1), (-9000, -1), (9000, -1)]), 0).size == 1
 }
 
+test "a cell that winds is hidden if it's just flat enough for rounding to explain" {
+  // Less than a half from 100,1, the slope is over 1/201. Near 101,0, it's under 1/201.
+  (re, marks) = each((100, 0), (101, 1))
+  frame = frame_of(2, [(-100, 0), (100, 1), (-100, -1), (re, 0)])
+  expect winding.turns(frame.cell(0, 0)) == 1
+  expect find_all(frame, 0).size == marks
+}
+
 test "a single row or column has no cells" {
   expect find_all(frame_of(each(1, 4), [(9, 0), (0, 9), (-9, 0), (0, -9)]), 0).is_empty()
 }
