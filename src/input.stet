@@ -36,6 +36,7 @@ pub type Parser {
   rows: Size = 0,
   samples: List<Sample> = [],
 }
+  claim every frame in @frames { @columns == frame.columns and frame.rows == @frames[0].rows }
 
 pub fn Parser.new() -> Parser { Parser {} }
 
@@ -45,8 +46,9 @@ pub fn Parser.add_line(edit self, line: [u8]) {
   if text.is_empty() { @end_frame() } else if text[0] != '#' { @add_row(text) }
 }
 
-// Returns at least one frame. They all have the same numbers of rows and columns.
 pub fn Parser.finish(take self) -> List<Frame> {
+  claim if succeeds { result.size > 0 and wave.have_one_size(result) }
+
   @end_frame()
   if @frames.is_empty() { fail Mistake { line: @line, problem: :no_frames } }
   take @frames

@@ -27,6 +27,8 @@ const cannot_start: u8 = 2
 const cannot_save: u8 = 3
 
 fn read_frames(path: Path?) -> List<Frame> {
+  claim if succeeds { result.size > 0 and wave.have_one_size(result) }
+
   var parser = input.Parser()
   io.reader_or_stdin(path).each_line(line => parser.add_line(line))
   parser.finish()

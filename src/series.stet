@@ -34,12 +34,15 @@ pub type Series {
 }
   // The scale comes from all of the frames, and never from just the one that's being painted.
   claim @scale == Scale.of(@frames)
+  // The layout is worked out from the first frame.
+  claim wave.have_one_size(@frames)
 
 pub data Picture { png_file: List<u8>, vortices: List<Vortex> }
 
 pub fn Series.new(frames: [Frame], choices: Choices) -> Series {
   require not frames.is_empty()
   require frames.all(frame => frame.columns == frames[0].columns and frame.rows == frames[0].rows)
+  proved require frames.size > 0, wave.have_one_size(frames)
 
   scale = Scale.of(frames)
   zoom = choices.zoom else default_zoom(frames[0])

@@ -18,6 +18,12 @@ pub fn Sample.cross(self, other: Sample) -> Int { Int(@re) * other.im - Int(@im)
 pub data Frame { columns: Size, rows: Size, samples: List<Sample> }
   where columns >= 1 and rows >= 1 and samples.size == columns * rows
 
+pub spec fn have_one_size(frames: [Frame]) -> Bool {
+  every frame in frames {
+    frame.columns == frames[0].columns and frame.rows == frames[0].rows
+  }
+}
+
 pub fn Frame.row(self, row: Size) -> [Sample] {
   require row < @rows
   claim result.size == @columns
