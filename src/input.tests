@@ -1,3 +1,5 @@
+import random
+
 fn parse(text: [u8]) -> List<Frame> {
   var parser = Parser()
   for line in text.lines() { parser.add_line(line) }
@@ -52,4 +54,76 @@ test "damaged input is refused, or gives frames of one size" (position: u8, new_
   }
 
   expect frames.all(frame => (frame.columns, frame.rows) == (frames[0].columns, frames[0].rows))
+}
+
+fn plain_sample(word: Str, position: Int) -> Sample {
+  (first, second) = word.cut(',')
+  re = first.to_int() else fail Problem.not_a_sample(position)
+  im = (second else "").to_int() else fail Problem.not_a_sample(position)
+  Sample {
+    re: i32.of(re) else fail Problem.out_of_range(position),
+    im: i32.of(im) else fail Problem.out_of_range(position),
+  }
+}
+
+// The plain version, which first cuts the whole text into blocks of numbered lines.
+fn plain_parse(text: Str) -> List<Frame> {
+  lines = text.lines()
+  numbers =
+    List.filled_by(lines.size, at => at + 1).filter(n => not lines[n - 1].trim().starts_with("#"))
+  blocks = numbers.split_where(n => lines[n - 1].is_blank()).filter(block => block.size > 0)
+  if blocks.is_empty() { fail Mistake { line: lines.size, problem: :no_frames } }
+
+  (columns, rows) = (lines[blocks[0][0] - 1].words().count(), blocks[0].size)
+  blocks.map(block => {
+    var samples = List<Sample>()
+    for line in block {
+      words = lines[line - 1].words().list()
+      for at, word in words {
+        samples.push(plain_sample(word, at + 1) catch problem { fail Mistake { line, problem } })
+      }
+
+      if words.size != columns {
+        fail Mistake { line, problem: :wrong_columns(words.size, columns) }
+      }
+    }
+
+    if block.size != rows {
+      fail Mistake { line: block[0], problem: :wrong_rows(block.size, rows) }
+    }
+
+    Frame { columns, rows, samples }
+  })
+}
+
+const asides = ["# 1,2", " \t#", "", " \t", "7,7", "1,2 3", "0,0 0,2147483648", "1,2\t3,4 5,6"]
+
+test "a whole input gives the plain version's frames, or its first mistake" {
+  var rng = random.new(1), accepted = 0
+  for _ in 0..2000 {
+    (columns, rows) = (1 + rng.below(3), 1 + rng.below(3))
+    var lines = List<Text>()
+    for _ in 0..rng.below(4) {
+      for _ in 0..rows {
+        lines.push(List.filled_by(columns, _ => "{rng.below(99) - 50},{rng.below(99)}").join(" "))
+      }
+
+      lines.push("")
+    }
+
+    for _ in 0..rng.below(3) {
+      lines.insert(rng.below(lines.size + 1), asides[rng.below(asides.size)])
+    }
+
+    text = lines.join("\n")
+    frames = plain_parse(text) catch mistake {
+      expect complaint(text) == mistake.message()
+      continue
+    }
+
+    expect parse(text) == frames
+    accepted += 1
+  }
+
+  expect 500 < accepted < 1500
 }
