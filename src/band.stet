@@ -35,6 +35,7 @@ pub type Band {
   pub readonly bottom: Size,
   pixels: List<Color>,
 }
+  claim @top <= @bottom
 
 // A new band is black.
 pub fn Band.new(width: Size, top: Size, bottom: Size) -> Band {

@@ -9,13 +9,19 @@ pub const reach = 10
 const ring_radius = 7.0
 const arm_length = 3.0
 
+type Offset = Int where -reach <= it <= reach
+
 // One pixel of a mark, by its offset from the center, and the opacities of black and white there.
-data Dot { right: Int, down: Int, outline: F32, ink: F32 }
+data Dot { right: Offset, down: Offset, outline: F32, ink: F32 }
 
 const plus_dots = dots_for(:counterclockwise)
 const minus_dots = dots_for(:clockwise)
 
 pub fn draw(edit band: Band, x: Int, y: Int, spin: Spin) {
+  claim before Band.blend(_, column, row, _, _) {
+    (column - x).abs() <= reach and (row - y).abs() <= reach
+  }
+
   for dot in if spin is :counterclockwise { plus_dots } else { minus_dots } {
     band.blend(x + dot.right, y + dot.down, black, dot.outline)
     band.blend(x + dot.right, y + dot.down, white, dot.ink)

@@ -62,18 +62,30 @@ fn default_zoom(frame: Frame) -> Zoom {
 }
 
 pub fn Series.picture(self, index: Size) -> Picture {
-  frame = @frames[index]
-  vortices = vortex.find_all(frame, @floor)
-  caption = "FRAME {index + 1} OF {@frames.size}"
-  png_file = png.encode(@width, @height, (edit band) => {
-    band.fill(legend.background)
-    @paint_plot(edit band, frame)
-    @paint_marks(edit band, frame, vortices)
-    @copy_legend(edit band)
-    font.draw(edit band, caption, margin, @height - margin - font.height, legend.label_color)
-  })
+  claim result.vortices == vortex.find_all(@frames[index], @floor)
 
+  vortices = vortex.find_all(@frames[index], @floor)
+  png_file = png.encode(@width, @height, (edit band) => @paint_band(edit band, index, vortices))
   Picture { png_file, vortices }
+}
+
+fn Series.paint_band(self, edit band: Band, index: Size, vortices: [Vortex]) {
+  proved require index < @frames.size, vortices == vortex.find_all(@frames[index], @floor)
+
+  // The marks are this frame's, and go on top of its plot.
+  claim Series.paint_marks.calls.size == 1
+  claim before Series.paint_plot(_, _, _) { not Series.paint_marks called }
+  claim before Series.paint_marks(_, _, frame, marked) {
+    frame == @frames[index] and marked == vortices
+  }
+
+  frame = @frames[index]
+  band.fill(legend.background)
+  @paint_plot(edit band, frame)
+  @paint_marks(edit band, frame, vortices)
+  @copy_legend(edit band)
+  caption = "FRAME {index + 1} OF {@frames.size}"
+  font.draw(edit band, caption, margin, @height - margin - font.height, legend.label_color)
 }
 
 fn Series.paint_plot(self, edit band: Band, frame: Frame) {
@@ -92,15 +104,59 @@ fn Series.copy_legend(self, edit band: Band) {
 
 // The vortices are in order of their rows, so a search finds those that can reach the band.
 fn Series.paint_marks(self, edit band: Band, frame: Frame, vortices: [Vortex]) {
-  first = vortices.partition_point(found => @pixel_at(F64(found.row + 1)) + marker.reach < band.top)
-  end = vortices.partition_point(found => @pixel_at(F64(found.row)) - marker.reach < band.bottom)
-  for found in vortices[first..end] {
-    (column, row) = found.center(frame)
-    marker.draw(edit band, @pixel_at(column), @pixel_at(row), found.spin)
+  proved require vortex.is_in_order(vortices)
+
+  // Each mark stands in the cell of a listed vortex, and has its sign.
+  claim before marker.draw(_, x, y, spin) {
+    any found in vortices { @is_mark_of(found, x, y, spin) }
+  }
+
+  // The search misses none that could show in the band, and none is drawn twice.
+  claim every found in vortices {
+    if @can_reach(found, old band.top, old band.bottom) {
+      any marker.draw(_, x, y, spin) returned _ { @is_mark_of(found, x, y, spin) }
+    }
+  }
+
+  claim marker.draw.calls.size
+    == vortices.count(found => @can_reach(found, old band.top, old band.bottom))
+
+  first =
+    vortices.partition_point(found => margin + (found.row + 1) * @zoom + marker.reach < band.top)
+  end = vortices.partition_point(found => margin + found.row * @zoom - marker.reach < band.bottom)
+  spec (top, bottom) = (band.top, band.bottom)
+  prove every at, found in vortices { @can_reach(found, top, bottom) == (first <= at < end) }
+  prove vortices.count(found => @can_reach(found, top, bottom)) == end - first
+
+  for at in first..end {
+    invariant marker.draw.calls.size == at - first
+    invariant every done in first..at {
+      any marker.draw(_, x, y, spin) returned _ { @is_mark_of(vortices[done], x, y, spin) }
+    }
+
+    found = vortices[at]
+    (right, down) = found.place_in_cell(frame)
+    marker.draw(edit band, @pixel_at(found.column, right), @pixel_at(found.row, down), found.spin)
   }
 }
 
-// Converts a column or a row of the grid to one of the picture.
-fn Series.pixel_at(self, position: F64) -> Int {
-  margin + ((position * F64(@zoom)).round().to_int() else panic("a position is inside the grid"))
+// The picture's column or row that's a share of the way from one of the grid's to the next.
+fn Series.pixel_at(self, start: Size, share: F64) -> Int {
+  proved require share.is_nan() or 0.0 <= share <= 1.0
+  claim start * @zoom <= result - margin <= (start + 1) * @zoom
+
+  offset = (share * F64(@zoom)).round().to_int() else panic("a vortex's cell has a zero")
+  margin + start * @zoom + offset
+}
+
+spec fn Series.is_mark_of(self, found: Vortex, x: Int, y: Int, spin: vortex.Spin) -> Bool {
+  spin == found.spin
+    and found.column * @zoom <= x - margin <= (found.column + 1) * @zoom
+    and found.row * @zoom <= y - margin <= (found.row + 1) * @zoom
+}
+
+// Whether a mark anywhere in this vortex's cell could touch the picture's rows `top..bottom`.
+spec fn Series.can_reach(self, found: Vortex, top: Int, bottom: Int) -> Bool {
+  top <= margin + (found.row + 1) * @zoom + marker.reach
+    and margin + found.row * @zoom - marker.reach < bottom
 }

@@ -62,6 +62,33 @@ test "no mark is cut off where two bands meet" {
   }
 }
 
+test "a picture is its plot with the listed marks on top, and none is cut off at an edge" {
+  (columns, rows, zoom) = each((2, 60, 1), (40, 2, 3), (7, 9, 11))
+  frames = [random_frame(columns, rows, 1000, 1), random_frame(columns, rows, 300, 2)]
+  series = Series(frames, Choices { zoom, contours: 3, floor: 20 })
+  index = each(0, 1)
+  picture = series.picture(index)
+  expect picture.vortices.size > 2
+
+  // The plain version has one band, and draws every mark without a search.
+  plot = Plot { frame: frames[index], scale: Scale.of(frames), zoom, contours: 3 }
+  var plain = Band(plot.width() + 2 * margin, 0, plot.height() + 2 * margin)
+  plain.fill(legend.background)
+  plot.paint(0, plot.height(), (y, colors) => {
+    for x, color in colors { plain.row(margin + y)[margin + x] = color }
+  })
+
+  for found in picture.vortices {
+    (right, down) = found.place_in_cell(frames[index])
+    x = ((F64(found.column) + right) * F64(zoom)).round().to_int_clamped()
+    y = ((F64(found.row) + down) * F64(zoom)).round().to_int_clamped()
+    marker.draw(edit plain, margin + x, margin + y, found.spin)
+  }
+
+  painted = decode_png(picture.png_file)
+  for y in 0..plain.bottom { expect painted[y][..plain.width] == plain.row(y) }
+}
+
 test "every picture has the legend of the whole series" {
   frames = [flat(7), random_frame(2, 2, 5000, 1)]
   series = Series(frames, Choices { zoom: 4, contours: 2, floor: 9 })

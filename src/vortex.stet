@@ -149,8 +149,8 @@ pub proof fn a_stationary_state_has_no_marks(
   }
 }
 
-// Where the interpolated value is zero, as a column and a row with fractions.
-pub fn Vortex.center(self, frame: Frame) -> (F64, F64) {
+// Where the interpolated value is zero, as shares of the way across the cell and down it.
+pub fn Vortex.place_in_cell(self, frame: Frame) -> (F64, F64) {
   require @column + 1 < frame.columns, @row + 1 < frame.rows
 
   cell = frame.cell(@column, @row)
@@ -158,7 +158,7 @@ pub fn Vortex.center(self, frame: Frame) -> (F64, F64) {
 
   // Swapping columns with rows is a reflection, so it reverses the spin.
   transposed = Cell { ..cell, top_right: cell.bottom_left, bottom_left: cell.top_right }
-  (F64(@column) + depth_of_zero(transposed, -turns), F64(@row) + depth_of_zero(cell, turns))
+  (depth_of_zero(transposed, -turns), depth_of_zero(cell, turns))
 }
 
 // How far down a vortex's cell its zero is, from 0 to 1.
@@ -166,6 +166,8 @@ pub fn Vortex.center(self, frame: Frame) -> (F64, F64) {
 // At that depth the values on the left and right sides are opposite, so their cross product is
 // zero. It's a quadratic in the depth, and its slope there has the sign of `turns`.
 fn depth_of_zero(cell: Cell, turns: F64) -> F64 {
+  claim result.is_nan() or 0.0 <= result <= 1.0
+
   top = i128(cell.top_left.cross(cell.top_right))
   mixed = i128(cell.top_left.cross(cell.bottom_right)) + cell.bottom_left.cross(cell.top_right)
   bottom = i128(cell.bottom_left.cross(cell.bottom_right))

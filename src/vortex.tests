@@ -142,6 +142,12 @@ test "a single row or column has no cells" {
 expect default_floor(Scale.of([frame_of(1, [(3000, -4000)])])) == 5
 expect default_floor(Scale.of([frame_of(1, [(999, 0)])])) == 0
 
+// Where a vortex is, as a column and a row with fractions.
+fn Vortex.center(self, frame: Frame) -> (F64, F64) {
+  (right, down) = @place_in_cell(frame)
+  (F64(@column) + right, F64(@row) + down)
+}
+
 test "a center needn't be in the middle of its cell" {
   frame = frame_by(3, 3, (column, row) => (4 * column - 5, 3 - 4 * row))
   expect find_all(frame, 0).map(vortex => vortex.center(frame)) == [(1.25, 0.75)]
