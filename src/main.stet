@@ -40,6 +40,14 @@ fn picture_name(index: Int, count: Int) -> Text {
 }
 
 fn summary(vortices: [Vortex]) -> Text {
+  spec pluses = vortices.count(found => found.spin == :counterclockwise)
+  spec minuses = vortices.count(found => found.spin == :clockwise)
+  claim result == match pluses + minuses {
+    0 => "no vortices"
+    1 => "1 vortex ({pluses} counterclockwise, {minuses} clockwise)"
+    else => "{pluses + minuses} vortices ({pluses} counterclockwise, {minuses} clockwise)"
+  }
+
   if vortices.is_empty() { return "no vortices" }
 
   clockwise = vortices.count(found => found.spin is :clockwise)
@@ -47,9 +55,22 @@ fn summary(vortices: [Vortex]) -> Text {
   "{vortices.size} {noun} ({vortices.size - clockwise} counterclockwise, {clockwise} clockwise)"
 }
 
-fn save_pictures(series: Series, count: Size, folder: Path) {
+fn save_pictures(series: Series, folder: Path) {
+  // The frames get a line each, in order, which counts the vortices of the picture just saved.
+  claim if succeeds { Console.print.calls.size == series.frames.size }
+  claim before Console.print(line) {
+    last Series.picture(_, index) returned picture
+      and index == Console.print.calls.size
+      and line == "{picture_name(index, series.frames.size)}: {summary(picture.vortices)}"
+      and last io.save(_, contents, _) returned _
+      and contents == picture.png_file
+  }
+
+  count = series.frames.size
   io.make_folders(folder)
   for index in 0..count {
+    invariant Console.print.calls.size == index
+
     name = picture_name(index, count)
     picture = series.picture(index)
     io.save("{folder}/{name}", picture.png_file, durable: false)  // It can be painted again.
@@ -66,6 +87,14 @@ fn save_pictures(series: Series, count: Size, folder: Path) {
 fn run(options: Options) {
   // No picture is written unless the whole input was read without a mistake.
   claim before io.save(_, _, _) { read_frames returned _ }
+  claim never uses files except [files.read, io.save, io.make_folders]
+
+  // Every picture comes from one series, which has all the frames and the noise floor for them.
+  claim before Series.picture(painted, _) {
+    last read_frames returned frames
+      and painted.frames == frames
+      and painted.floor == (options.floor else vortex.default_floor(painted.scale))
+  }
 
   frames = read_frames(options.file?.path()) catch e {
     fail match e {
@@ -82,7 +111,7 @@ fn run(options: Options) {
     }
   }
 
-  save_pictures(pictures, frames.size, options.out.path()) catch error {
+  save_pictures(pictures, options.out.path()) catch error {
     fail Failure { exit_code: cannot_save, message: "{error}" }
   }
 }

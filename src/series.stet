@@ -23,10 +23,10 @@ pub data Choices { zoom: Zoom? = none, floor: NoiseFloor? = none, contours: cont
 pub data TooLarge {}
 
 pub type Series {
-  frames: [Frame],
-  scale: Scale,
+  pub readonly frames: [Frame],
+  pub readonly scale: Scale,
   zoom: Zoom,
-  floor: NoiseFloor,
+  pub readonly floor: NoiseFloor,
   contours: contour.Levels,
   legend_panel: Band,
   width: png.Side,
@@ -36,6 +36,8 @@ pub type Series {
   claim @scale == Scale.of(@frames)
   // The layout is worked out from the first frame.
   claim wave.have_one_size(@frames)
+  // The legend describes the settings that the plots and marks are made with.
+  claim @legend_panel == legend.paint(@scale, @contours, @floor)
 
 pub data Picture { png_file: List<u8>, vortices: List<Vortex> }
 
