@@ -28,22 +28,37 @@ data StretchedRow { re: List<F32>, im: List<F32> }
 // Keeps the rows of samples above and below the current pixel row stretched to full width. Each
 // pixel row between them is then one vectorized blend, whatever the zoom.
 pub type Interpolator {
-  frame: read Frame,
-  zoom: Zoom,
-  gain: F32,
+  pub readonly frame: read Frame,
+  pub readonly scale: Scale,
+  pub readonly zoom: Zoom,
   upper_row: Int? = none,
   upper: StretchedRow,
   lower: StretchedRow,
 }
+  claim @upper.has_width(span(@frame.columns, @zoom)), @lower.has_width(span(@frame.columns, @zoom))
+  // The stretched rows are never stale.
+  claim if @upper_row is some(row) {
+    0 <= row < @frame.rows
+      and is_stretched(@frame.row(row), @zoom, @upper.re, @upper.im)
+      and is_stretched(@frame.row(min(row + 1, @frame.rows - 1)), @zoom, @lower.re, @lower.im)
+  }
 
 pub fn Interpolator.new(frame: Frame, scale: Scale, zoom: Zoom) -> Interpolator {
   zeros = List.filled(span(frame.columns, zoom), F32(0))
   blank = StretchedRow { re: zeros, im: zeros }
-  Interpolator { frame, zoom, gain: F32(1.0 / scale.peak_size()), upper: blank, lower: blank }
+  Interpolator { frame, scale, zoom, upper: blank, lower: blank }
 }
 
 // Works out pixel row `y`. It's quickest to go downward. Below the frame, its last row repeats.
 pub fn Interpolator.fill(edit self, y: Size, edit out: PixelRow) {
+  claim out.re.size == span(@frame.columns, @zoom),
+    out.im.size == out.re.size,
+    out.sizes.size == out.re.size
+  claim every x in 0..out.re.size {
+    identical((out.re[x], out.im[x]), value_at(@frame, @zoom, x, y))
+      and identical(out.sizes[x], share_of_peak(out.re[x], out.im[x], @scale))
+  }
+
   last_row = @frame.rows - 1
   row = min(y / @zoom, last_row)
   if @upper_row != row {
@@ -60,35 +75,83 @@ pub fn Interpolator.fill(edit self, y: Size, edit out: PixelRow) {
   share = F32(y % @zoom) / F32(@zoom)
   blend(@upper.re, @lower.re, share, edit out.re)
   blend(@upper.im, @lower.im, share, edit out.im)
-  measure(out.re, out.im, @gain, edit out.sizes)
+  measure(out.re, out.im, @scale, edit out.sizes)
 }
 
 simd fn stretch(samples: [Sample], zoom: Zoom, edit re: [F32], edit im: [F32]) {
+  proved require samples.size > 0, re.size == im.size
+  claim is_stretched(samples, zoom, re, im)
+
   step = 1.0 / F32(zoom)
   for column in 0..samples.size - 1 {
+    invariant every x in 0..column * zoom {
+      x < re.size and identical((re[x], im[x]), along_row(samples, zoom, x))
+    }
+
     (left, right) = (samples[column], samples[column + 1])
     start = column * zoom
     for offset in 0..zoom {
+      invariant every x in 0..start + offset {
+        x < re.size and identical((re[x], im[x]), along_row(samples, zoom, x))
+      }
+
+      prove (start + offset) / zoom == column and (start + offset) % zoom == offset
       re[start + offset] = between(F32(left.re), F32(right.re), F32(offset) * step)
       im[start + offset] = between(F32(left.im), F32(right.im), F32(offset) * step)
     }
   }
 
   last = samples.size - 1
+  prove every x in last * zoom..re.size { x / zoom >= last }
   re[last * zoom..].fill(F32(samples[last].re))
   im[last * zoom..].fill(F32(samples[last].im))
 }
 
 simd fn blend(upper: [F32], lower: [F32], share: F32, edit out: [F32]) {
   require upper.size == out.size, lower.size == out.size
+  claim every x in 0..out.size { identical(out[x], between(upper[x], lower[x], share)) }
 
   for x in 0..out.size { out[x] = between(upper[x], lower[x], share) }
 }
 
-simd fn measure(re: [F32], im: [F32], gain: F32, edit sizes: [F32]) {
+simd fn measure(re: [F32], im: [F32], scale: Scale, edit sizes: [F32]) {
   require re.size == sizes.size, im.size == sizes.size
+  claim every x in 0..sizes.size { identical(sizes[x], share_of_peak(re[x], im[x], scale)) }
 
+  gain = F32(1.0 / scale.peak_size())
   for x in 0..sizes.size { sizes[x] = (re[x] * re[x] + im[x] * im[x]).sqrt() * gain }
 }
 
 fn between(from: F32, to: F32, share: F32) -> F32 { from + (to - from) * share }
+
+// The rest defines a pixel's value for the claims, from the four samples around it.
+
+pub spec fn value_at(frame: Frame, zoom: Zoom, x: Int, y: Int) -> (F32, F32) {
+  require x >= 0, y >= 0
+
+  upper = along_row(frame.row(min(y / zoom, frame.rows - 1)), zoom, x)
+  lower = along_row(frame.row(min(y / zoom + 1, frame.rows - 1)), zoom, x)
+  share = F32(y % zoom) / F32(zoom)
+  (between(upper.0, lower.0, share), between(upper.1, lower.1, share))
+}
+
+spec fn along_row(samples: [Sample], zoom: Zoom, x: Int) -> (F32, F32) {
+  require samples.size > 0, x >= 0
+
+  left = samples[min(x / zoom, samples.size - 1)]
+  right = samples.get(x / zoom + 1) else return (F32(left.re), F32(left.im))
+  share = F32(x % zoom) * (1.0 / F32(zoom))
+  (between(F32(left.re), F32(right.re), share), between(F32(left.im), F32(right.im), share))
+}
+
+pub spec fn share_of_peak(re: F32, im: F32, scale: Scale) -> F32 {
+  (re * re + im * im).sqrt() * F32(1.0 / F64(scale.peak).sqrt())
+}
+
+spec fn is_stretched(samples: [Sample], zoom: Zoom, re: [F32], im: [F32]) -> Bool {
+  samples.size > 0
+    and re.size == im.size
+    and every x in 0..re.size { identical((re[x], im[x]), along_row(samples, zoom, x)) }
+}
+
+spec fn StretchedRow.has_width(self, width: Int) -> Bool { @re.size == width and @im.size == width }
