@@ -29,12 +29,18 @@ pub fn wheel_color(phase: F64) -> Color {
 // Gives each value the color of its phase, at full brightness.
 pub simd fn paint(re: [F32], im: [F32], edit out: [Color]) {
   require re.size == out.size, im.size == out.size
+  claim every x in 0..out.size { out[x] == phase_color(re[x], im[x]) }
 
   // The lookups have passes of their own, or they'd keep the arithmetic from being vectorized.
   for x in 0..out.size { out[x] = nearest_slope(re[x], im[x]) }
   for x in 0..out.size { out[x] = arctangents[out[x]] }
   for x in 0..out.size { out[x] = unfolded(out[x], re[x], im[x]) }
   for x in 0..out.size { out[x] = wheel[out[x]] }
+}
+
+pub spec fn phase_color(re: F32, im: F32) -> Color {
+  opaque
+  wheel[unfolded(arctangents[nearest_slope(re, im)], re, im)]
 }
 
 // Folds a value into the first octant, and returns its slope there. Zero gets a slope of 0.

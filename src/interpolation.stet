@@ -55,7 +55,7 @@ pub fn Interpolator.fill(edit self, y: Size, edit out: PixelRow) {
     out.im.size == out.re.size,
     out.sizes.size == out.re.size
   claim every x in 0..out.re.size {
-    identical((out.re[x], out.im[x]), value_at(@frame, @zoom, x, y))
+    identical((out.re[x], out.im[x]), pixel_value(@frame, @zoom, x, y))
       and identical(out.sizes[x], share_of_peak(out.re[x], out.im[x], @scale))
   }
 
@@ -122,12 +122,17 @@ simd fn measure(re: [F32], im: [F32], scale: Scale, edit sizes: [F32]) {
   for x in 0..sizes.size { sizes[x] = (re[x] * re[x] + im[x] * im[x]).sqrt() * gain }
 }
 
-fn between(from: F32, to: F32, share: F32) -> F32 { from + (to - from) * share }
+fn between(from: F32, to: F32, share: F32) -> F32 {
+  claim if share == 0.0 and from.abs() <= 1e10 and to.abs() <= 1e10 { result == from }
+
+  from + (to - from) * share
+}
 
 // The rest defines a pixel's value for the claims, from the four samples around it.
 
-pub spec fn value_at(frame: Frame, zoom: Zoom, x: Int, y: Int) -> (F32, F32) {
+pub spec fn pixel_value(frame: Frame, zoom: Zoom, x: Int, y: Int) -> (F32, F32) {
   require x >= 0, y >= 0
+  claim result.0.abs() <= 1e11, result.1.abs() <= 1e11
 
   upper = along_row(frame.row(min(y / zoom, frame.rows - 1)), zoom, x)
   lower = along_row(frame.row(min(y / zoom + 1, frame.rows - 1)), zoom, x)
@@ -137,11 +142,26 @@ pub spec fn value_at(frame: Frame, zoom: Zoom, x: Int, y: Int) -> (F32, F32) {
 
 spec fn along_row(samples: [Sample], zoom: Zoom, x: Int) -> (F32, F32) {
   require samples.size > 0, x >= 0
+  claim result.0.abs() <= 1e10, result.1.abs() <= 1e10
 
   left = samples[min(x / zoom, samples.size - 1)]
   right = samples.get(x / zoom + 1) else return (F32(left.re), F32(left.im))
   share = F32(x % zoom) * (1.0 / F32(zoom))
   (between(F32(left.re), F32(right.re), share), between(F32(left.im), F32(right.im), share))
+}
+
+pub proof fn a_sample_falls_on_its_pixel(frame: Frame, zoom: Zoom, column: Size, row: Size) {
+  require column < frame.columns, row < frame.rows
+
+  spec sample = frame.samples[row * frame.columns + column]
+  claim pixel_value(frame, zoom, column * zoom, row * zoom) == (F32(sample.re), F32(sample.im))
+
+  prove column * zoom / zoom == column, column * zoom % zoom == 0
+  prove row * zoom / zoom == row, row * zoom % zoom == 0
+  prove F32(column * zoom % zoom) * (1.0 / F32(zoom)) == 0.0,
+    F32(row * zoom % zoom) / F32(zoom) == 0.0
+  prove frame.row(row)[column] == sample
+  prove along_row(frame.row(row), zoom, column * zoom) == (F32(sample.re), F32(sample.im))
 }
 
 pub spec fn share_of_peak(re: F32, im: F32, scale: Scale) -> F32 {

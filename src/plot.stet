@@ -1,8 +1,10 @@
 // Paints a frame's values, with phase as hue and probability as brightness.
-import ./band { Color, black, mix }
+part brightness
+
+import ./band { Color, black, channels, mix }
 import ./contour
 import ./hue
-import ./interpolation { Interpolator, PixelRow, Zoom, span }
+import ./interpolation { Interpolator, PixelRow, Zoom, share_of_peak, span, pixel_value }
 import ./scale { Scale }
 import ./wave { Frame }
 
@@ -39,6 +41,7 @@ pub fn Plot.paint(self, top: Int, bottom: Int, put: fn(Int, [Color])) {
 // proportional to the probability.
 simd fn shade(sizes: [F32], edit colors: [Color]) {
   require sizes.size == colors.size
+  claim every x in 0..colors.size { colors[x] == mix(black, old colors[x], sizes[x]) }
 
   for x in 0..colors.size { colors[x] = mix(black, colors[x], sizes[x]) }
 }

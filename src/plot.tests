@@ -34,6 +34,11 @@ test "so does every pixel of any cell" (corners: [wave.Sample; 4]) {
   expect_like_plain(Frame { columns: 2, rows: 2, samples: corners.list() }, 5)
 }
 
+test "and of a cell with the highest peak, which the proof of brightness leaves out" {
+  low = -2_147_483_648
+  expect_like_plain(frame_of(2, [(low, low), (0, low), (-1 - low, 7), (0, 0)]), 9)
+}
+
 test "there's no stripe where the phase wraps around" {
   // The phase goes from 174 to -174 degrees, or from 6 to 354. Interpolating those numbers would
   // pass through every other hue.
