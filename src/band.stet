@@ -17,6 +17,7 @@ pub fn channels(color: Color) -> [u8; 3] {
 // Lays one color over another, with an opacity from 0 to 1.
 pub inline fn mix(under: Color, over: Color, opacity: F32) -> Color {
   claim result <= white
+  claim if opacity == 0.0 and under <= white { result == under }
   claim every at in 0..3 {
     channels(result)[at] == mixed(channels(under)[at], channels(over)[at], weight_of(opacity)) / 256
   }

@@ -9,19 +9,50 @@ spec fn Plot.color_at(self, x: Int, y: Int) -> Color {
   mix(black, hue.phase_color(re, im), share_of_peak(re, im, @scale))
 }
 
+spec fn Plot.share_at(self, x: Int, y: Int) -> F32 {
+  require x >= 0, y >= 0
+  claim contour.is_size(result)
+
+  (re, im) = pixel_value(@frame, @zoom, x, y)
+  proof a_share_is_accurate(re, im, @scale)
+  share_of_peak(re, im, @scale)
+}
+
+// Whether a contour's level lies between this pixel's size and that of one that's beside it.
+spec fn Plot.is_on_a_contour(self, x: Int, y: Int) -> Bool {
+  require 0 <= x < @width(), 0 <= y < @height()
+
+  neighbors = [
+    @share_at(max(x - 1, 0), y),
+    @share_at(min(x + 1, @width() - 1), y),
+    @share_at(x, max(y - 1, 0)),
+    @share_at(x, min(y + 1, @height() - 1)),
+  ]
+  contour.is_beside_a_level(@share_at(x, y), neighbors, @contours)
+}
+
+spec fn Plot.has_row(self, y: Int, row: PixelRow) -> Bool {
+  y >= 0
+    and row.re.size == @width()
+    and row.im.size == @width()
+    and row.sizes.size == @width()
+    and every x in 0..@width() {
+      identical((row.re[x], row.im[x]), pixel_value(@frame, @zoom, x, y))
+        and identical(row.sizes[x], @share_at(x, y))
+    }
+}
+
 // Each channel is within about one level in 255 of the hue's own, times a share whose square is the
 // probability over the peak. So its light, which is its square, is proportional to the probability.
 pub proof fn brightness_follows_the_scale(plot: Plot, x: Size, y: Size, channel: Int) {
   require 0 <= channel < 3
 
-  // Only the sample -2147483648,-2147483648 has a higher peak, which the prover can't convert.
-  require plot.scale.peak < 1 << 63
-
   spec value = pixel_value(plot.frame, plot.zoom, x, y)
   spec (re, im) = (value.0, value.1)
   spec probability = F64(re) * F64(re) + F64(im) * F64(im)
   spec share = F64(share_of_peak(re, im, plot.scale))
-  claim (share * share * F64(plot.scale.peak) - probability).abs() <= 1e-5 * probability + 1e-9
+  claim (share * share * plot.scale.peak_as_float() - probability).abs()
+    <= 1e-5 * probability + 1e-9
 
   spec full = F64(channels(hue.phase_color(re, im))[channel])
   claim (F64(channels(plot.color_at(x, y))[channel]) - full * min(share, 1.0)).abs() <= 1.01
@@ -31,14 +62,14 @@ pub proof fn brightness_follows_the_scale(plot: Plot, x: Size, y: Size, channel:
 }
 
 proof fn a_share_is_accurate(re: F32, im: F32, scale: Scale) {
-  require re.abs() <= 1e11, im.abs() <= 1e11, scale.peak < 1 << 63
+  require re.abs() <= 1e11, im.abs() <= 1e11
 
   spec probability = F64(re) * F64(re) + F64(im) * F64(im)
   spec share = F64(share_of_peak(re, im, scale))
   claim 0.0 <= share_of_peak(re, im, scale) <= 1e12
-  claim (share * share * F64(scale.peak) - probability).abs() <= 1e-5 * probability + 1e-9
+  claim (share * share * scale.peak_as_float() - probability).abs() <= 1e-5 * probability + 1e-9
 
-  spec peak = F64(scale.peak)
+  spec peak = scale.peak_as_float()
   spec size = F64((re * re + im * im).sqrt())
   spec gain = F64(F32(1.0 / peak.sqrt()))
   prove 1.0 <= peak <= 2e19

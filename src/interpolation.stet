@@ -165,7 +165,7 @@ pub proof fn a_sample_falls_on_its_pixel(frame: Frame, zoom: Zoom, column: Size,
 }
 
 pub spec fn share_of_peak(re: F32, im: F32, scale: Scale) -> F32 {
-  (re * re + im * im).sqrt() * F32(1.0 / F64(scale.peak).sqrt())
+  (re * re + im * im).sqrt() * F32(1.0 / scale.peak_as_float().sqrt())
 }
 
 spec fn is_stretched(samples: [Sample], zoom: Zoom, re: [F32], im: [F32]) -> Bool {

@@ -16,6 +16,13 @@ pub fn Plot.height(self) -> Size { span(@frame.rows, @zoom) }
 
 // Passes `put` the number and the colors of each row in `top..bottom` that the plot has.
 pub fn Plot.paint(self, top: Int, bottom: Int, put: fn(Int, [Color])) {
+  // Off the contours, a pixel's color depends only on its interpolated value and the scale.
+  claim before put_row(y, colors, _) {
+    0 <= y < @height()
+      and colors.size == @width()
+      and every x, color in colors { color == @color_at(x, y) or @is_on_a_contour(x, y) }
+  }
+
   (first, end) = (max(top, 0), min(bottom, @height()))
   if first >= end { return }
 
@@ -27,15 +34,27 @@ pub fn Plot.paint(self, top: Int, bottom: Int, put: fn(Int, [Color])) {
 
   var colors = List.filled(@width(), black)
   for y in first..end {
+    invariant @has_row(max(y - 1, 0), above),
+      @has_row(min(y, @height() - 1), row),
+      colors.size == @width()
+    invariant identical(interpolator.frame, @frame),
+      interpolator.scale == @scale,
+      interpolator.zoom == @zoom
+
     interpolator.fill(min(y + 1, @height() - 1), edit below)
+    prove @has_row(min(y + 1, @height() - 1), below)
     hue.paint(row.re, row.im, edit colors)
     shade(row.sizes, edit colors)
+    prove every x in 0..colors.size { colors[x] == @color_at(x, y) }
     contour.draw(above.sizes, row.sizes, below.sizes, @contours, edit colors)
-    put(y, colors)
+    put_row(y, colors, put)
     swap(edit above, edit row)
     swap(edit row, edit below)
   }
 }
+
+// A claim can't name the calls of a parameter, so they go through this.
+inline fn put_row(y: Int, colors: [Color], put: fn(Int, [Color])) { put(y, colors) }
 
 // A pixel's light is the square of its value, so scaling a color by the size makes its light
 // proportional to the probability.

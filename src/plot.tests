@@ -34,7 +34,7 @@ test "so does every pixel of any cell" (corners: [wave.Sample; 4]) {
   expect_like_plain(Frame { columns: 2, rows: 2, samples: corners.list() }, 5)
 }
 
-test "and of a cell with the highest peak, which the proof of brightness leaves out" {
+test "and of a cell with the highest possible peak" {
   low = -2_147_483_648
   expect_like_plain(frame_of(2, [(low, low), (0, low), (-1 - low, 7), (0, 0)]), 9)
 }

@@ -24,7 +24,15 @@ pub fn Scale.of(frames: [Frame]) -> Scale {
 }
 
 // The size that gets full brightness.
-pub fn Scale.peak_size(self) -> F64 { F64(@peak).sqrt() }
+pub fn Scale.peak_size(self) -> F64 { @peak_as_float().sqrt() }
+
+// The highest possible peak is 2^63. One less gives the same float, and the prover can follow that.
+pub fn Scale.peak_as_float(self) -> F64 {
+  claim 1.0 <= result <= 1e19
+  claim if @peak < 1 << 63 { result == F64(@peak) }
+
+  F64(min(@peak, (1 << 63) - 1))
+}
 
 simd fn peak_of(frame: Frame) -> u64 {
   claim every sample in frame.samples { sample.probability() <= result }

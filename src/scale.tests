@@ -8,3 +8,4 @@ test "the brightest frame sets the scale, wherever it comes" {
 }
 
 expect Scale.of([frame_of(1, [(0, 0)])]).peak == 1
+expect Scale.of([frame_of(1, [(-(1 << 31), -(1 << 31))])]).peak_as_float() == F64(u64(1) << 63)

@@ -74,9 +74,12 @@ pub fn Series.picture(self, index: Size) -> Picture {
 fn Series.paint_band(self, edit band: Band, index: Size, vortices: [Vortex]) {
   proved require index < @frames.size, vortices == vortex.find_all(@frames[index], @floor)
 
-  // The marks are this frame's, and go on top of its plot.
-  claim Series.paint_marks.calls.size == 1
-  claim before Series.paint_plot(_, _, _) { not Series.paint_marks called }
+  // The plot and the marks are this frame's, and the marks go on top.
+  claim Series.paint_plot.calls.size == 1, Series.paint_marks.calls.size == 1
+  claim before Series.paint_plot(_, _, frame) {
+    frame == @frames[index] and not Series.paint_marks called
+  }
+
   claim before Series.paint_marks(_, _, frame, marked) {
     frame == @frames[index] and marked == vortices
   }
@@ -91,6 +94,10 @@ fn Series.paint_band(self, edit band: Band, index: Size, vortices: [Vortex]) {
 }
 
 fn Series.paint_plot(self, edit band: Band, frame: Frame) {
+  claim before Plot.paint(plot, _, _, _) {
+    plot.frame == frame and plot.scale == Scale.of(@frames) and plot.contours == @contours
+  }
+
   plot = Plot { frame, scale: @scale, zoom: @zoom, contours: @contours }
   plot.paint(band.top - margin, band.bottom - margin, (y, colors) => {
     band.row(margin + y)[margin..margin + colors.size].copy_from(colors)
