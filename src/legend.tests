@@ -12,6 +12,14 @@ test "a value has the same color in the wheel as in a plot" {
   expect panel.row(124 - im)[width / 2 + re] == plotted
 }
 
+test "the bar's light rises evenly, as the probability does" {
+  bar = paint(Scale.of([frame_of(1, [(9, 0)])]), 0, 0)
+  for x, color in bar.row(280) {
+    light = F64(x) / F64(width - 1)
+    for channel in band.channels(color) { expect F64(channel).is_near(164.0 * light.sqrt(), 1.0) }
+  }
+}
+
 test "the smallest and the largest numbers can be shown" {
   part = each(0, 1, -2_147_483_648)
   scale = Scale.of([frame_of(1, [(part, part)])])

@@ -26,5 +26,11 @@ diff expected out
 expect_exit 2 "$PROGRAM" missing -o pictures
 expect_text err 'no such file or folder'
 
+# At this zoom the plot would be over 2^31 pixels high.
+yes 0,0 | head -n 2100000 > tall
+expect_exit 2 "$PROGRAM" tall -o refused --zoom 1024
+expect_text err 'too large for PNG'
+test ! -e refused
+
 expect_exit 0 "$PROGRAM" --help
 expect_text out usage
