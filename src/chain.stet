@@ -72,6 +72,8 @@ fn explore(frame: Frame, start: Position, edit explored: BitSet) -> List<Positio
   while done < cells.size {
     invariant every at in cells { is_cell(frame, at) and are_chained(frame, start, at) }
     invariant every at in cells { not holds(frame, old explored, at) }
+
+    // So once every cell is done, no link leads out of the list.
     invariant every index in 0..done { has_links_of(frame, cells, cells[index]) }
 
     current = cells[done]

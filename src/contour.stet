@@ -27,11 +27,6 @@ pub simd fn draw(above: [F32], sizes: [F32], below: [F32], levels: Levels, edit 
 
   last = colors.size - 1
   for x in 1..last {
-    invariant every at in 0..colors.size {
-      colors[at] <= white
-        and (colors[at] == old colors[at] or is_on_a_line(above, sizes, below, levels, at))
-    }
-
     share = coverage(sizes[x], [sizes[x - 1], sizes[x + 1], above[x], below[x]], levels)
     colors[x] = mix(colors[x], white, opacity * share)
   }

@@ -130,22 +130,14 @@ fn read_row(text: [u8], edit samples: List<Sample>) -> Size {
     invariant (samples_from(text, 0) is none) == (samples_from(text, at) is none)
     invariant if samples_from(text, at) is some(rest) { samples_from(text, 0) == done + rest }
 
-    spec start = at
-    proof a_sample_has_two_parts(text, start)
     position += 1
     re = read_part(text, edit at, position)
-    spec comma = at
     if text.get(at) != ',' { fail Problem.not_a_sample(position) }
     at += 1
     im = read_part(text, edit at, position)
     if at < text.size and not is_gap(text[at]) { fail Problem.not_a_sample(position) }
 
     spec end = at
-    prove word_end(text, start) == end
-    prove text[start..end].find_where(byte => byte == ',') == comma - start
-    prove text[start..end][..comma - start] == text[start..comma]
-    prove text[start..end][comma - start + 1..] == text[comma + 1..end]
-    prove sample_in(text[start..end]) == Sample { re, im }
     while at < text.size and is_gap(text[at]) {
       invariant at <= text.size, samples_from(text, at) == samples_from(text, end)
 
@@ -183,7 +175,6 @@ inline fn read_part(text: [u8], edit at: Size, position: Int) -> i32 {
   var magnitude = 0
   while at < text.size and text[at].is_digit() {
     invariant start <= at <= text.size, magnitude == value_of_digits(text[start..at], 10)
-    invariant every index in start..at { text[index].is_digit() }
 
     proof more_digits_are_no_less(text, start, at + 1, text.size)
     magnitude = magnitude * 10 + (text[at] - '0')

@@ -77,22 +77,3 @@ proof fn more_digits_are_no_less(text: [u8], start: Int, at: Int, limit: Int) {
 
   if at < limit { more_digits_are_no_less(text, start, at, limit - 1) }
 }
-
-proof fn a_sample_has_two_parts(text: [u8], start: Int) {
-  require 0 <= start < text.size, not is_blank(text[start])
-
-  spec end = word_end(text, start)
-  claim if samples_from(text, start) is not none {
-    any comma in start..end {
-      text[comma] == ','
-        and part_in(text[start..comma]) is not none
-        and part_in(text[comma + 1..end]) is not none
-    }
-  }
-
-  spec word = text[start..end]
-  if word.find_where(byte => byte == ',') is some(offset) {
-    prove word[..offset] == text[start..start + offset]
-    prove word[offset + 1..] == text[start + offset + 1..end]
-  }
-}

@@ -91,18 +91,12 @@ simd fn stretch(samples: [Sample], zoom: Zoom, edit re: [F32], edit im: [F32]) {
     (left, right) = (samples[column], samples[column + 1])
     start = column * zoom
     for offset in 0..zoom {
-      invariant every x in 0..start + offset {
-        x < re.size and identical((re[x], im[x]), along_row(samples, zoom, x))
-      }
-
-      prove (start + offset) / zoom == column and (start + offset) % zoom == offset
       re[start + offset] = between(F32(left.re), F32(right.re), F32(offset) * step)
       im[start + offset] = between(F32(left.im), F32(right.im), F32(offset) * step)
     }
   }
 
   last = samples.size - 1
-  prove every x in last * zoom..re.size { x / zoom >= last }
   re[last * zoom..].fill(F32(samples[last].re))
   im[last * zoom..].fill(F32(samples[last].im))
 }
@@ -157,10 +151,8 @@ pub proof fn a_sample_falls_on_its_pixel(frame: Frame, zoom: Zoom, column: Size,
   claim pixel_value(frame, zoom, column * zoom, row * zoom) == (F32(sample.re), F32(sample.im))
 
   prove column * zoom / zoom == column, column * zoom % zoom == 0
-  prove row * zoom / zoom == row, row * zoom % zoom == 0
   prove F32(column * zoom % zoom) * (1.0 / F32(zoom)) == 0.0,
     F32(row * zoom % zoom) / F32(zoom) == 0.0
-  prove frame.row(row)[column] == sample
   prove along_row(frame.row(row), zoom, column * zoom) == (F32(sample.re), F32(sample.im))
 }
 

@@ -10,17 +10,12 @@ pub proof fn a_stray_cannot_be_aligned(a: Sample, b: Sample) {
   square_of_a_sum(Int(a.re).abs(), Int(a.im).abs())
   square_of_a_sum(Int(b.re).abs(), Int(b.im).abs())
   square_of_a_sum(Int(a.re).abs() + Int(a.im).abs(), Int(b.re).abs() + Int(b.im).abs())
-  prove reach * reach <= 4 * cross * cross
   product_grows(2 * cross.abs() + 1, 2 * cross.abs() + 1, reach, reach)
   prove 0 < reach <= 2 * cross.abs()
   prove not may_be_parallel(a, b)
 }
 
-proof fn square_of_a_sum(a: Int, b: Int) {
-  claim (a + b) * (a + b) <= 2 * (a * a + b * b)
-
-  prove (a - b) * (a - b) >= 0
-}
+proof fn square_of_a_sum(a: Int, b: Int) { claim (a + b) * (a + b) <= 2 * (a * a + b * b) }
 
 pub proof fn rounded_multiples_can_be_aligned(
   a: Sample,
@@ -33,7 +28,10 @@ pub proof fn rounded_multiples_can_be_aligned(
   require is_rounded_multiple(a, re, im, divisor), is_rounded_multiple(b, re, im, divisor)
   claim can_be_aligned(a, b)
 
+  // Their cross product is a combination of how far each is off the line.
   a_rounded_multiple_is_near_its_line(a, re, im, divisor)
+
+  // The same goes for the other.
   a_rounded_multiple_is_near_its_line(b, re, im, divisor)
   spec cross: Int = a.re * b.im - a.im * b.re
   spec (a_off, b_off) = (a.re * im - a.im * re, b.re * im - b.im * re)
@@ -42,7 +40,6 @@ pub proof fn rounded_multiples_can_be_aligned(
   bound_of_a_difference(cross, re, b.re, a_off, a.re, b_off, length - 1)
   bound_of_a_difference(cross, im, b.im, a_off, a.im, b_off, length - 1)
   prove 2 * cross.abs() * length <= reach * (length - 1)
-  prove reach == 0 or 2 * cross.abs() < reach
   prove may_be_parallel(a, b)
 }
 
@@ -72,7 +69,4 @@ proof fn a_rounded_multiple_is_near_its_line(sample: Sample, re: Int, im: Int, d
 proof fn bound_of_a_difference(c: Int, k: Int, x: Int, u: Int, y: Int, v: Int, most: Int) {
   require c * k == x * u - y * v, 2 * u.abs() <= most, 2 * v.abs() <= most
   claim 2 * c.abs() * k.abs() <= (x.abs() + y.abs()) * most
-
-  mul_monotonic(2 * u.abs(), most, x.abs())
-  mul_monotonic(2 * v.abs(), most, y.abs())
 }

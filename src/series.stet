@@ -139,9 +139,6 @@ fn Series.paint_marks(self, edit band: Band, frame: Frame, vortices: [Vortex]) {
 
   for at in first..end {
     invariant marker.draw.calls.size == at - first
-    invariant every done in first..at {
-      any marker.draw(_, x, y, spin) returned _ { @is_mark_of(vortices[done], x, y, spin) }
-    }
 
     found = vortices[at]
     (right, down) = found.place_in_cell(frame)

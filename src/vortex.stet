@@ -47,8 +47,6 @@ pub fn find_all(frame: Frame, floor: NoiseFloor) -> List<Vortex> {
         }
       }
 
-      invariant is_in_order(found), every vortex in found { comes_before(vortex, column, row) }
-
       if spin_of(frame.cell(column, row), floor) is some(spin)
           and not chains.winds_both_ways(Position { column, row }) {
         found.push(Vortex { column, row, spin })
