@@ -34,7 +34,13 @@ pub fn Frame.row(self, row: Size) -> [Sample] {
 // The square between four neighboring samples.
 pub data Cell { top_left: Sample, top_right: Sample, bottom_left: Sample, bottom_right: Sample }
 
-pub fn Cell.corners(self) -> [Sample; 4] { [@top_left, @top_right, @bottom_left, @bottom_right] }
+pub fn Cell.corners(self) -> [Sample; 4] {
+  // The rule for rounding and its claims both use this, so neither could notice a missing corner.
+  claim result.has(@top_left), result.has(@top_right)
+  claim result.has(@bottom_left), result.has(@bottom_right)
+
+  [@top_left, @top_right, @bottom_left, @bottom_right]
+}
 
 // A cell is named by the column and row of its top left corner.
 pub fn Frame.cell(self, column: Size, row: Size) -> Cell {
