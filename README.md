@@ -44,21 +44,45 @@ Samples can't always tell a nodal line from a string of close vortices, so one r
 The limit is that real, opposite vortices in one chain go unmarked. A finer grid may separate them.
 
 ## What's proved
+**Vortices**
 - A cell is listed as a vortex only if the phase makes exactly one turn around it, in the direction given, and all four corners are above the noise floor. Values that only cross the real axis on one side of zero, or that are all real, never count as a turn.
 - No cell is listed whose chain winds both ways.
-- Every other cell with such a turn and such corners is listed, unless it's taken for the rounded node of a stationary state (see NOTES.md). One with a corner inside each quadrant is never taken for that.
-- A run's scale comes from all its frames: its peak is the greatest probability of any sample, or 1 if all are zero. That the pixels follow it is only tested.
-- No picture is saved until reading the input has finished without an error.
+- Every other cell with such a turn and such corners is listed, unless it's taken for the rounded node of a stationary state, by the rule in NOTES.md. The list goes row by row, and has no cell twice.
+- That rule hides only very flat cells. It never applies if a corner is √2 units or more from the line through zero and another corner that's at least as large, or if there's a corner inside each quadrant. It always applies if the corners are real numbers times one phase, each part rounded by less than a half.
+- The noise floor is the one given, or else a thousandth of the peak size of all the frames, rounded down.
+
+**Marks and counts**
+- A picture is painted in bands of rows. Each mark that's drawn in a band is centered in a listed vortex's cell and has its sign, and every listed vortex that could reach the band is drawn there, after the plot.
+- Each frame gets one printed line, in order, once its picture is saved. It counts each sign in that same list.
+
+**Colors**
+- A run's scale comes from all its frames: its peak is the greatest probability of any sample, or 1 if all are zero. Every plot is painted with that scale, and the legend is given the same scale, contours and noise floor.
+- Off the contours, a plot's pixel has the hue of the value that's interpolated from the four samples around it. At a sample's own pixel, that value is the sample, as 32-bit floats.
+- Its red, green and blue are the hue's own times the value's size over the peak size, to about one level in 255. So its light is proportional to the probability.
+- A contour changes a pixel only if a level lies between its size and a neighbor's. Levels are lowered by 0.002%, so that a flat region isn't speckled.
+
+**Input and files**
+- A row is accepted exactly when each of its words is two 32-bit integers with a comma between them, and it's as wide as the first row. Its samples are kept as written and in order. A comment adds nothing, and a blank line ends a frame.
+- An accepted input has at least one frame, and all its frames have one size. A mistake names its own line, or the first line of a frame that has the wrong height.
+- No picture is saved until reading the input has finished without an error. The command changes files only by making folders and saving.
+
+The proofs stop at a plot's rows of colors and at the calls that draw marks. They cover runs that don't panic.
 
 ## What's only tested
-- Interpolation, hue, brightness and contours are compared with plain versions, and there's a test for a false stripe where the phase wraps.
-- The rules for chains and for rounding clear the marks from real nodes, both straight and ring-shaped.
-- The printed counts are those of the marks in the picture.
-- Marks are drawn at the interpolated zero, a value has one color in every frame and in the wheel, and each picture has the same legend.
-- The input is read correctly, and each kind of mistake is reported with its line.
+- The rows, the marks and the legend reach the right places in the picture, and no band or row is left out. The printed counts are also compared with the marks in a saved picture.
+- Between samples, interpolation is accurate, and the tables give each angle its hue. Both are compared with plain versions, and there's a test for a false stripe where the phase wraps.
+- Contours do appear at each level, and have the right strength.
+- The rule for chains clears the marks from real nodes, both straight and ring-shaped.
+- A mark has its shape, and stands at the interpolated zero within its cell.
+- Each picture has the same legend, and a value has the same color in the wheel as in a plot. The legend's peak size, contour step and noise floor are read back from saved pictures.
+- Every line of the input reaches the parser, and a mistake's message names the right problem and sample.
+- The other options, the file names and the exit codes are as described above.
 - The PNG files are read back by a separate decoder, and by Python's zlib.
 
-Indexes and sums in the painting and compressing code are checked at run time where they aren't proved.
+## What's checked at run time
+- A frame has as many samples as its rows times its columns.
+- The place of a vortex's zero is a number.
+- Indexes and sums in the painting and compressing code are in range, where that isn't proved.
 
 ## Speed
 On four cores, 500 frames of 256 by 256 samples (356 MB of text) take about 3 seconds and 270 MB of memory. Every frame is held, at 8 bytes a sample, because the scale isn't known until the last has been read. A chain takes another 16 bytes a cell while it's explored.
