@@ -128,6 +128,18 @@ test "the plot's contours are at multiples of the legend's step, in every frame"
   })
 }
 
+test "a plane wave that's a fifth of the peak size gets no contours" with scenarios {
+  // The second frame is 6000 exp(ix), rounded, with 0.25 between samples.
+  input = "30000,0 0,0 0,0 0,0 0,0\n\n6000,0 5813,1484 5265,2877 4390,4090 3242,5049\n"
+  zoom = each(1, 8)
+  with_tool(() => {
+    expect run_command("-o out --zoom {zoom} --contours 0", input: input).exit_code == 0
+    bare = saved_pixels(2)[24]
+    expect run_command("-o out --zoom {zoom}", input: input).exit_code == 0
+    expect saved_pixels(2)[24][24..25 + 4 * zoom] == bare[24..25 + 4 * zoom]
+  })
+}
+
 // Hydrogen's 3p state has a vortex at its center, and a ring-shaped node around that.
 const coarse_3p = """
   220,-220 277,-357 262,-472 177,-530 60,-541 -60,-541 -177,-530 -262,-472 -277,-357 -220,-220
