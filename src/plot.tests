@@ -1,5 +1,7 @@
+import math { tau }
+import random
 import ./band { channels }
-import ./helpers { color_of, frame_of, random_frame, value_at }
+import ./helpers { color_of, frame_by, frame_of, random_frame, value_at }
 
 fn pixels(plot: Plot) -> List<List<Color>> {
   var rows = List<List<Color>>()
@@ -77,6 +79,29 @@ test "contours fall at even steps of the size, across rows and down columns" {
   stride = if columns == 1 { bare.width() } else { 1 }
   for at in 0..=40 {
     expect (before[at * stride] != after[at * stride]) == (at is 10 | 20 | 30)
+  }
+}
+
+fn rounded(size: F64, phase: F64) -> (Int, Int) {
+  ((size * phase.cos()).round().to_int_clamped(), (size * phase.sin()).round().to_int_clamped())
+}
+
+test "a wave of one size has no contours, though it's at a level or the peak, and is rounded" {
+  least_peak = each(1000.0, 30_000.0, 100_000.0, 1e9)
+  zoom = each(1, 2, 7)
+  var rng = random.new(u64(zoom))
+  for _ in 0..300 {
+    contours = u8(1 + rng.below(if rng.below(2) == 0 { 9 } else { 255 }))
+    steps = Int(contours) + 1
+    peak = least_peak * (1.0 + rng.float())
+    size = peak * F64(1 + rng.below(steps)) / F64(steps)
+
+    // Between samples the size dips, but with this spread, by under a tenth of a step.
+    (phase, spread) = (tau * rng.float(), rng.float() * (0.8 / F64(steps)).sqrt())
+    frame = frame_by(4, 4, (_, _) => rounded(size, phase + spread * rng.float()))
+    brightest = frame_of(1, [rounded(peak, tau * rng.float())])
+    bare = Plot { frame, scale: Scale.of([frame, brightest]), zoom }
+    expect pixels(Plot { ..bare, contours }) == pixels(bare)
   }
 }
 
