@@ -31,7 +31,7 @@ Multiply floating-point values by one large number for all frames, such as 30000
 ## Reading a picture
 - **Hue** is the phase. Positive values are red and negative ones are cyan. All hues are about equally light.
 - **Brightness:** a pixel's light is proportional to the probability, the square of the size. The *peak*, which is the largest size in any frame, gets full brightness.
-- **Contours** are evenly spaced sizes between zero and the peak.
+- **Contours** are evenly spaced sizes between zero and the peak. Each level is raised by 2 units, but by at least 0.002% and at most 0.2% of the peak size. So if the peak is 1000 or more, rounding doesn't speckle a flat region that's at a level.
 - **⊕** marks a zero around which the phase rises counterclockwise, and **⊖** clockwise. A zero exactly on a sample or on a cell's side gets no mark, so center a symmetric state on a grid with even sides.
 - **The wheel** is the complex plane out to the peak size, with the same colors and contours.
 
@@ -59,7 +59,7 @@ The limit is that real, opposite vortices in one chain go unmarked. A finer grid
 - A run's scale comes from all its frames: its peak is the greatest probability of any sample, or 1 if all are zero. Every plot is painted with that scale, and the legend is given the same scale, contours and noise floor.
 - Off the contours, a plot's pixel has the hue of the value that's interpolated from the four samples around it. At a sample's own pixel, that value is the sample, as 32-bit floats.
 - Its red, green and blue are the hue's own times the value's size over the peak size, to about one level in 255. So its light is proportional to the probability.
-- A contour changes a pixel only if a level lies between its size and a neighbor's. Levels are lowered by 0.002%, so that a flat region isn't speckled.
+- A contour changes a pixel only if a level lies between its size and a neighbor's. That's the level as raised, by at most 0.2% of the peak size.
 
 **Input and files**
 - A row is accepted exactly when each of its words is two 32-bit integers with a comma between them, and it's as wide as the first row. Its samples are kept as written and in order. A comment adds nothing, and a blank line ends a frame.
@@ -71,7 +71,7 @@ The proofs stop at a plot's rows of colors and at the calls that draw marks. The
 ## What's only tested
 - The rows, the marks and the legend reach the right places in the picture, and no band or row is left out. The printed counts are also compared with the marks in a saved picture.
 - Between samples, interpolation is accurate, and the tables give each angle its hue. Both are compared with plain versions, and there's a test for a false stripe where the phase wraps.
-- Contours do appear at each level, and have the right strength.
+- Contours do appear at each level, and have the right strength. A rounded wave whose size is at a level gets none.
 - The rule for chains clears the marks from real nodes, both straight and ring-shaped.
 - A mark has its shape, and stands at the interpolated zero within its cell.
 - Each picture has the same legend, and a value has the same color in the wheel as in a plot. The legend's peak size, contour step and noise floor are read back from saved pictures.

@@ -28,7 +28,7 @@ spec fn Plot.is_on_a_contour(self, x: Int, y: Int) -> Bool {
     @share_at(x, max(y - 1, 0)),
     @share_at(x, min(y + 1, @height() - 1)),
   ]
-  contour.is_beside_a_level(@share_at(x, y), neighbors, @contours)
+  contour.is_beside_a_level(@share_at(x, y), neighbors, contour.Levels(@contours, @scale))
 }
 
 spec fn Plot.has_row(self, y: Int, row: PixelRow) -> Bool {

@@ -3,15 +3,24 @@
 part contour_levels
 
 import ./band { Color, mix, white }
+import ./scale { Scale }
 
-// How many levels there are. They're evenly spaced between zero and the peak size.
-pub type Levels = u8
+pub type Count = u8
+
+// A share of the peak size. The most is about half a step between 255 levels.
+type Lift = F32 where 0.0 <= it <= 0.002
+
+// The levels are evenly spaced between zero and the peak size, and then each is raised by `lift`.
+pub data Levels { count: Count, lift: Lift }
+
+// A plane wave's size may be exactly at a level. Rounding its samples and the peak to integers can
+// put it up to √2 units over, and between samples it only dips. So a level that's 2 units higher
+// clears all of it. The least lift allows for the error of floats.
+pub fn Levels.new(count: Count, scale: Scale) -> Levels {
+  Levels { count, lift: F32(2.0 / scale.peak_size()).clamp(0.00002, 0.002) }
+}
 
 const opacity: F32 = 0.55
-
-// Each level is lowered by a hair. Otherwise rounding would speckle a region whose size is exactly
-// at a level, as a plane wave's may be.
-const level_bias: F32 = 1.00002
 
 // The first three are the sizes in neighboring rows of pixels, as shares of the peak size.
 pub simd fn draw(above: [F32], sizes: [F32], below: [F32], levels: Levels, edit colors: [Color]) {
@@ -48,18 +57,22 @@ inline fn coverage(size: F32, neighbors: [F32; 4], levels: Levels) -> F32 {
   proved require is_size(size), every neighbor in neighbors { is_size(neighbor) }
   claim result == 0.0 or is_beside_a_level(size, neighbors, levels)
 
-  // In these units, the levels are the whole numbers from 1 to `levels`.
-  unit = (F32(levels) + 1.0) * level_bias
-  here = size * unit
-  highest = max(max(neighbors[0], neighbors[1]), max(neighbors[2], neighbors[3])) * unit
-  lowest = min(min(neighbors[0], neighbors[1]), min(neighbors[2], neighbors[3])) * unit
+  [a, b, c, d] = neighbors
+  here = height_of(size, levels)
+  highest = height_of(max(max(a, b), max(c, d)), levels)
+  lowest = height_of(min(min(a, b), min(c, d)), levels)
 
-  under = min(here.floor(), F32(levels))
+  under = min(here.floor(), F32(levels.count))
   over = under + 1.0
   proof the_nearest_levels_are_crossed(size, neighbors, levels, highest, lowest)
-  uphill = if over <= F32(levels) { nearness(over - here, highest - over) } else { 0.0 }
+  uphill = if over <= F32(levels.count) { nearness(over - here, highest - over) } else { 0.0 }
   downhill = nearness(here - under, under - lowest)
   max(uphill, downhill)
+}
+
+// In these units, the levels are the whole numbers from 1 to their count.
+inline fn height_of(size: F32, levels: Levels) -> F32 {
+  max(size - levels.lift, 0.0) * (F32(levels.count) + 1.0)
 }
 
 // `gap` is from the pixel's size to a level, and `beyond` is from there on to the neighbor's.

@@ -1,14 +1,15 @@
 import random
 import ./band { black, channels }
+import ./helpers { frame_of }
 
 // The plain version tries every level between a pixel and each neighbor that it has.
-fn plain_coverage(rows: [List<F32>], x: Int, levels: Int) -> F64 {
+fn plain_coverage(rows: [List<F32>], x: Int, levels: Levels) -> F64 {
   here = F64(rows[1][x])
   var most = 0.0
   for (column, row) in [(x - 1, 1), (x + 1, 1), (x, 0), (x, 2)] {
     there = F64(rows[row].get(column) else continue)
-    for number in 1..=levels {
-      level = F64(number) / F64(levels + 1) / 1.00002
+    for number in 1..=Int(levels.count) {
+      level = F64(number) / (F64(levels.count) + 1.0) + F64(levels.lift)
       if (here < level) != (there < level) { most = max(most, (there - level) / (there - here)) }
     }
   }
@@ -17,7 +18,7 @@ fn plain_coverage(rows: [List<F32>], x: Int, levels: Int) -> F64 {
 }
 
 test "lines are where the plain version puts them, and nowhere else" {
-  levels = u8(each(0, 1, 4, 255))
+  levels = Levels { count: u8(each(0, 1, 4, 255)), lift: F32(each(0.00002, 0.002)) }
   width = each(1, 2, 3, 200)
   var rng = random.new(u64(width))
   rows = List.filled_by(3, _ => List.filled_by(width, _ => F32(rng.below(101)) / 100.0))
@@ -31,8 +32,13 @@ test "lines are where the plain version puts them, and nowhere else" {
   }
 }
 
+test "levels are raised by 2 units, within 0.002% to 0.2% of the peak size" {
+  (peak, lift) = each((1, 0.002), (1000, 0.002), (20_000, 0.0001), (2_000_000_000, 0.00002))
+  expect F64(Levels(4, Scale.of([frame_of(1, [(peak, 0)])])).lift).is_near(lift, 1e-9)
+}
+
 test "a flat region has no lines, even at a level, at zero or at the peak" {
   size = F32(each(0..=5)) / 5.0
   wobble = [size.nextafter(0.0), size, size.nextafter(2.0), size]
-  expect coverage(wobble[each(0..3)], wobble, 4) == 0.0
+  expect coverage(wobble[each(0..3)], wobble, Levels { count: 4, lift: 0.00002 }) == 0.0
 }

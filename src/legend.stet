@@ -20,7 +20,7 @@ const wheel_radius = 84
 const bar_height = 18
 const full_gray: Color = 0xa4_a4_a4  // It's as light as the hues are.
 
-pub fn paint(scale: Scale, contours: contour.Levels, floor: NoiseFloor) -> Band {
+pub fn paint(scale: Scale, contours: contour.Count, floor: NoiseFloor) -> Band {
   var panel = Band(width, 0, height)
   panel.fill(background)
 
@@ -43,13 +43,13 @@ pub fn paint(scale: Scale, contours: contour.Levels, floor: NoiseFloor) -> Band 
 
 // The wheel is the complex plane out to the peak size. It's a plot of x + iy, so its hues,
 // brightness and contours can't disagree with a frame's.
-fn paint_wheel(edit panel: Band, x: Int, y: Int, contours: contour.Levels) {
-  corners =
-    [(-1, 1), (1, 1), (-1, -1), (1, -1)].map(((re, im)) => Sample { re: i32(re), im: i32(im) })
-  plane = Frame { columns: 2, rows: 2, samples: corners }
-  unit = Scale.of([Frame { columns: 1, rows: 1, samples: [Sample { re: 1, im: 0 }] }])
+fn paint_wheel(edit panel: Band, x: Int, y: Int, contours: contour.Count) {
+  size: i32 = 1 << 20  // It's large, so that the contours' allowance for rounding doesn't show.
+  corners = [(-size, size), (size, size), (-size, -size), (size, -size)]
+  plane = Frame { columns: 2, rows: 2, samples: corners.map(((re, im)) => Sample { re, im }) }
+  scale = Scale.of([Frame { columns: 1, rows: 1, samples: [Sample { re: size, im: 0 }] }])
 
-  square = Plot { frame: plane, scale: unit, zoom: 2 * wheel_radius, contours }
+  square = Plot { frame: plane, scale, zoom: 2 * wheel_radius, contours }
   square.paint(0, square.height(), (row, colors) => {
     for column, color in colors {
       (right, down) = (column - wheel_radius, row - wheel_radius)

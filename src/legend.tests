@@ -12,6 +12,15 @@ test "a value has the same color in the wheel as in a plot" {
   expect panel.row(124 - im)[width / 2 + re] == plotted
 }
 
+test "the wheel's contours are at even steps of its radius" {
+  scale = Scale.of([frame_of(1, [(30_000, 0)])])
+  (bare, ringed) = (paint(scale, 0, 0), paint(scale, 3, 0))
+  for right in 0..=wheel_radius {
+    x = width / 2 + right
+    expect (ringed.row(124)[x] != bare.row(124)[x]) == (right is 21 | 42 | 63)
+  }
+}
+
 test "the bar's light rises evenly, as the probability does" {
   bar = paint(Scale.of([frame_of(1, [(9, 0)])]), 0, 0)
   for x, color in bar.row(280) {

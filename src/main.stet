@@ -11,11 +11,11 @@ import ./wave { Frame }
 
 // Paints wave functions, with phase as hue and probability as brightness.
 data Options {
-  file: cli.FileOrDash?,         // rows of samples such as 12,-7, with a blank line between frames
-  out: cli.File,                 // the folder for frame-0001.png and the rest
-  zoom: Zoom?,                   // pixels between samples (default: enough to fill about 640)
-  contours: contour.Levels = 4,  // how many sizes get a contour
-  floor: NoiseFloor?,            // the noise floor, as a size (default: a thousandth of the peak)
+  file: cli.FileOrDash?,        // rows of samples such as 12,-7, with a blank line between frames
+  out: cli.File,                // the folder for frame-0001.png and the rest
+  zoom: Zoom?,                  // pixels between samples (default: enough to fill about 640)
+  contours: contour.Count = 4,  // how many sizes get a contour
+  floor: NoiseFloor?,           // the noise floor, as a size (default: a thousandth of the peak)
 }
 
 Options is cli.Cli { file as "FILE", out as "-o --out FOLDER" }

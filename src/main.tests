@@ -115,9 +115,16 @@ test "every legend gives the run's peak size, contour step and noise floor" with
 }
 
 test "the plot's contours are at multiples of the legend's step, in every frame" with scenarios {
-  // In the first frame the size rises by 10 a pixel, to half of the peak.
-  (options, step, lines) = each(("", "240", [24, 48].list()), ("--contours 5", "200", [20, 40, 60]))
-  input = "0,0 600,0\n\n0,0 0,1200\n"
+  // In the first frame the size rises over 60 pixels to half of the peak. If that's small, the
+  // 2 units that each level is raised by put part of its line in the next pixel.
+  (options, peak, step, lines) = each(
+    ("", 1_200_000, "240000", [24, 48].list()),
+    ("--contours 5", 1_200_000, "200000", [20, 40]),
+    ("", 1200, "240", [24, 25, 48, 49]),
+    ("--contours 5", 1200, "200", [20, 21, 40, 41]),
+  )
+
+  input = "0,0 {peak / 2},0\n\n0,0 0,{peak}\n"
   with_tool(() => {
     expect run_command("-o out --zoom 60 --contours 0", input: input).exit_code == 0
     bare = saved_pixels(1)[24]

@@ -8,7 +8,7 @@ import ./interpolation { Interpolator, PixelRow, Zoom, share_of_peak, span, pixe
 import ./scale { Scale }
 import ./wave { Frame }
 
-pub data Plot { frame: read Frame, scale: Scale, zoom: Zoom, contours: contour.Levels = 0 }
+pub data Plot { frame: read Frame, scale: Scale, zoom: Zoom, contours: contour.Count = 0 }
 
 pub fn Plot.width(self) -> Size { span(@frame.columns, @zoom) }
 
@@ -32,6 +32,7 @@ pub fn Plot.paint(self, top: Int, bottom: Int, put: fn(Int, [Color])) {
   interpolator.fill(max(first - 1, 0), edit above)
   interpolator.fill(first, edit row)
 
+  levels = contour.Levels(@contours, @scale)
   var colors = List.filled(@width(), black)
   for y in first..end {
     invariant @has_row(max(y - 1, 0), above),
@@ -46,7 +47,7 @@ pub fn Plot.paint(self, top: Int, bottom: Int, put: fn(Int, [Color])) {
     hue.paint(row.re, row.im, edit colors)
     shade(row.sizes, edit colors)
     prove every x in 0..colors.size { colors[x] == @color_at(x, y) }
-    contour.draw(above.sizes, row.sizes, below.sizes, @contours, edit colors)
+    contour.draw(above.sizes, row.sizes, below.sizes, levels, edit colors)
     put_row(y, colors, put)
     swap(edit above, edit row)
     swap(edit row, edit below)

@@ -73,12 +73,13 @@ test "painting in bands gives the same rows as painting all at once" {
 
 test "contours fall at even steps of the size, across rows and down columns" {
   columns = each(1, 2)
-  frame = frame_of(columns, [(0, 0), (600, 800)])
+  (unit, lines) = each((1000, [10, 20, 30].list()), (1, [10, 11, 20, 21, 30, 31]))
+  frame = frame_of(columns, [(0, 0), (600 * unit, 800 * unit)])
   bare = Plot { frame, scale: Scale.of([frame]), zoom: 40 }
   (before, after) = (pixels(bare).flatten(), pixels(Plot { ..bare, contours: 3 }).flatten())
   stride = if columns == 1 { bare.width() } else { 1 }
   for at in 0..=40 {
-    expect (before[at * stride] != after[at * stride]) == (at is 10 | 20 | 30)
+    expect (before[at * stride] != after[at * stride]) == lines.has(at)
   }
 }
 

@@ -17,7 +17,7 @@ const caption_height = 12 + font.height
 const default_plot_side = 640
 
 // What's none is chosen to suit the frames.
-pub data Choices { zoom: Zoom? = none, floor: NoiseFloor? = none, contours: contour.Levels = 0 }
+pub data Choices { zoom: Zoom? = none, floor: NoiseFloor? = none, contours: contour.Count = 0 }
 
 // The pictures would be wider or taller than a PNG file can be.
 pub data TooLarge {}
@@ -27,7 +27,7 @@ pub type Series {
   pub readonly scale: Scale,
   zoom: Zoom,
   pub readonly floor: NoiseFloor,
-  contours: contour.Levels,
+  contours: contour.Count,
   legend_panel: Band,
   width: png.Side,
   height: png.Side,
