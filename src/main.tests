@@ -1,5 +1,5 @@
 // These tests run the real main on a simulated machine.
-import server/scenarios { CommandResult, read_file_bytes, run_command }
+import server/scenarios { CommandResult, read_file_bytes, run_command, write_file }
 import ./band { Color, white }
 import ./decoding { decode_png }
 import ./helpers { random_frame, vortices_of_each_cell }
@@ -55,6 +55,15 @@ test "pictures that a longer run left are kept, with a warning" with scenarios {
     }
 
     expect read_file_bytes("out/frame-0002.png") is not none
+  })
+}
+
+test "they get a warning after a gap too, or if their numbers are wider" with scenarios {
+  left = each("frame-0004.png", "frame-00001.png")
+  with_tool(() => {
+    expect run_command("in -o out --zoom 1").stderr == ""
+    write_file("out/{left}", "")
+    expect run_command("in -o out --zoom 1").stderr.starts_with("wavecolor: warning: {left} ")
   })
 }
 
