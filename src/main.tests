@@ -67,6 +67,33 @@ test "they get a warning after a gap too, or if their numbers are wider" with sc
   })
 }
 
+type Digits = Int where 4 <= it <= 6
+type Number = Int where 1 <= it <= 12
+type FrameCount = Int where 1 <= it <= 3
+
+const other_files = ["frame-7.png", "frame-0009.png.bak", "frame-last.png", "frame-0000.png", "a"]
+
+test "each leftover picture is warned of, and nothing else" (
+  earlier: List<(Digits, Number)>,
+  count: FrameCount,
+) with scenarios {
+  names = earlier.map(((digits, number)) => "frame-{number.zero_pad(digits)}.png")
+  with_tool(() => {
+    expect run_command("-o out --zoom 1", input: "0,0 0,0\n0,0 0,0").stderr == ""
+    for name in names { write_file("out/{name}", "old") }
+    for name in other_files { write_file("out/{name}", "old") }
+
+    ran = run_command("-o out --zoom 1", input: "1,1 1,1\n1,1 1,1\n\n".repeat(count))
+    expect ran.exit_code == 0
+
+    // A warning names a leftover, and stands for the later ones whose names are as long.
+    left = names.filter(name => read_file_bytes("out/{name}") == "old".bytes)
+    firsts = left.filter(name => not left.any(other => other.size == name.size and other < name))
+    named = ran.stderr.lines().map(line => "{line.words().get(2) else ""}")
+    expect named.sorted() == Set.of(firsts).keys().sorted()
+  })
+}
+
 test "a wrong option is refused" with scenarios {
   options = each("", "-o out --zoom 0", "-o out --zoom 1025", "-o out --floor=-1")
   with_tool(() => { expect run_command("in {options}").exit_code == 2 })
