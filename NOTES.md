@@ -17,7 +17,7 @@ None.
 
 ## Other rules
 - A cell that winds isn't marked if rounding to integers can explain it: each pair of its corners is less than half a unit, in each part, from a line through zero. That's what the nodes of a stationary state look like.
-- A picture replaces any file of its name, whole or not at all. Nothing is ever removed, so if a longer run left more pictures in the folder, the command warns about them.
+- A picture replaces any file of its name, whole or not at all. Nothing is ever removed, so if an earlier run's pictures are still in the folder once all are saved, the command warns about them. It warns too if it can't list the folder.
 - A cell has four corners, so it can show only one turn. A double or higher vortex shows as several marks or as none.
 - Marks aren't moved apart, so close ones can cover each other. Each is still counted.
 - The zoom stops at 1024, and a picture that would be wider or taller than PNG allows is refused with exit code 2.

@@ -34,9 +34,19 @@ fn read_frames(path: Path?) -> List<Frame> {
   parser.finish()
 }
 
+const min_digits = 4
+
 // Numbers are padded to one width, so that the names sort in order.
 fn picture_name(index: Int, count: Int) -> Text {
-  "frame-{(index + 1).zero_pad(max("{count}".size, 4))}.png"
+  "frame-{(index + 1).zero_pad(max("{count}".size, min_digits))}.png"
+}
+
+// Whether some run could give a picture this name, but not one with `count` frames.
+fn is_leftover(name: Str, count: Int) -> Bool {
+  digits = name.strip_prefix("frame-")?.strip_suffix(".png") else return false
+  number = digits.parse_digits(10) else return false
+  if digits.size < min_digits or number == 0 { return false }
+  number > count or name != picture_name(number - 1, count)
 }
 
 fn summary(vortices: [Vortex]) -> Text {
@@ -76,11 +86,24 @@ fn save_pictures(series: Series, folder: Path) {
     io.save("{folder}/{name}", picture.png_file, durable: false)  // It can be painted again.
     Console.print("{name}: {summary(picture.vortices)}")
   }
+}
 
-  // These would pass for part of this series, though they have another brightness scale.
-  next = picture_name(count, count)
-  if io.exists("{folder}/{next}") {
-    Log.line("wavecolor: warning: {next} and any after it are left from an earlier run")
+// An earlier run's pictures would pass for part of this series, but have another scale.
+fn warn_of_leftovers(folder: Path, count: Int) {
+  names = io.list_names(folder) catch error {
+    Log.line("wavecolor: warning: can't look for an earlier run's pictures: {error}")
+    return
+  }
+
+  // Only names of one length sort by their numbers, so each length gets its own warning.
+  for size, group in names.filter(name => is_leftover(name, count)).group_by(name => name.size) {
+    others: LogLine = if size == picture_name(0, count).size {
+      "after it"
+    } else {
+      "with as many digits"
+    }
+
+    Log.line("wavecolor: warning: {group[0]} and any {others} are left from an earlier run")
   }
 }
 
@@ -114,6 +137,8 @@ fn run(options: Options) {
   save_pictures(pictures, options.out.path()) catch error {
     fail Failure { exit_code: cannot_save, message: "{error}" }
   }
+
+  warn_of_leftovers(options.out.path(), frames.size)
 }
 
 fn main() -> u8 {

@@ -59,12 +59,19 @@ test "pictures that a longer run left are kept, with a warning" with scenarios {
 }
 
 test "they get a warning after a gap too, or if their numbers are wider" with scenarios {
-  left = each("frame-0004.png", "frame-00001.png")
+  (left, others) = each(("frame-0004.png", "after it"), ("frame-00001.png", "with as many digits"))
   with_tool(() => {
     expect run_command("in -o out --zoom 1").stderr == ""
     write_file("out/{left}", "")
-    expect run_command("in -o out --zoom 1").stderr.starts_with("wavecolor: warning: {left} ")
+    expect run_command("in -o out --zoom 1").stderr
+      == "wavecolor: warning: {left} and any {others} are left from an earlier run\n"
   })
+}
+
+test "a folder that can't be listed gets a warning, since its pictures were saved"
+    with Fs, Disk, FileInfo, FileControl = system.FakeDisk.new() {
+  warn_of_leftovers("out", 1)
+  expect Log.line.calls.size == 1
 }
 
 type Digits = Int where 4 <= it <= 6
@@ -272,3 +279,6 @@ test "the printed counts are those of the marks in the picture" with scenarios {
 
 expect picture_name(0, 9999) == "frame-0001.png"
 expect picture_name(0, 10_000) == "frame-00001.png"
+
+expect is_leftover("frame-0001.png", 10_000) and not is_leftover("frame-00001.png", 10_000)
+expect is_leftover("frame-10000.png", 9999) and not is_leftover("frame-9999.png", 9999)
