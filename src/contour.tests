@@ -28,7 +28,7 @@ test "lines are where the plain version puts them, and nowhere else" {
   for x, color in colors {
     expected = plain_coverage(rows, x, levels)
     if expected == 0.0 { expect color == black }
-    expect F64(channels(color)[0]).is_near(255.0 * 0.55 * expected, 1.0)
+    for channel in channels(color) { expect F64(channel).is_near(255.0 * 0.55 * expected, 1.0) }
   }
 }
 

@@ -14,11 +14,38 @@ test "a value has the same color in the wheel as in a plot" {
 
 test "the wheel's contours are at even steps of its radius" {
   scale = Scale.of([frame_of(1, [(30_000, 0)])])
-  (bare, ringed) = (paint(scale, 0, 0), paint(scale, 3, 0))
+  (contours, step) = each((3, 21), (11, 7))
+  (bare, ringed) = (paint(scale, 0, 0), paint(scale, u8(contours), 0))
   for right in 0..=wheel_radius {
     x = width / 2 + right
-    expect (ringed.row(124)[x] != bare.row(124)[x]) == (right is 21 | 42 | 63)
+    expect (ringed.row(124)[x] != bare.row(124)[x])
+      == (0 < right < wheel_radius and right % step == 0)
   }
+}
+
+fn has_label(panel: Band, text: Str, left: Int, top: Int) -> Bool {
+  var alone = Band(width, top, top + font.height)
+  alone.fill(background)
+  font.draw(edit alone, text, left, top, label_color)
+  end = left + 12 * text.char_count()
+  for y in top..alone.bottom {
+    if panel.row(y)[left..end] != alone.row(y)[left..end] { return false }
+  }
+
+  true
+}
+
+test "the wheel's angles rise counterclockwise from the right" {
+  (text, left, top) = each(("0", 232, 117), ("π/2", 123, 18), ("π", 38, 117), ("3π/2", 117, 216))
+  expect has_label(paint(Scale.of([]), 0, 0), text, left, top)
+}
+
+test "the key has a plus beside counterclockwise, and a minus beside clockwise" {
+  (text, top, is_plus) = each(("COUNTERCLOCKWISE", 438, true), ("CLOCKWISE", 462, false))
+  panel = paint(Scale.of([]), 0, 0)
+  expect has_label(panel, text, 30, top)
+  expect panel.row(top + 7)[13] == band.white
+  expect (panel.row(top + 4)[10] == band.white) == is_plus
 }
 
 test "the bar's light rises evenly, as the probability does" {

@@ -32,6 +32,8 @@ def filtered_rows(number):
             assert file.read(4) == struct.pack(">I", zlib.crc32(kind + data))
             chunks.setdefault(kind, []).append(data)
     assert list(chunks) == [b"IHDR", b"gAMA", b"IDAT", b"IEND"]
+    # Only with a gamma of 0.5 is a pixel's light proportional to the probability.
+    assert chunks[b"gAMA"] == [struct.pack(">I", 50000)]
     width, height, *layout = struct.unpack(">II5B", chunks[b"IHDR"][0])
     assert layout == [8, 2, 0, 0, 0]
     data = zlib.decompress(b"".join(chunks[b"IDAT"]))
