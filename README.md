@@ -26,13 +26,13 @@ It exits with 1 for a mistake in the input, 2 for a wrong option or an input tha
 ## The input
 Each line is a row of the grid, top row first. A sample is `REAL,IMAGINARY`, two signed 32-bit integers, and spaces or tabs separate samples. A blank line ends a frame, and a line that starts with `#` is a comment. All frames have the same size. A single row or column is painted as a strip.
 
-Multiply floating-point values by one large number for all frames, such as 30000, and round them. Use ten or more samples per wavelength: interpolating between very different phases makes the size dip, which ripples the contours.
+Multiply floating-point values by one large number for all frames, such as 30000, and round them. Use ten or more samples per wavelength: interpolating between very different phases makes the size dip, which ripples the contours, and can stripe a flat region that's just above a level.
 
 ## Reading a picture
 - **Hue** is the phase. Positive values are red and negative ones are cyan. All hues are about equally light.
 - **Brightness:** a pixel's light is proportional to the probability, the square of the size. The *peak*, which is the largest size in any frame, gets full brightness.
 - **Contours** are evenly spaced sizes between zero and the peak. Each level is raised by 2 units, but by at least 0.002% and at most 0.2% of the peak size. So if the peak is 1000 or more, rounding doesn't speckle a flat region that's at a level.
-- **⊕** marks a zero around which the phase rises counterclockwise, and **⊖** clockwise. A zero exactly on a sample or on a cell's side gets no mark, so center a symmetric state on a grid with even sides.
+- **⊕** marks a zero around which the phase rises counterclockwise, and **⊖** clockwise. A zero exactly on a sample or on a cell's side gets no mark, so center a symmetric state on a grid with even sides. A double or higher vortex gets several marks or none, and a fine grid may need a lower `--floor` to keep its marks.
 - **The wheel** is the complex plane out to the peak size, with the same colors and contours.
 
 ## Nodal lines
@@ -41,11 +41,11 @@ Samples can't always tell a nodal line from a string of close vortices, so one r
 - Two cells of a frame that share a flipping side are linked. A *chain* is all the cells that links connect, whether they wind or not.
 - If a chain has a cell that winds clockwise and another that winds counterclockwise, none of its cells is marked or counted. A cell takes part even if the noise floor or rounding leaves it unmarked.
 
-The limit is that real, opposite vortices in one chain go unmarked. A finer grid may separate them.
+The limit is that real, opposite vortices in one chain go unmarked. A finer grid may separate them, but not if a vortex lies on a node. And a node whose chain winds only one way keeps its false marks.
 
 ## What's proved
 **Vortices**
-- A cell is listed as a vortex only if the phase makes exactly one turn around it, in the direction given, and all four corners are above the noise floor. Values that only cross the real axis on one side of zero, or that are all real, never count as a turn.
+- A cell is listed as a vortex only if the interpolated phase makes exactly one turn around it, in the direction given, and all four corners are above the noise floor. Values that only cross the real axis on one side of zero, or that are all real, never count as a turn.
 - No cell is listed whose chain winds both ways.
 - Every other cell with such a turn and such corners is listed, unless it's taken for the rounded node of a stationary state, by the rule in NOTES.md. The list goes row by row, and has no cell twice.
 - That rule hides only very flat cells. It never applies if a corner is √2 units or more from the line through zero and another corner that's at least as large, or if there's a corner inside each quadrant. It always applies if the corners are real numbers times one phase, each part rounded by less than a half.
@@ -72,11 +72,11 @@ The proofs stop at a plot's rows of colors and at the calls that draw marks. The
 - The rows, the marks and the legend reach the right places in the picture, and no band or row is left out. The printed counts are also compared with the marks in a saved picture.
 - Between samples, interpolation is accurate, and the tables give each angle its hue. Both are compared with plain versions, and there's a test for a false stripe where the phase wraps.
 - Contours do appear at each level, and have the right strength. A rounded wave whose size is at a level gets none.
-- The rule for chains clears the marks from real nodes, both straight and ring-shaped.
+- The rule for chains clears the marks from the straight and ring-shaped nodes that were tried.
 - A mark has its shape, and stands at the interpolated zero within its cell.
-- Each picture has the same legend, and a value has the same color in the wheel as in a plot. The legend's peak size, contour step and noise floor are read back from saved pictures.
+- Each picture has the same legend, and a value has the same color in the wheel as in a plot. The legend's peak size, contour step and noise floor are read back from saved pictures. Its angles, rings and key to the marks are checked too.
 - Every line of the input reaches the parser, and a mistake's message names the right problem and sample.
-- The other options, the file names and the exit codes are as described above.
+- The other options, the file names and the exit codes are as described above, and an earlier run's leftover pictures get a warning.
 - The PNG files are read back by a separate decoder, and by Python's zlib.
 
 ## What's checked at run time
