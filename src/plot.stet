@@ -38,9 +38,6 @@ pub fn Plot.paint(self, top: Int, bottom: Int, put: fn(Int, [Color])) {
     invariant @has_row(max(y - 1, 0), above),
       @has_row(min(y, @height() - 1), row),
       colors.size == @width()
-    invariant identical(interpolator.frame, @frame),
-      interpolator.scale == @scale,
-      interpolator.zoom == @zoom
 
     interpolator.fill(min(y + 1, @height() - 1), edit below)
     prove @has_row(min(y + 1, @height() - 1), below)

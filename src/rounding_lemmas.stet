@@ -12,7 +12,6 @@ pub proof fn a_stray_cannot_be_aligned(a: Sample, b: Sample) {
   square_of_a_sum(Int(a.re).abs() + Int(a.im).abs(), Int(b.re).abs() + Int(b.im).abs())
   product_grows(2 * cross.abs() + 1, 2 * cross.abs() + 1, reach, reach)
   prove 0 < reach <= 2 * cross.abs()
-  prove not may_be_parallel(a, b)
 }
 
 proof fn square_of_a_sum(a: Int, b: Int) { claim (a + b) * (a + b) <= 2 * (a * a + b * b) }

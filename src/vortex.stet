@@ -38,6 +38,7 @@ pub fn find_all(frame: Frame, floor: NoiseFloor) -> List<Vortex> {
       if vortex.row < row and is_vortex_of(frame, floor, vortex) { found.has(vortex) }
     }
 
+    // Those found so far are all in earlier rows, so adding to the end keeps the order.
     invariant is_in_order(found), every vortex in found { vortex.row < row }
 
     for column in 0..frame.columns - 1 {
