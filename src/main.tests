@@ -1,4 +1,5 @@
 // These tests run the real main on a simulated machine.
+import crc { crc32 }
 import server/scenarios { CommandResult, read_file_bytes, run_command, write_file }
 import ./band { Color, white }
 import ./decoding { decode_png }
@@ -187,6 +188,72 @@ test "a plane wave that's a fifth of the peak size gets no contours" with scenar
     bare = saved_pixels(2)[24]
     expect run_command("-o out --zoom {zoom}", input: input).exit_code == 0
     expect saved_pixels(2)[24][24..25 + 4 * zoom] == bare[24..25 + 4 * zoom]
+  })
+}
+
+// For each frame, the columns of its plot that a contour passes through.
+fn contour_columns(input: Str, frame_count: Int) -> List<List<Int>> {
+  expect run_command("-o out --zoom 64 --contours 0", input: input).exit_code == 0
+  bare = List.filled_by(frame_count, index => saved_pixels(index + 1))
+  stdout = List.filled_by(frame_count, index => "frame-000{index + 1}.png: no vortices\n").join("")
+  expect run_command("-o out --zoom 64", input: input) == CommandResult { stdout }
+
+  List.filled_by(frame_count, index => {
+    var columns = Set<Int>()
+    for y, row in saved_pixels(index + 1) {
+      for x in 0..row.size - 3 * 24 - 280 {
+        if row[24 + x] != bare[index][y][24 + x] { columns.add(x) }
+      }
+    }
+
+    columns.keys().sorted()
+  })
+}
+
+test "a wave that has tunnelled through a barrier gets no contours" with scenarios {
+  // The second frame is 18600 exp(2πin/10), rounded. Between samples it dips under 18000.
+  input = "{"30000,0 ".repeat(11)}\n\n"
+    + "18600,0 15048,10933 5748,17690 -5748,17690 -15048,10933 -18600,0 "
+    + "-15048,-10933 -5748,-17690 5748,-17690 15048,-10933 18600,0\n"
+  with_tool(() => { expect contour_columns(input, 2) == [[], []] })
+}
+
+test "nor does a diagonal wave at six samples a wavelength" with scenarios {
+  wave = """
+    12500,0 6250,10825 -6250,10825 -12500,0
+    6250,10825 -6250,10825 -12500,0 -6250,-10825
+    -6250,10825 -12500,0 -6250,-10825 6250,-10825
+    -12500,0 -6250,-10825 6250,-10825 12500,0
+    """
+  input = "30000,0 30000,0 30000,0 30000,0\n".repeat(4) + "\n{wave}\n"
+  with_tool(() => { expect contour_columns(input, 2) == [[], []] })
+}
+
+test "in a calm cell, a contour is where the samples' own sizes put it" with scenarios {
+  // The size falls from 20000 to 15000, and passes 18002 two fifths of the way along.
+  input = "30000,0 30000,0\n\n20000,0 9000,12000\n"
+  with_tool(() => { expect contour_columns(input, 2) == [[], [25, 26]] })
+}
+
+test "a cell is calm below 90 degrees, and not at exactly 90" with scenarios {
+  with_tool(() => {
+    expect contour_columns("30000,0 0,30000\n", 1) == [[15, 16, 48, 49]]
+    expect contour_columns("30000,0 1,30000\n", 1) == [[]]
+  })
+}
+
+test "a node between two samples keeps its eight contours" with scenarios {
+  with_tool(() => {
+    expect contour_columns("30000,0 -30000,0\n", 1)
+      == [[6, 7, 12, 13, 19, 20, 25, 26, 38, 39, 44, 45, 51, 52, 57, 58]]
+  })
+}
+
+test "a vortex in a single cell keeps its picture, with its rings" with scenarios {
+  with_tool(() => {
+    cell = "-5000,5000 5000,5000\n-5000,-5000 5000,-5000\n"
+    expect_summary("--zoom 64", cell, "1 vortex (1 counterclockwise, 0 clockwise)")
+    expect read_file_bytes("out/frame-0001.png") is some(file) and crc32(0, file) == 0x5889_0466
   })
 }
 
