@@ -18,17 +18,23 @@ spec fn Plot.share_at(self, x: Int, y: Int) -> F32 {
   share_of_peak(re, im, @scale)
 }
 
+spec fn Plot.contour_size_at(self, x: Int, y: Int) -> F32 {
+  require x >= 0, y >= 0
+
+  interpolation.contour_size(@frame, @scale, @zoom, x, y)
+}
+
 // Whether a contour's level lies between this pixel's size and that of one that's beside it.
 spec fn Plot.is_on_a_contour(self, x: Int, y: Int) -> Bool {
   require 0 <= x < @width(), 0 <= y < @height()
 
   neighbors = [
-    @share_at(max(x - 1, 0), y),
-    @share_at(min(x + 1, @width() - 1), y),
-    @share_at(x, max(y - 1, 0)),
-    @share_at(x, min(y + 1, @height() - 1)),
+    @contour_size_at(max(x - 1, 0), y),
+    @contour_size_at(min(x + 1, @width() - 1), y),
+    @contour_size_at(x, max(y - 1, 0)),
+    @contour_size_at(x, min(y + 1, @height() - 1)),
   ]
-  contour.is_beside_a_level(@share_at(x, y), neighbors, contour.Levels(@contours, @scale))
+  contour.is_beside_a_level(@contour_size_at(x, y), neighbors, contour.Levels(@contours, @scale))
 }
 
 spec fn Plot.has_row(self, y: Int, row: PixelRow) -> Bool {

@@ -42,16 +42,19 @@ pub fn vortices_of_each_cell(frame: Frame) -> List<Vortex> {
 }
 
 // Plain bilinear interpolation: each sample counts by how near it is, out to a distance of 1.
-pub fn value_at(frame: Frame, x: F64, y: F64) -> (F64, F64) {
-  var re = 0.0, im = 0.0
+pub fn blend_at(frame: Frame, x: F64, y: F64, measure: fn(Sample) -> F64) -> F64 {
+  var total = 0.0
   for at, sample in frame.samples {
     across = max(1.0 - (x - F64(at % frame.columns)).abs(), 0.0)
     down = max(1.0 - (y - F64(at / frame.columns)).abs(), 0.0)
-    re += across * down * F64(sample.re)
-    im += across * down * F64(sample.im)
+    total += across * down * measure(sample)
   }
 
-  (re, im)
+  total
+}
+
+pub fn value_at(frame: Frame, x: F64, y: F64) -> (F64, F64) {
+  (blend_at(frame, x, y, sample => F64(sample.re)), blend_at(frame, x, y, sample => F64(sample.im)))
 }
 
 // The color of one value's phase, at full brightness.

@@ -1,5 +1,6 @@
 // Interpolates a frame's real and imaginary parts across rows of pixels. Angles are never
 // interpolated, so it doesn't matter where they wrap.
+import ./calm
 import ./scale { Scale }
 import ./wave { Frame, Sample }
 
@@ -158,6 +159,38 @@ pub proof fn a_sample_falls_on_its_pixel(frame: Frame, zoom: Zoom, column: Size,
 
 pub spec fn share_of_peak(re: F32, im: F32, scale: Scale) -> F32 {
   (re * re + im * im).sqrt() * F32(1.0 / scale.peak_as_float().sqrt())
+}
+
+// The size that contours follow at a pixel, as a share of the peak size.
+pub spec fn contour_size(frame: Frame, scale: Scale, zoom: Zoom, x: Int, y: Int) -> F32 {
+  require x >= 0, y >= 0
+
+  (re, im) = pixel_value(frame, zoom, x, y)
+  if calm.is_calm(frame, cell_at(x, frame.columns, zoom), cell_at(y, frame.rows, zoom)) {
+    upper = size_along_row(frame.row(min(y / zoom, frame.rows - 1)), scale, zoom, x)
+    lower = size_along_row(frame.row(min(y / zoom + 1, frame.rows - 1)), scale, zoom, x)
+    between(upper, lower, F32(y % zoom) / F32(zoom))
+  } else {
+    share_of_peak(re, im, scale)
+  }
+}
+
+// A pixel on a shared side belongs to the cell to its right or below it. The last side has no such
+// cell, so it belongs to the one before.
+spec fn cell_at(pixel: Int, samples: Int, zoom: Zoom) -> Int {
+  min(pixel / zoom, max(samples - 2, 0))
+}
+
+spec fn size_along_row(samples: [Sample], scale: Scale, zoom: Zoom, x: Int) -> F32 {
+  require samples.size > 0, x >= 0
+
+  left = own_size(samples[min(x / zoom, samples.size - 1)], scale)
+  right = samples.get(x / zoom + 1) else return left
+  between(left, own_size(right, scale), F32(x % zoom) * (1.0 / F32(zoom)))
+}
+
+spec fn own_size(sample: Sample, scale: Scale) -> F32 {
+  share_of_peak(F32(sample.re), F32(sample.im), scale)
 }
 
 spec fn is_stretched(samples: [Sample], zoom: Zoom, re: [F32], im: [F32]) -> Bool {

@@ -1,7 +1,7 @@
 import math { tau }
 import random
 import ./band { channels }
-import ./helpers { color_of, frame_by, frame_of, random_frame, value_at }
+import ./helpers { blend_at, color_of, frame_by, frame_of, random_frame, value_at }
 
 fn pixels(plot: Plot) -> List<List<Color>> {
   var rows = List<List<Color>>()
@@ -104,6 +104,86 @@ test "a wave of one size has no contours, though it's at a level or the peak, an
     bare = Plot { frame, scale: Scale.of([frame, brightest]), zoom }
     expect pixels(Plot { ..bare, contours }) == pixels(bare)
   }
+}
+
+test "a wave of any one size has no contours, at over four samples a wavelength each way" {
+  (columns, rows, zoom) = each((5, 4, 1), (5, 4, 2), (4, 5, 7), (3, 1, 4), (1, 3, 4))
+  var rng = random.new(u64(zoom))
+  for _ in 0..60 {
+    // Rounding could take a size across a level that's within a few units, so none is that near.
+    contours = u8(1 + rng.below(if rng.below(2) == 0 { 9 } else { 255 }))
+    step = 30_000.0 / (F64(contours) + 1.0)
+    size = step * F64(rng.below(Int(contours)) + 1) + 4.0 + (step - 4.0) * rng.float()
+
+    phase = tau * rng.float()
+    (across, down) = (tau * 0.48 * (rng.float() - 0.5), tau * 0.48 * (rng.float() - 0.5))
+    frame =
+      frame_by(columns, rows, (x, y) => rounded(size, phase + across * F64(x) + down * F64(y)))
+    bare = Plot { frame, scale: Scale.of([frame, frame_of(1, [(30_000, 0)])]), zoom }
+    expect pixels(Plot { ..bare, contours }) == pixels(bare)
+  }
+}
+
+// The plain version goes by angles. Its margin keeps a right angle from passing for less.
+fn is_plainly_calm(frame: Frame, left: Int, top: Int) -> Bool {
+  (right, bottom) = (min(left + 1, frame.columns - 1), min(top + 1, frame.rows - 1))
+  around = [(left, top), (right, top), (right, bottom), (left, bottom)].map(
+    ((column, row)) => frame.row(row)[column]
+  )
+  phases = around.map(corner => F64(corner.im).atan2(F64(corner.re)))
+  turns = List.filled_by(4, side => (phases[side] - phases[(side + 1) % 4]).abs() / tau)
+  around.all(corner => corner.probability() > 0)
+    and turns.all(turn => min(turn, 1.0 - turn) < 0.25 - 1e-12)
+}
+
+// The size that contours should follow at a pixel, as a share of the peak size.
+fn plain_contour_size(plot: Plot, x: Int, y: Int) -> F32 {
+  frame = plot.frame
+  across = min(F64(x) / F64(plot.zoom), F64(frame.columns - 1))
+  down = min(F64(y) / F64(plot.zoom), F64(frame.rows - 1))
+  left = min(x / plot.zoom, max(frame.columns - 2, 0))
+  top = min(y / plot.zoom, max(frame.rows - 2, 0))
+
+  (re, im) = value_at(frame, across, down)
+  corners_size = blend_at(frame, across, down, sample => F64(sample.re).hypot(F64(sample.im)))
+  size = if is_plainly_calm(frame, left, top) { corners_size } else { re.hypot(im) }
+  F32(size / plot.scale.peak_size())
+}
+
+fn expect_plain_contours(frame: Frame, zoom: Zoom) {
+  bare = Plot { frame, scale: Scale.of([frame]), zoom }
+  sizes = List.filled_by(bare.height(), y => {
+    List.filled_by(bare.width(), x => plain_contour_size(bare, x, y))
+  })
+
+  var expected = pixels(bare)
+  for y, row in pixels(Plot { ..bare, contours: 6 }) {
+    (above, below) = (sizes[max(y - 1, 0)], sizes[min(y + 1, sizes.size - 1)])
+    contour.draw(above, sizes[y], below, contour.Levels(6, bare.scale), edit expected[y])
+    for x, color in row {
+      for channel, value in channels(color) {
+        expect (Int(value) - channels(expected[y][x])[channel]).abs() <= 1
+      }
+    }
+  }
+}
+
+test "contours follow the corners' sizes in calm cells, and the value's size in the others" {
+  (columns, rows, frames) = each((2, 2, 60), (5, 4, 20), (4, 1, 4), (1, 4, 4))
+  (zoom, unit) = each((1, 1000), (2, 1), (5, 1000), (3, 400_000_000))
+
+  // With so few values, about half of the cells are calm, and zeros and right angles are common.
+  var rng = random.new(u64(zoom))
+  for _ in 0..frames {
+    frame = frame_by(columns, rows, (_, _) => (unit * rng.below(6), unit * (rng.below(7) - 3)))
+    expect_plain_contours(frame, zoom)
+  }
+}
+
+test "and so they do at the ends of the samples' range" {
+  (low, high) = (-2_147_483_648, 2_147_483_647)
+  other = each((low, low), (low, high), (high, low), (high, -high), (low, 0), (high, high), (-1, 0))
+  expect_plain_contours(frame_of(2, [(low, low), other, (low, low), other]), 9)
 }
 
 test "a single sample fills a square" {
