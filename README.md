@@ -26,7 +26,7 @@ It exits with 1 for a mistake in the input, 2 for a wrong option or an input tha
 ## The input
 Each line is a row of the grid, top row first. A sample is `REAL,IMAGINARY`, two signed 32-bit integers, and spaces or tabs separate samples. A blank line ends a frame, and a line that starts with `#` is a comment. All frames have the same size. A single row or column is painted as a strip.
 
-Multiply floating-point values by one large number for all frames, such as 30000, and round them. Use ten or more samples per wavelength: interpolating between very different phases makes the size dip, which ripples the contours, and can stripe a flat region that's just above a level.
+Multiply floating-point values by one large number for all frames, such as 30000, and round them. Use ten or more samples per wavelength: interpolating between very different phases makes the size dip, which ripples the brightness.
 
 ## Reading a picture
 - **Hue** is the phase. Positive values are red and negative ones are cyan. All hues are about equally light.
@@ -34,6 +34,14 @@ Multiply floating-point values by one large number for all frames, such as 30000
 - **Contours** are evenly spaced sizes between zero and the peak. Each level is raised by 2 units, but by at least 0.002% and at most 0.2% of the peak size. So if the peak is 1000 or more, rounding doesn't speckle a flat region that's at a level.
 - **⊕** marks a zero around which the phase rises counterclockwise, and **⊖** clockwise. A zero exactly on a sample or on a cell's side gets no mark, so center a symmetric state on a grid with even sides. A double or higher vortex gets several marks or none, and a fine grid may need a lower `--floor` to keep its marks.
 - **The wheel** is the complex plane out to the peak size, with the same colors and contours.
+
+## The size that contours follow
+- A cell is *calm* if no corner is `0,0`, and the phases at the ends of each side differ by less than 90 degrees, the shorter way. In a strip, a cell is two neighboring samples.
+- In a calm cell, contours follow the corners' own sizes, interpolated linearly along rows and columns. So a travelling wave isn't striped where its size is constant.
+- In any other cell they follow the size of the interpolated value, as brightness does, so nodes and vortices have their lines.
+- A pixel on a shared side belongs to the cell to its right or below it.
+
+The limits are that a contour may jog where the two kinds of cell meet, and that four or fewer samples a wavelength can still make stripes. So can rounding, if a flat wave's size is within a unit of a raised level.
 
 ## Nodal lines
 Samples can't always tell a nodal line from a string of close vortices, so one rule decides:
@@ -59,7 +67,8 @@ The limit is that real, opposite vortices in one chain go unmarked. A finer grid
 - A run's scale comes from all its frames: its peak is the greatest probability of any sample, or 1 if all are zero. Every plot is painted with that scale, and the legend is given the same scale, contours and noise floor.
 - Off the contours, a plot's pixel has the hue of the value that's interpolated from the four samples around it. At a sample's own pixel, that value is the sample, as 32-bit floats.
 - Its red, green and blue are the hue's own times the value's size over the peak size, to about one level in 255. So its light is proportional to the probability.
-- A contour changes a pixel only if a level lies between its size and a neighbor's. That's the level as raised, by at most 0.2% of the peak size.
+- A contour changes a pixel only if a level lies between its size and a neighbor's. That's the size that contours follow, as given above, and the level as raised, by at most 0.2% of the peak size.
+- In a calm cell, that size stays between the least and the greatest of the corners' sizes, to about 0.0003% of the greatest. So it has no dip between samples.
 
 **Input and files**
 - A row is accepted exactly when each of its words is two 32-bit integers with a comma between them, and it's as wide as the first row. Its samples are kept as written and in order. A comment adds nothing, and a blank line ends a frame.
@@ -71,7 +80,7 @@ The proofs stop at a plot's rows of colors and at the calls that draw marks. The
 ## What's only tested
 - The rows, the marks and the legend reach the right places in the picture, and no band or row is left out. The printed counts are also compared with the marks in a saved picture.
 - Between samples, interpolation is accurate, and the tables give each angle its hue. Both are compared with plain versions, and there's a test for a false stripe where the phase wraps.
-- Contours do appear at each level, and have the right strength. A rounded wave whose size is at a level gets none.
+- Contours do appear at each level, in both kinds of cell, and have the right strength. A rounded wave of one size gets none if it's at a level, or clear of one, and has over four samples a wavelength.
 - The rule for chains clears the marks from the straight and ring-shaped nodes that were tried.
 - A mark has its shape, and stands at the interpolated zero within its cell.
 - Each picture has the same legend, and a value has the same color in the wheel as in a plot. The legend's peak size, contour step and noise floor are read back from saved pictures. Its angles, rings and key to the marks are checked too.

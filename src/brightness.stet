@@ -20,7 +20,11 @@ spec fn Plot.share_at(self, x: Int, y: Int) -> F32 {
 
 spec fn Plot.contour_size_at(self, x: Int, y: Int) -> F32 {
   require x >= 0, y >= 0
+  claim contour.is_size(result)
 
+  (re, im) = pixel_value(@frame, @zoom, x, y)
+  proof a_share_is_accurate(re, im, @scale)
+  proof interpolation.a_calm_cell_has_no_dip(@frame, @scale, @zoom, x, y)
   interpolation.contour_size(@frame, @scale, @zoom, x, y)
 }
 
@@ -42,9 +46,11 @@ spec fn Plot.has_row(self, y: Int, row: PixelRow) -> Bool {
     and row.re.size == @width()
     and row.im.size == @width()
     and row.sizes.size == @width()
+    and row.contour_sizes.size == @width()
     and every x in 0..@width() {
       identical((row.re[x], row.im[x]), pixel_value(@frame, @zoom, x, y))
         and identical(row.sizes[x], @share_at(x, y))
+        and identical(row.contour_sizes[x], @contour_size_at(x, y))
     }
 }
 

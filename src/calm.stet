@@ -1,10 +1,22 @@
 // A cell is *calm* if no corner is zero, and the phases at the ends of each side differ by less
 // than 90 degrees. The phase can't circle a zero there, so a dip in the interpolated value's size
 // comes from the interpolation, and contours ignore it.
-import ./wave { Frame, Sample }
+import ./wave { Cell, Frame, Sample }
+
+pub inline fn is_calm(cell: Cell) -> Bool {
+  is_acute(cell.top_left, cell.top_right)
+    and is_acute(cell.bottom_left, cell.bottom_right)
+    and is_acute(cell.top_left, cell.bottom_left)
+    and is_acute(cell.top_right, cell.bottom_right)
+}
+
+// The two products are compared, since their sum can overflow.
+inline fn is_acute(a: Sample, b: Sample) -> Bool { Int(a.re) * b.re > -(Int(a.im) * b.im) }
+
+// The rest defines a calm cell for the claims.
 
 // A cell is named by its top left corner. In a strip, its two samples are two corners each.
-pub spec fn is_calm(frame: Frame, column: Int, row: Int) -> Bool {
+pub spec fn is_calm_at(frame: Frame, column: Int, row: Int) -> Bool {
   require 0 <= column < frame.columns, 0 <= row < frame.rows
 
   (top, bottom) = (frame.row(row), frame.row(min(row + 1, frame.rows - 1)))

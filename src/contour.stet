@@ -14,7 +14,7 @@ type Lift = F32 where 0.0 <= it <= 0.002
 pub data Levels { count: Count, lift: Lift }
 
 // A plane wave's size may be exactly at a level. Rounding its samples and the peak to integers can
-// put it up to √2 units over, and between samples it only dips. So a level that's 2 units higher
+// put it up to √2 units over, and between samples it's no higher. So a level that's 2 units higher
 // clears all of it. The least lift allows for the error of floats.
 pub fn Levels.new(count: Count, scale: Scale) -> Levels {
   Levels { count, lift: F32(2.0 / scale.peak_size()).clamp(0.00002, 0.002) }

@@ -1,8 +1,10 @@
 // Interpolates a frame's real and imaginary parts across rows of pixels. Angles are never
 // interpolated, so it doesn't matter where they wrap.
+part contour_size
+
 import ./calm
 import ./scale { Scale }
-import ./wave { Frame, Sample }
+import ./wave { Cell, Frame, Sample }
 
 // The distance in pixels from one sample to the next. Every sample falls exactly on a pixel.
 pub type Zoom = Int where 1 <= it <= 1024
@@ -15,16 +17,18 @@ pub fn span(samples: Int, zoom: Zoom) -> Int {
   if samples == 1 { strip_breadth } else { (samples - 1) * zoom + 1 }
 }
 
-// Each pixel's value, in the input's units, and its size, as a share of the peak size.
-pub data PixelRow { re: List<F32>, im: List<F32>, sizes: List<F32> }
+// Each pixel's value, in the input's units, and two shares of the peak size: the value's size,
+// which brightness follows, and the size that contours follow.
+pub data PixelRow { re: List<F32>, im: List<F32>, sizes: List<F32>, contour_sizes: List<F32> }
 
 pub fn PixelRow.new(width: Size) -> PixelRow {
   zeros = List.filled(width, F32(0))
-  PixelRow { re: zeros, im: zeros, sizes: zeros }
+  PixelRow { re: zeros, im: zeros, sizes: zeros, contour_sizes: zeros }
 }
 
-// A row of samples that's been interpolated to the plot's width.
-data StretchedRow { re: List<F32>, im: List<F32> }
+// A row of samples that's been interpolated to the plot's width. `sizes` is interpolated from the
+// samples' own sizes.
+data StretchedRow { re: List<F32>, im: List<F32>, sizes: List<F32> }
 
 // Keeps the rows of samples above and below the current pixel row stretched to full width. Each
 // pixel row between them is then one vectorized blend, whatever the zoom.
@@ -35,29 +39,37 @@ pub type Interpolator {
   upper_row: Int? = none,
   upper: StretchedRow,
   lower: StretchedRow,
+  is_calm: List<Bool>,  // whether each pixel between those rows is in a calm cell
 }
   claim @upper.has_width(span(@frame.columns, @zoom)), @lower.has_width(span(@frame.columns, @zoom))
+  claim @is_calm.size == span(@frame.columns, @zoom)
   // The stretched rows are never stale.
   claim if @upper_row is some(row) {
     0 <= row < @frame.rows
       and is_stretched(@frame.row(row), @zoom, @upper.re, @upper.im)
       and is_stretched(@frame.row(min(row + 1, @frame.rows - 1)), @zoom, @lower.re, @lower.im)
+      and has_sizes(@frame.row(row), @scale, @zoom, @upper.sizes)
+      and has_sizes(@frame.row(min(row + 1, @frame.rows - 1)), @scale, @zoom, @lower.sizes)
+      and shows_calm(@frame, @zoom, row, @is_calm)
   }
 
 pub fn Interpolator.new(frame: Frame, scale: Scale, zoom: Zoom) -> Interpolator {
   zeros = List.filled(span(frame.columns, zoom), F32(0))
-  blank = StretchedRow { re: zeros, im: zeros }
-  Interpolator { frame, scale, zoom, upper: blank, lower: blank }
+  blank = StretchedRow { re: zeros, im: zeros, sizes: zeros }
+  is_calm = List.filled(zeros.size, false)
+  Interpolator { frame, scale, zoom, upper: blank, lower: blank, is_calm }
 }
 
 // Works out pixel row `y`. It's quickest to go downward. Below the frame, its last row repeats.
 pub fn Interpolator.fill(edit self, y: Size, edit out: PixelRow) {
   claim out.re.size == span(@frame.columns, @zoom),
     out.im.size == out.re.size,
-    out.sizes.size == out.re.size
+    out.sizes.size == out.re.size,
+    out.contour_sizes.size == out.re.size
   claim every x in 0..out.re.size {
     identical((out.re[x], out.im[x]), pixel_value(@frame, @zoom, x, y))
       and identical(out.sizes[x], share_of_peak(out.re[x], out.im[x], @scale))
+      and identical(out.contour_sizes[x], contour_size(@frame, @scale, @zoom, x, y))
   }
 
   last_row = @frame.rows - 1
@@ -67,9 +79,12 @@ pub fn Interpolator.fill(edit self, y: Size, edit out: PixelRow) {
       swap(edit @upper, edit @lower)
     } else {
       stretch(@frame.row(row), @zoom, edit @upper.re, edit @upper.im)
+      stretch_sizes(@frame.row(row), @scale, @zoom, edit @upper.sizes)
     }
 
     stretch(@frame.row(min(row + 1, last_row)), @zoom, edit @lower.re, edit @lower.im)
+    stretch_sizes(@frame.row(min(row + 1, last_row)), @scale, @zoom, edit @lower.sizes)
+    stretch_calm(@frame, @zoom, row, edit @is_calm)
     @upper_row = row
   }
 
@@ -77,6 +92,8 @@ pub fn Interpolator.fill(edit self, y: Size, edit out: PixelRow) {
   blend(@upper.re, @lower.re, share, edit out.re)
   blend(@upper.im, @lower.im, share, edit out.im)
   measure(out.re, out.im, @scale, edit out.sizes)
+  blend(@upper.sizes, @lower.sizes, share, edit out.contour_sizes)
+  replace_unless(@is_calm, out.sizes, edit out.contour_sizes)
 }
 
 simd fn stretch(samples: [Sample], zoom: Zoom, edit re: [F32], edit im: [F32]) {
@@ -102,6 +119,53 @@ simd fn stretch(samples: [Sample], zoom: Zoom, edit re: [F32], edit im: [F32]) {
   im[last * zoom..].fill(F32(samples[last].im))
 }
 
+simd fn stretch_sizes(samples: [Sample], scale: Scale, zoom: Zoom, edit sizes: [F32]) {
+  proved require samples.size > 0
+  claim has_sizes(samples, scale, zoom, sizes)
+
+  gain = F32(1.0 / scale.peak_size())
+  step = 1.0 / F32(zoom)
+  var left = size_of(F32(samples[0].re), F32(samples[0].im), gain)
+  for column in 0..samples.size - 1 {
+    right = size_of(F32(samples[column + 1].re), F32(samples[column + 1].im), gain)
+    start = column * zoom
+    for offset in 0..zoom {
+      sizes[start + offset] = between(left, right, F32(offset) * step)
+    }
+
+    left = right
+  }
+
+  sizes[(samples.size - 1) * zoom..].fill(left)
+}
+
+// The frame's last row and last column go with the cells before them.
+fn stretch_calm(frame: Frame, zoom: Zoom, row: Size, edit is_calm: [Bool]) {
+  claim shows_calm(frame, zoom, row, is_calm)
+
+  top_row = min(row, max(frame.rows - 2, 0))
+  (top, bottom) = (frame.row(top_row), frame.row(min(top_row + 1, frame.rows - 1)))
+  cells = max(frame.columns - 1, 1)
+  for left in 0..cells {
+    invariant every x in 0..is_calm.size {
+      spec column = cell_at(x, frame.columns, zoom)
+      if column < left { is_calm[x] == calm.is_calm_at(frame, column, top_row) }
+    }
+
+    right = min(left + 1, frame.columns - 1)
+    cell = Cell {
+      top_left: top[left],
+      top_right: top[right],
+      bottom_left: bottom[left],
+      bottom_right: bottom[right],
+    }
+
+    end = if left + 1 < cells { right * zoom } else { is_calm.size }
+    prove calm.is_calm(cell) == calm.is_calm_at(frame, left, top_row)
+    is_calm[left * zoom..end].fill(calm.is_calm(cell))
+  }
+}
+
 simd fn blend(upper: [F32], lower: [F32], share: F32, edit out: [F32]) {
   require upper.size == out.size, lower.size == out.size
   claim every x in 0..out.size { identical(out[x], between(upper[x], lower[x], share)) }
@@ -114,8 +178,21 @@ simd fn measure(re: [F32], im: [F32], scale: Scale, edit sizes: [F32]) {
   claim every x in 0..sizes.size { identical(sizes[x], share_of_peak(re[x], im[x], scale)) }
 
   gain = F32(1.0 / scale.peak_size())
-  for x in 0..sizes.size { sizes[x] = (re[x] * re[x] + im[x] * im[x]).sqrt() * gain }
+  for x in 0..sizes.size { sizes[x] = size_of(re[x], im[x], gain) }
 }
+
+simd fn replace_unless(is_kept: [Bool], others: [F32], edit out: [F32]) {
+  require is_kept.size == out.size, others.size == out.size
+  claim every x in 0..out.size {
+    identical(out[x], if is_kept[x] { old out[x] } else { others[x] })
+  }
+
+  for x in 0..out.size {
+    out[x] = if is_kept[x] { out[x] } else { others[x] }
+  }
+}
+
+inline fn size_of(re: F32, im: F32, gain: F32) -> F32 { (re * re + im * im).sqrt() * gain }
 
 fn between(from: F32, to: F32, share: F32) -> F32 {
   claim if share == 0.0 and from.abs() <= 1e10 and to.abs() <= 1e10 { result == from }
@@ -161,42 +238,12 @@ pub spec fn share_of_peak(re: F32, im: F32, scale: Scale) -> F32 {
   (re * re + im * im).sqrt() * F32(1.0 / scale.peak_as_float().sqrt())
 }
 
-// The size that contours follow at a pixel, as a share of the peak size.
-pub spec fn contour_size(frame: Frame, scale: Scale, zoom: Zoom, x: Int, y: Int) -> F32 {
-  require x >= 0, y >= 0
-
-  (re, im) = pixel_value(frame, zoom, x, y)
-  if calm.is_calm(frame, cell_at(x, frame.columns, zoom), cell_at(y, frame.rows, zoom)) {
-    upper = size_along_row(frame.row(min(y / zoom, frame.rows - 1)), scale, zoom, x)
-    lower = size_along_row(frame.row(min(y / zoom + 1, frame.rows - 1)), scale, zoom, x)
-    between(upper, lower, F32(y % zoom) / F32(zoom))
-  } else {
-    share_of_peak(re, im, scale)
-  }
-}
-
-// A pixel on a shared side belongs to the cell to its right or below it. The last side has no such
-// cell, so it belongs to the one before.
-spec fn cell_at(pixel: Int, samples: Int, zoom: Zoom) -> Int {
-  min(pixel / zoom, max(samples - 2, 0))
-}
-
-spec fn size_along_row(samples: [Sample], scale: Scale, zoom: Zoom, x: Int) -> F32 {
-  require samples.size > 0, x >= 0
-
-  left = own_size(samples[min(x / zoom, samples.size - 1)], scale)
-  right = samples.get(x / zoom + 1) else return left
-  between(left, own_size(right, scale), F32(x % zoom) * (1.0 / F32(zoom)))
-}
-
-spec fn own_size(sample: Sample, scale: Scale) -> F32 {
-  share_of_peak(F32(sample.re), F32(sample.im), scale)
-}
-
 spec fn is_stretched(samples: [Sample], zoom: Zoom, re: [F32], im: [F32]) -> Bool {
   samples.size > 0
     and re.size == im.size
     and every x in 0..re.size { identical((re[x], im[x]), along_row(samples, zoom, x)) }
 }
 
-spec fn StretchedRow.has_width(self, width: Int) -> Bool { @re.size == width and @im.size == width }
+spec fn StretchedRow.has_width(self, width: Int) -> Bool {
+  @re.size == width and @im.size == width and @sizes.size == width
+}

@@ -42,7 +42,7 @@ pub fn paint(scale: Scale, contours: contour.Count, floor: NoiseFloor) -> Band {
 }
 
 // The wheel is the complex plane out to the peak size. It's a plot of x + iy, so its hues,
-// brightness and contours can't disagree with a frame's.
+// brightness and contours can't disagree with a frame's. Its cell isn't calm, so it has rings.
 fn paint_wheel(edit panel: Band, x: Int, y: Int, contours: contour.Count) {
   size: i32 = 1 << 20  // It's large, so that the contours' allowance for rounding doesn't show.
   corners = [(-size, size), (size, size), (-size, -size), (size, -size)]

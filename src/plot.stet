@@ -44,7 +44,7 @@ pub fn Plot.paint(self, top: Int, bottom: Int, put: fn(Int, [Color])) {
     hue.paint(row.re, row.im, edit colors)
     shade(row.sizes, edit colors)
     prove every x in 0..colors.size { colors[x] == @color_at(x, y) }
-    contour.draw(above.sizes, row.sizes, below.sizes, levels, edit colors)
+    contour.draw(above.contour_sizes, row.contour_sizes, below.contour_sizes, levels, edit colors)
     put_row(y, colors, put)
     swap(edit above, edit row)
     swap(edit row, edit below)
