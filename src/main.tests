@@ -1,6 +1,6 @@
 // These tests run the real main on a simulated machine.
 import crc { crc32 }
-import server/scenarios { CommandResult, read_file_bytes, run_command, write_file }
+import server/scenarios { CommandResult, read_file_bytes, run_command, start_command, write_file }
 import ./band { Color, white }
 import ./decoding { decode_png }
 import ./helpers { random_frame, vortices_of_each_cell }
@@ -73,6 +73,33 @@ test "a folder that can't be listed gets a warning, since its pictures were save
     with Fs, Disk, FileInfo, FileControl = system.FakeDisk.new() {
   warn_of_leftovers("out", 1)
   expect Log.line.calls.size == 1
+}
+
+// Runs the command with its output going to a pipe that's closed from the start.
+fn run_unread(arguments: Str, input: Str) -> CommandResult {
+  tool = start_command(arguments)
+  tool.close_output()
+  tool.type_text(input)
+  tool.close_input()
+  exit_code = tool.wait_for_exit(10s) else panic("the command didn't end")
+  CommandResult { exit_code, stdout: tool.stdout(), stderr: tool.stderr() }
+}
+
+fn saved_files(folder: Str, count: Int) -> List<List<u8>?> {
+  List.filled_by(count, index => read_file_bytes("{folder}/frame-000{index + 1}.png"))
+}
+
+test "the same pictures are saved if nobody reads the printed lines" with scenarios {
+  input = "-5,5 5,5\n-5,-5 5,-5\n\n3,0 3,1\n3,-1 4,0\n\n-5,-5 5,-5\n-5,5 5,5\n"
+  stdout = "frame-0001.png: 1 vortex (1 counterclockwise, 0 clockwise)\n"
+    + "frame-0002.png: no vortices\n"
+    + "frame-0003.png: 1 vortex (0 counterclockwise, 1 clockwise)\n"
+  with_tool(() => {
+    expect run_command("-o read", input: input) == CommandResult { stdout }
+    expect run_unread("-o unread", input) == CommandResult { exit_code: 141 }
+    expect saved_files("unread", 3).count(file => file is not none) == 3
+    expect saved_files("unread", 3) == saved_files("read", 3)
+  })
 }
 
 type Digits = Int where 4 <= it <= 6
