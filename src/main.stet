@@ -26,6 +26,11 @@ const bad_input: u8 = 1
 const cannot_start: u8 = 2
 const cannot_save: u8 = 3
 
+// A print can wait forever for its reader, or end the command if there's none. So no picture,
+// warning or error comes after one.
+claim before io.save(_, _, _) { not Console.print called }
+claim before Log.line(_) { not Console.print called }
+
 fn read_frames(path: Path?) -> List<Frame> {
   claim if succeeds { result.size > 0 and wave.have_one_size(result) }
 

@@ -106,6 +106,42 @@ type Digits = Int where 4 <= it <= 6
 type Number = Int where 1 <= it <= 12
 type FrameCount = Int where 1 <= it <= 3
 
+test "a run saves and reports the same, whether or not its lines are read" (
+  count: FrameCount,
+  blocked: FrameCount?,
+  has_leftover: Bool,
+) with scenarios {
+  // A folder with a picture's name makes that save fail.
+  saved = min(count, (blocked else count + 1) - 1)
+  stderr = if saved < count {
+    "wavecolor: \"out/frame-000{saved + 1}.png\": it's a folder\n"
+  } else if has_leftover {
+    "wavecolor: warning: frame-0009.png and any after it are left from an earlier run\n"
+  } else {
+    ""
+  }
+
+  input = "1,1 1,1\n1,1 1,1\n\n".repeat(count)
+  stdout = List.filled_by(saved, index => "frame-000{index + 1}.png: no vortices\n").join("")
+  is_read = each(true, false)
+  with_tool(() => {
+    expect run_command("-o whole --zoom 1", input: input).exit_code == 0
+    if saved < count { write_file("out/frame-000{saved + 1}.png/inside", "") }
+    if has_leftover { write_file("out/frame-0009.png", "old") }
+
+    if is_read {
+      expect run_command("-o out --zoom 1", input: input)
+        == CommandResult { exit_code: if saved < count { 3 } else { 0 }, stdout, stderr }
+    } else {
+      expect run_unread("-o out --zoom 1", input)
+        == CommandResult { exit_code: if saved < count { 3 } else { 141 }, stderr }
+    }
+
+    expect saved_files("out", count)
+      == saved_files("whole", saved) + List.filled(count - saved, none)
+  })
+}
+
 const other_files = ["frame-7.png", "frame-0009.png.bak", "frame-last.png", "frame-0000.png", "a"]
 
 test "each leftover picture is warned of, and nothing else" (
