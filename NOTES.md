@@ -5,7 +5,6 @@ The formulas here are sampled from −4 to 4, and scaled to a peak of 30000.
 1. **Should a double or triple vortex get one mark?** Each cell is judged alone, as SPEC.md says. So (x + iy)² exp(−r²/2) gets no mark, and (x + iy)³ exp(−r²/2) on 32 by 32 samples gets four ⊕ around a false ⊖. Counting turns around a larger loop would mend both, but would mark cells that don't wind themselves.
 2. **Should the default noise floor be lower?** A finer grid has smaller samples beside each zero, so it loses real marks with no warning. `examples/waves.py beams` has 42 vortices at 128 samples, 26 at 1024 and 10 at 3000. With `--floor 0` it has 42 at each. A default of a few units would keep more, but would mark more noise in measured data.
 3. **Should the rule for chains go further?** A node whose chain happens to wind just one way keeps a false mark: sin(x + y + 1.5) exp(i(x − y)) on 64 by 64 samples gets one. And a real vortex on a node is lost however fine the grid is, as in (x + iy)(4x + 3y) exp(−r²/2). The command could print how many cells its rules left unmarked.
-4. **Should a run be all or nothing?** One that's stopped, even by `| head -1`, leaves its first pictures beside an earlier run's later ones, which have another scale. A power cut can damage pictures that were just saved. Preventing those would take removing old pictures and syncing new ones.
 
 ## Rules that always hold
 1. The hue that I see is the angle of the interpolated value, so there's no false stripe where the phase wraps around.
@@ -18,11 +17,13 @@ The formulas here are sampled from −4 to 4, and scaled to a peak of 30000.
 8. No mark stands in a chain that winds both ways. README.md says what a chain is.
 9. Every other cell that winds is marked, if its corners are above the noise floor and rounding can't explain it.
 10. The printed counts are those of the marks in the picture.
+11. Who reads the printed lines makes no difference to the pictures that are saved, or to the warnings and errors.
 
 ## Other rules
 - A pixel on the plot's right or bottom edge has no cell beyond it, so for contours it belongs to the cell whose side it's on.
 - A cell that winds isn't marked if rounding to integers can explain it: each pair of its corners is less than half a unit, in each part, from a line through zero. That's what the nodes of a stationary state look like.
 - A picture replaces any file of its name, whole or not at all, unless the power fails. Nothing is ever removed, so if an earlier run's pictures are still in the folder once all are saved, the command warns about them. It warns too if it can't list the folder.
+- A failed save gives exit code 3 even if the pipe is closed. Otherwise a closed pipe ends the command with SIGPIPE, once all is saved.
 - A cell has four corners, so it can show only one turn. A double or higher vortex shows as several marks or as none, and one of them may have the wrong sign.
 - Marks aren't moved apart, so close ones can cover each other. Each is still counted.
 - An input that's cut short is accepted if what's left is still valid, as when the first frame loses whole rows.

@@ -21,7 +21,9 @@ For twelve frames of three orbiting vortices, run this. The script also has `bea
 | `--contours N` | how many sizes get a contour, 0 to 255 | 4 |
 | `--floor N` | the noise floor, as a size in the input's units | a thousandth of the peak size, rounded down |
 
-It exits with 1 for a mistake in the input, 2 for a wrong option or an input that can't be read, and 3 if a picture can't be saved.
+It exits with 1 for a mistake in the input, 2 for a wrong option or an input that can't be read, and 3 if a picture can't be saved. The pictures saved before that one still get their lines.
+
+The lines are printed once the saving is over, after any warning or error. So `| head` may end the command, but it loses no picture and no message.
 
 ## The input
 Each line is a row of the grid, top row first. A sample is `REAL,IMAGINARY`, two signed 32-bit integers, and spaces or tabs separate samples. A blank line ends a frame, and a line that starts with `#` is a comment. All frames have the same size. A single row or column is painted as a strip.
@@ -61,7 +63,7 @@ The limit is that real, opposite vortices in one chain go unmarked. A finer grid
 
 **Marks and counts**
 - A picture is painted in bands of rows. Each mark that's drawn in a band is centered in a listed vortex's cell and has its sign, and every listed vortex that could reach the band is drawn there, after the plot.
-- Each frame gets one printed line, in order, once its picture is saved. It counts each sign in that same list.
+- Each frame gets one printed line, in order, once all the pictures are saved. It counts each sign in that same list. If a save fails, the exit code is 3, and only the pictures before it can get lines.
 
 **Colors**
 - A run's scale comes from all its frames: its peak is the greatest probability of any sample, or 1 if all are zero. Every plot is painted with that scale, and the legend is given the same scale, contours and noise floor.
@@ -74,6 +76,7 @@ The limit is that real, opposite vortices in one chain go unmarked. A finer grid
 - A row is accepted exactly when each of its words is two 32-bit integers with a comma between them, and it's as wide as the first row. Its samples are kept as written and in order. A comment adds nothing, and a blank line ends a frame.
 - An accepted input has at least one frame, and all its frames have one size. A mistake names its own line, or the first line of a frame that has the wrong height.
 - No picture is saved until reading the input has finished without an error. The command changes files only by making folders and saving.
+- No frame's line is printed before a save, or before a warning or an error about the input or the pictures.
 
 The proofs stop at a plot's rows of colors and at the calls that draw marks. They cover runs that don't panic.
 
@@ -86,6 +89,7 @@ The proofs stop at a plot's rows of colors and at the calls that draw marks. The
 - Each picture has the same legend, and a value has the same color in the wheel as in a plot. The legend's peak size, contour step and noise floor are read back from saved pictures. Its angles, rings and key to the marks are checked too.
 - Every line of the input reaches the parser, and a mistake's message names the right problem and sample.
 - The other options, the file names and the exit codes are as described above, and an earlier run's leftover pictures get a warning.
+- With a closed or a full pipe, the same pictures are saved and the same messages arrive. After a failed save, every earlier picture gets its line.
 - The PNG files are read back by a separate decoder, and by Python's zlib.
 
 ## What's checked at run time

@@ -20,16 +20,15 @@ data Options {
 
 Options is cli.Cli { file as "FILE", out as "-o --out FOLDER" }
 
-type Failure { exit_code: u8, message: Text }
-
 const bad_input: u8 = 1
 const cannot_start: u8 = 2
 const cannot_save: u8 = 3
 
 // A print can wait forever for its reader, or end the command if there's none. So no picture,
 // warning or error comes after one.
-claim before io.save(_, _, _) { not Console.print called }
-claim before Log.line(_) { not Console.print called }
+claim before io.save(_, _, _) { not Console.print called and not io.write_stdout called }
+claim before Log.line(_) { not Console.print called and not io.write_stdout called }
+claim never uses Stdout except [Console.print, io.write_stdout, cli.read, cli.report]
 
 fn read_frames(path: Path?) -> List<Frame> {
   claim if succeeds { result.size > 0 and wave.have_one_size(result) }
@@ -70,26 +69,44 @@ fn summary(vortices: [Vortex]) -> Text {
   "{vortices.size} {noun} ({vortices.size - clockwise} counterclockwise, {clockwise} clockwise)"
 }
 
-fn save_pictures(series: Series, folder: Path) {
-  // The frames get a line each, in order, which counts the vortices of the picture just saved.
-  claim if succeeds { Console.print.calls.size == series.frames.size }
-  claim before Console.print(line) {
+// A frame's line counts the vortices that its picture marks.
+spec fn line_of(series: Series, index: Int) -> [u8] {
+  require 0 <= index < series.frames.size
+
+  vortices = vortex.find_all(series.frames[index], series.floor)
+  "{picture_name(index, series.frames.size)}: {summary(vortices)}".bytes
+}
+
+// Adds a line for each picture that it saves, even if a later one fails.
+fn save_pictures(series: Series, folder: Path, edit lines: List<Text>) {
+  proved require lines.is_empty()
+  claim if succeeds {
+    lines.size == series.frames.size == io.save.calls.size and io.save never failed
+  } else {
+    lines.size == max(io.save.calls.size - 1, 0)
+  }
+
+  claim every index, line in lines {
+    index < series.frames.size and line.bytes == line_of(series, index)
+  }
+
+  claim before io.save(_, contents, _) {
     last Series.picture(_, index) returned picture
-      and index == Console.print.calls.size
-      and line == "{picture_name(index, series.frames.size)}: {summary(picture.vortices)}"
-      and last io.save(_, contents, _) returned _
+      and index == io.save.calls.size
       and contents == picture.png_file
+      and io.save never failed
   }
 
   count = series.frames.size
   io.make_folders(folder)
   for index in 0..count {
-    invariant Console.print.calls.size == index
+    invariant lines.size == index, io.save.calls.size == index, io.save never failed
+    invariant every at, line in lines { line.bytes == line_of(series, at) }
 
     name = picture_name(index, count)
     picture = series.picture(index)
     io.save("{folder}/{name}", picture.png_file, durable: false)  // It can be painted again.
-    Console.print("{name}: {summary(picture.vortices)}")
+    lines.push("{name}: {summary(picture.vortices)}")
   }
 }
 
@@ -112,7 +129,48 @@ fn warn_of_leftovers(folder: Path, count: Int) {
   }
 }
 
-fn run(options: Options) {
+fn report(exit_code: u8, message: Str) -> u8 {
+  io.report(exit_code, "wavecolor: {system.unquoted_line(message)}")
+}
+
+// Returns the exit code.
+fn save_and_print(series: Series, folder: Path) -> u8 {
+  // The frames get a line each, in order, and only if their pictures were saved.
+  claim if result == 0 { Console.print.calls.size == series.frames.size }
+  claim before Console.print(line) {
+    save_pictures returned _
+      and Console.print.calls.size < series.frames.size
+      and line.bytes == line_of(series, Console.print.calls.size)
+  }
+
+  claim before io.write_stdout(data) {
+    io.write_stdout.calls.size < io.save.calls.size - 1
+      and io.write_stdout.calls.size < series.frames.size
+      and data == line_of(series, io.write_stdout.calls.size) + "\n".bytes
+  }
+
+  claim if io.save failed _ { result == cannot_save }
+
+  var lines = List<Text>()
+  save_pictures(series, folder, edit lines) catch error {
+    exit_code = report(cannot_save, "{error}")
+
+    // Unlike a print, this can't end the command, so the exit code survives a closed pipe.
+    for index, line in lines {
+      invariant io.write_stdout.calls.size == index
+
+      io.write_stdout("{line}\n") catch _ { break }
+    }
+
+    return exit_code
+  }
+
+  warn_of_leftovers(folder, series.frames.size)
+  for line in lines { Console.print(line) }
+  0
+}
+
+fn run(options: Options) -> u8 {
   // No picture is written unless the whole input was read without a mistake.
   claim before io.save(_, _, _) { read_frames returned _ }
   claim never uses files except [files.read, io.save, io.make_folders]
@@ -125,32 +183,21 @@ fn run(options: Options) {
   }
 
   frames = read_frames(options.file?.path()) catch e {
-    fail match e {
-      input.Mistake(mistake) => Failure { exit_code: bad_input, message: mistake.message() }
-      io.Error(error) => Failure { exit_code: cannot_start, message: "{error}" }
+    return match e {
+      input.Mistake(mistake) => report(bad_input, mistake.message())
+      io.Error(error) => report(cannot_start, "{error}")
     }
   }
 
   choices = Choices { zoom: options.zoom, floor: options.floor, contours: options.contours }
   pictures = Series(frames, choices) catch series.TooLarge(_) {
-    fail Failure {
-      exit_code: cannot_start,
-      message: "at this zoom, a picture is too large for PNG",
-    }
+    return report(cannot_start, "at this zoom, a picture is too large for PNG")
   }
 
-  save_pictures(pictures, options.out.path()) catch error {
-    fail Failure { exit_code: cannot_save, message: "{error}" }
-  }
-
-  warn_of_leftovers(options.out.path(), frames.size)
+  save_and_print(pictures, options.out.path())
 }
 
 fn main() -> u8 {
   options = cli.read<Options>("wavecolor") catch e { return cli.report(e) }
-  run(options) catch failure {
-    return io.report(failure.exit_code, "wavecolor: {system.unquoted_line(failure.message)}")
-  }
-
-  0
+  run(options)
 }
