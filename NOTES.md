@@ -1,10 +1,7 @@
 # Notes
 
 ## Open questions
-The formulas here are sampled from −4 to 4, and scaled to a peak of 30000.
-1. **Should a double or triple vortex get one mark?** Each cell is judged alone, as SPEC.md says. So (x + iy)² exp(−r²/2) gets no mark, and (x + iy)³ exp(−r²/2) on 32 by 32 samples gets four ⊕ around a false ⊖. Counting turns around a larger loop would mend both, but would mark cells that don't wind themselves.
-2. **Should the default noise floor be lower?** A finer grid has smaller samples beside each zero, so it loses real marks with no warning. `examples/waves.py beams` has 42 vortices at 128 samples, 26 at 1024 and 10 at 3000. With `--floor 0` it has 42 at each. A default of a few units would keep more, but would mark more noise in measured data.
-3. **Should the rule for chains go further?** A node whose chain happens to wind just one way keeps a false mark: sin(x + y + 1.5) exp(i(x − y)) on 64 by 64 samples gets one. And a real vortex on a node is lost however fine the grid is, as in (x + iy)(4x + 3y) exp(−r²/2). The command could print how many cells its rules left unmarked.
+There are none.
 
 ## Rules that always hold
 1. The hue that I see is the angle of the interpolated value, so there's no false stripe where the phase wraps around.
@@ -24,9 +21,7 @@ The formulas here are sampled from −4 to 4, and scaled to a peak of 30000.
 - A cell that winds isn't marked if rounding to integers can explain it: each pair of its corners is less than half a unit, in each part, from a line through zero. That's what the nodes of a stationary state look like.
 - A picture replaces any file of its name, whole or not at all, unless the power fails. Nothing is ever removed, so if an earlier run's pictures are still in the folder once all are saved, the command warns about them. It warns too if it can't list the folder.
 - A failed save gives exit code 3 even if the pipe is closed. Otherwise a closed pipe ends the command with SIGPIPE, once all is saved.
-- A cell has four corners, so it can show only one turn. A double or higher vortex shows as several marks or as none, and one of them may have the wrong sign.
 - Marks aren't moved apart, so close ones can cover each other. Each is still counted.
-- An input that's cut short is accepted if what's left is still valid, as when the first frame loses whole rows.
 - The zoom stops at 1024, and a picture that would be wider or taller than PNG allows is refused with exit code 2.
 - If every sample is zero, the plots are black and the legend gives a peak size of 1.
 - File names have four digits, or more if there are over 9999 frames, so they always sort in order.

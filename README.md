@@ -34,7 +34,7 @@ Multiply floating-point values by one large number for all frames, such as 30000
 - **Hue** is the phase. Positive values are red and negative ones are cyan. All hues are about equally light.
 - **Brightness:** a pixel's light is proportional to the probability, the square of the size. The *peak*, which is the largest size in any frame, gets full brightness.
 - **Contours** are evenly spaced sizes between zero and the peak. Each level is raised by 2 units, but by at least 0.002% and at most 0.2% of the peak size. So if the peak is 1000 or more, rounding doesn't speckle a flat region that's at a level.
-- **⊕** marks a zero around which the phase rises counterclockwise, and **⊖** clockwise. A zero exactly on a sample or on a cell's side gets no mark, so center a symmetric state on a grid with even sides. A double or higher vortex gets several marks or none, and a fine grid may need a lower `--floor` to keep its marks.
+- **⊕** marks a zero around which the phase rises counterclockwise, and **⊖** clockwise. A zero exactly on a sample or on a cell's side gets no mark, so center a symmetric state on a grid with even sides.
 - **The wheel** is the complex plane out to the peak size, with the same colors and contours.
 
 ## The size that contours follow
@@ -52,6 +52,12 @@ Samples can't always tell a nodal line from a string of close vortices, so one r
 - If a chain has a cell that winds clockwise and another that winds counterclockwise, none of its cells is marked or counted. A cell takes part even if the noise floor or rounding leaves it unmarked.
 
 The limit is that real, opposite vortices in one chain go unmarked. A finer grid may separate them, but not if a vortex lies on a node. And a node whose chain winds only one way keeps its false marks.
+
+## Other limits
+- A cell has four corners, so it can show only one turn. A double or higher vortex gets several marks or none, and one of them may have the wrong sign.
+- A finer grid has smaller samples beside each zero, so the default noise floor can hide real vortices, with no warning. The `beams` example has 42 at 128 samples, 26 at 1024 and 10 at 3000. With `--floor 0` it has 42 at each.
+- A kill or a power cut may leave a folder with pictures from two runs, on two scales, or with damaged ones. Nothing is ever removed.
+- An input that's cut short is accepted if what's left is still valid, as when the first frame loses whole rows.
 
 ## What's proved
 **Vortices**
