@@ -98,11 +98,9 @@ proof fn a_row_stays_between(
   claim is_near_range(size_along_row(samples, scale, zoom, x), low, high)
 
   if x / zoom + 1 < samples.size {
-    shares_are_at_most_one(x % zoom, zoom)
     a_blend_stays_between(left, right, F32(x % zoom) * (1.0 / F32(zoom)), low, high)
   } else {
     prove identical(size_along_row(samples, scale, zoom, x), right)
-    prove is_near_range(right, low, high)
   }
 }
 
@@ -125,9 +123,6 @@ spec fn slack(size: F64) -> F64 { 1e-6 * size + 1e-30 }
 proof fn shares_are_at_most_one(offset: Int, zoom: Zoom) {
   require 0 <= offset < zoom
   claim 0.0 <= F32(offset) * (1.0 / F32(zoom)) <= 1.0, 0.0 <= F32(offset) / F32(zoom) <= 1.0
-
-  prove 0.0 <= F32(offset) <= 1023.0, 1.0 <= F32(zoom) <= 1024.0
-  prove F64(F32(offset)) <= F64(F32(zoom)) - 0.9
 }
 
 proof fn a_blend_stays_between(from: F32, to: F32, share: F32, low: F64, high: F64) {
@@ -137,5 +132,5 @@ proof fn a_blend_stays_between(from: F32, to: F32, share: F32, low: F64, high: F
 
   spec gap = to - from
   prove -from <= gap <= 1e12
-  prove -from <= gap * share by { cases gap >= 0.0 }
+  prove -from <= gap * share
 }

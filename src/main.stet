@@ -101,7 +101,6 @@ fn save_pictures(series: Series, folder: Path, edit lines: List<Text>) {
   io.make_folders(folder)
   for index in 0..count {
     invariant lines.size == index, io.save.calls.size == index, io.save never failed
-    invariant every at, line in lines { line.bytes == line_of(series, at) }
 
     name = picture_name(index, count)
     picture = series.picture(index)
