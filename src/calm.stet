@@ -1,6 +1,6 @@
 // A cell is *calm* if no corner is zero, and the phases at the ends of each side differ by less
 // than 90 degrees. The phase can't circle a zero there, so a dip in the interpolated value's size
-// comes from the interpolation, and contours ignore it.
+// is put down to the interpolation, and contours ignore it.
 import ./wave { Cell, Frame, Sample }
 
 pub inline fn is_calm(cell: Cell) -> Bool {
