@@ -12,9 +12,12 @@ There are none.
 6. A contour is drawn only where the size crosses that contour's level. README.md says which size contours follow. Off the contours, they change no pixel.
 7. If my input has a mistake, I'm told which line, and no picture is written.
 8. No mark stands in a chain that winds both ways. README.md says what a chain is.
-9. Every other cell that winds is marked, if its corners are above the noise floor and rounding can't explain it.
-10. The printed counts are those of the marks in the picture.
+9. Every other cell that winds is marked, if its corners are above the noise floor and rounding can't explain it. With `--cores`, a core's charge may overrule its marks, as README.md says.
+10. The printed line tells exactly the marks and cores in the picture.
 11. Who reads the printed lines makes no difference to the pictures that are saved, or to the warnings and errors.
+12. With `--cores`, inside any loop of clear sides that doesn't touch itself, the marks and the shown charges add up to the turns that the phase makes counterclockwise around it. README.md says what clear sides and cores are.
+13. A mark that stays with `--cores` is one that I'd get without it, and never stands in a shown core.
+14. A shown core's whole border is outlined. Its charge is written once beside that line, whole, and clear of the legend.
 
 ## Other rules
 - A pixel on the plot's right or bottom edge has no cell beyond it, so for contours it belongs to the cell whose side it's on.
@@ -22,6 +25,9 @@ There are none.
 - A picture replaces any file of its name, whole or not at all, unless the power fails. Nothing is ever removed, so if an earlier run's pictures are still in the folder once all are saved, the command warns about them. It warns too if it can't list the folder.
 - A failed save gives exit code 3 even if the pipe is closed. Otherwise a closed pipe ends the command with SIGPIPE, once all is saved.
 - Marks aren't moved apart, so close ones can cover each other. Each is still counted.
+- A core's line is yellow with a black edge, and passes under marks. A clear side between two cells of one core isn't part of its border.
+- A core's label goes above it, below it, to its right or to its left, wherever it covers the least of the marks, the lines and the earlier labels. It's on top of what it does cover, which is still counted.
+- With `--cores`, a plot that's only a few pixels wide gets a wider gap before the legend, if its longest possible label needs that.
 - The zoom stops at 1024, and a picture that would be wider or taller than PNG allows is refused with exit code 2.
 - If every sample is zero, the plots are black and the legend gives a peak size of 1.
 - File names have four digits, or more if there are over 9999 frames, so they always sort in order.
