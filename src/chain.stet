@@ -3,19 +3,15 @@
 // all the cells that links connect. One that winds both ways is taken for a node.
 must only panic explicitly
 
-part chain_lemmas
-
 import bitset { BitSet }
-import ./wave { Frame, Sample }
+import ./region { Position, are_connected, holds, is_cell, number_of }
+import ./wave { Frame }
 import ./winding
-
-// Names a cell, by its top left corner.
-pub data Position { column: Int, row: Int }
 
 // One frame's chains. Each is explored once, and only if one of its cells is asked about.
 // The sets hold cells, by `number_of`.
 pub type Chains { pub readonly frame: read Frame, explored: BitSet, two_way: BitSet }
-  claim holds_whole_chains(@frame, @explored)
+  claim region.holds_whole_regions(@frame, @explored)
   claim every at: Position {
     holds(@frame, @two_way, at)
       == (holds(@frame, @explored, at) and is_in_two_way_chain(@frame, at))
@@ -31,24 +27,15 @@ pub fn Chains.winds_both_ways(edit self, at: Position) -> Bool {
   claim result == is_in_two_way_chain(@frame, at)
 
   if not @explored.has(number_of(@frame, at)) {
-    cells = explore(@frame, at, edit @explored)
+    cells = region.explore(@frame, at, edit @explored)
     proof a_chain_winds_as_its_cells_do(@frame, at, cells, 1)
     proof a_chain_winds_as_its_cells_do(@frame, at, cells, -1)
     if any_winds(@frame, cells, 1) and any_winds(@frame, cells, -1) {
-      add_cells(@frame, cells, edit @two_way)
+      region.add_cells(@frame, cells, edit @two_way)
     }
   }
 
   @two_way.has(number_of(@frame, at))
-}
-
-fn add_cells(frame: Frame, cells: [Position], edit set: BitSet) {
-  proved require every at in cells { is_cell(frame, at) }
-  claim every at: Position {
-    holds(frame, set, at) == (holds(frame, old set, at) or cells.has(at))
-  }
-
-  for cell in cells { add_cell(frame, cell, edit set) }
 }
 
 fn any_winds(frame: Frame, cells: [Position], turns: Int) -> Bool {
@@ -56,103 +43,6 @@ fn any_winds(frame: Frame, cells: [Position], turns: Int) -> Bool {
   claim result == any at in cells { cell_winds(frame, at, turns) }
 
   cells.any(at => winding.turns(frame.cell(at.column, at.row)) == turns)
-}
-
-// Returns the cells of a chain that hasn't been explored, and adds them to `explored`.
-fn explore(frame: Frame, start: Position, edit explored: BitSet) -> List<Position> {
-  require is_cell(frame, start)
-  proved require holds_whole_chains(frame, explored), not holds(frame, explored, start)
-  claim is_chain_of(frame, start, result)
-  claim every at: Position {
-    holds(frame, explored, at) == (holds(frame, old explored, at) or result.has(at))
-  }
-
-  add_cell(frame, start, edit explored)
-  var cells: List<Position> = [start], done = 0
-  while done < cells.size {
-    invariant every at in cells { is_cell(frame, at) and are_chained(frame, start, at) }
-    invariant every at in cells { not holds(frame, old explored, at) }
-
-    // So once every cell is done, no link leads out of the list.
-    invariant every index in 0..done { has_links_of(frame, cells, cells[index]) }
-
-    current = cells[done]
-    links = links_from(frame, current)
-    prove every next: Position {
-      if are_linked(frame, current, next) { are_chained(frame, start, next) }
-    } by {
-      a_link_extends_a_chain(frame, start, current, next)
-    }
-
-    for side, link in links {
-      invariant every at: Position {
-        holds(frame, explored, at) == (holds(frame, old explored, at) or cells.has(at))
-      }
-
-      invariant every at in cells { is_cell(frame, at) and are_chained(frame, start, at) }
-      invariant every index in 0..side {
-        if links[index] is some(next) { holds(frame, explored, next) }
-      }
-
-      if link is some(next) and add_cell(frame, next, edit explored) { cells.push(next) }
-    }
-
-    done += 1
-  }
-
-  cells
-}
-
-// For each of a cell's sides, the cell that it links to, if any.
-fn links_from(frame: Frame, at: Position) -> [Position?; 4] {
-  require is_cell(frame, at)
-  claim every next: Position { result.has(next) == are_linked(frame, at, next) }
-
-  Position { column, row } = at
-  cell = frame.cell(column, row)
-  [
-    link_to(frame, column - 1, row, cell.top_left, cell.bottom_left),
-    link_to(frame, column + 1, row, cell.top_right, cell.bottom_right),
-    link_to(frame, column, row - 1, cell.top_left, cell.top_right),
-    link_to(frame, column, row + 1, cell.bottom_left, cell.bottom_right),
-  ]
-}
-
-fn link_to(frame: Frame, column: Int, row: Int, a: Sample, b: Sample) -> Position? {
-  next = Position { column, row }
-  if is_cell(frame, next) and flips(a, b) { next } else { none }
-}
-
-// Whether either end of a side is zero, or their phases are more than 135 degrees apart. At
-// exactly 135, the dot product is negative and as large as the cross product.
-fn flips(a: Sample, b: Sample) -> Bool {
-  claim result == is_flip(a, b)
-
-  dot = i128(Int(a.re) * b.re) + Int(a.im) * b.im
-  cross = i128(a.cross(b))
-  proof squares_keep_their_order(cross.abs(), -dot)
-  a.probability() == 0 or b.probability() == 0 or cross.abs() < -dot
-}
-
-fn is_cell(frame: Frame, at: Position) -> Bool {
-  0 <= at.column < frame.columns - 1 and 0 <= at.row < frame.rows - 1
-}
-
-fn number_of(frame: Frame, at: Position) -> Size {
-  require is_cell(frame, at)
-
-  at.row * frame.columns + at.column
-}
-
-// Returns true if the cell wasn't in the set.
-fn add_cell(frame: Frame, cell: Position, edit set: BitSet) -> ignorable Bool {
-  require is_cell(frame, cell)
-  claim result == not holds(frame, old set, cell)
-  claim every at: Position {
-    holds(frame, set, at) == (holds(frame, old set, at) or at == cell)
-  }
-
-  set.add(number_of(frame, cell))
 }
 
 // The rest defines chains for the claims.
@@ -163,7 +53,7 @@ pub spec fn is_in_two_way_chain(frame: Frame, at: Position) -> Bool {
 
 spec fn chain_winds(frame: Frame, at: Position, turns: Int) -> Bool {
   any other: Position {
-    are_chained(frame, at, other) and cell_winds(frame, other, turns)
+    are_connected(frame, at, other) and cell_winds(frame, other, turns)
   }
 }
 
@@ -171,64 +61,20 @@ spec fn cell_winds(frame: Frame, at: Position, turns: Int) -> Bool {
   is_cell(frame, at) and winding.turns(frame.cell(at.column, at.row)) == turns
 }
 
-spec data Links { count: Int }  // Unlike a plain Int, this count has no limit.
-
-spec fn are_chained(frame: Frame, a: Position, b: Position) -> Bool {
-  opaque
-  any links: Links { are_within(frame, a, b, links.count) }
-}
-
-// Whether at most this many links lead from one cell to the other.
-spec fn are_within(frame: Frame, a: Position, b: Position, links: Int) -> Bool {
-  a == b
-    or (links > 0 and any last: Position {
-      are_within(frame, a, last, links - 1) and are_linked(frame, last, b)
-    })
-}
-
-spec fn are_linked(frame: Frame, a: Position, b: Position) -> Bool {
-  opaque
-  links_right_or_down(frame, a, b) or links_right_or_down(frame, b, a)
-}
-
-spec fn links_right_or_down(frame: Frame, a: Position, b: Position) -> Bool {
-  if not (is_cell(frame, a) and is_cell(frame, b)) { return false }
-
-  cell = frame.cell(a.column, a.row)
-  (b.column == a.column + 1 and b.row == a.row and is_flip(cell.top_right, cell.bottom_right))
-    or (b.column == a.column
-      and b.row == a.row + 1
-      and is_flip(cell.bottom_left, cell.bottom_right))
-}
-
-// An angle is over 135 degrees if its cosine is negative, with a square of over a half.
-spec fn is_flip(a: Sample, b: Sample) -> Bool {
-  opaque
-  dot = a.re * b.re + a.im * b.im
-  (a.re == 0 and a.im == 0)
-    or (b.re == 0 and b.im == 0)
-    or (dot < 0 and 2 * dot * dot > (a.re * a.re + a.im * a.im) * (b.re * b.re + b.im * b.im))
-}
-
-spec fn is_chain_of(frame: Frame, start: Position, cells: [Position]) -> Bool {
-  cells.has(start) and every at in cells {
-    is_cell(frame, at) and are_chained(frame, start, at) and has_links_of(frame, cells, at)
+proof fn a_chain_winds_as_its_cells_do(
+  frame: Frame,
+  start: Position,
+  cells: [Position],
+  turns: Int,
+) {
+  require region.is_region_of(frame, start, cells)
+  claim every at in cells {
+    chain_winds(frame, at, turns) == any other in cells { cell_winds(frame, other, turns) }
   }
-}
 
-spec fn has_links_of(frame: Frame, cells: [Position], at: Position) -> Bool {
-  every next: Position {
-    if are_linked(frame, at, next) { cells.has(next) }
-  }
-}
-
-spec fn holds(frame: Frame, set: BitSet, at: Position) -> Bool {
-  opaque
-  is_cell(frame, at) and set.has(number_of(frame, at))
-}
-
-spec fn holds_whole_chains(frame: Frame, set: BitSet) -> Bool {
-  every a: Position, b: Position {
-    if are_linked(frame, a, b) { holds(frame, set, a) == holds(frame, set, b) }
+  prove every at in cells {
+    every other: Position { are_connected(frame, at, other) == cells.has(other) }
+  } by {
+    region.any_cell_has_the_same_region(frame, start, cells, at, other)
   }
 }

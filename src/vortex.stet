@@ -1,7 +1,8 @@
 // Decides which cells get a vortex mark, and where in its cell each mark goes.
 must only panic explicitly
 
-import ./chain { Chains, Position }
+import ./chain { Chains }
+import ./region { Position }
 import ./rounding { is_rounded_node }
 import ./scale { Scale }
 import ./wave { Cell, Frame, Sample }

@@ -1,49 +1,31 @@
-// Why exploring from any cell of a chain gives the answer for all of its cells.
-part of chain
+// Why exploring from any cell of a region finds the same cells.
+part of region
 
-proof fn chained_within(frame: Frame, a: Position, b: Position, links: Links) {
+proof fn connected_within(frame: Frame, a: Position, b: Position, links: Links) {
   require are_within(frame, a, b, links.count)
-  claim are_chained(frame, a, b)
+  claim are_connected(frame, a, b)
 }
 
-proof fn a_link_extends_a_chain(frame: Frame, a: Position, b: Position, c: Position) {
-  require are_chained(frame, a, b), are_linked(frame, b, c)
-  claim are_chained(frame, a, c)
+proof fn a_link_extends_a_region(frame: Frame, a: Position, b: Position, c: Position) {
+  require are_connected(frame, a, b), are_linked(frame, b, c)
+  claim are_connected(frame, a, c)
 
   prove every links: Links {
-    if are_within(frame, a, b, links.count) { are_chained(frame, a, c) }
+    if are_within(frame, a, b, links.count) { are_connected(frame, a, c) }
   } by {
-    chained_within(frame, a, c, Links { count: max(links.count, 0) + 1 })
+    connected_within(frame, a, c, Links { count: max(links.count, 0) + 1 })
   }
 }
 
-proof fn a_chain_winds_as_its_cells_do(
-  frame: Frame,
-  start: Position,
-  cells: [Position],
-  turns: Int,
-) {
-  require is_chain_of(frame, start, cells)
-  claim every at in cells {
-    chain_winds(frame, at, turns) == any other in cells { cell_winds(frame, other, turns) }
-  }
-
-  prove every at in cells {
-    every other: Position { are_chained(frame, at, other) == cells.has(other) }
-  } by {
-    any_cell_has_the_same_chain(frame, start, cells, at, other)
-  }
-}
-
-proof fn any_cell_has_the_same_chain(
+pub proof fn any_cell_has_the_same_region(
   frame: Frame,
   start: Position,
   cells: [Position],
   a: Position,
   b: Position,
 ) {
-  require is_chain_of(frame, start, cells), cells.has(a)
-  claim are_chained(frame, a, b) == cells.has(b)
+  require is_region_of(frame, start, cells), cells.has(a)
+  claim are_connected(frame, a, b) == cells.has(b)
 
   prove every links: Links {
     if are_within(frame, a, b, links.count) { cells.has(b) }
@@ -53,7 +35,7 @@ proof fn any_cell_has_the_same_chain(
 
   if cells.has(b) {
     prove every links: Links {
-      if are_within(frame, start, a, links.count) { are_chained(frame, a, b) }
+      if are_within(frame, start, a, links.count) { are_connected(frame, a, b) }
     } by {
       the_start_can_move(frame, start, a, b, links.count)
     }
@@ -84,17 +66,17 @@ proof fn a_link_can_come_first(frame: Frame, a: Position, b: Position, c: Positi
 }
 
 proof fn the_start_can_move(frame: Frame, start: Position, a: Position, b: Position, links: Int) {
-  require are_within(frame, start, a, links), are_chained(frame, start, b)
-  claim are_chained(frame, a, b)
+  require are_within(frame, start, a, links), are_connected(frame, start, b)
+  claim are_connected(frame, a, b)
 
   prove every last: Position {
     if links > 0 and are_within(frame, start, last, links - 1) and are_linked(frame, last, a) {
-      are_chained(frame, a, b)
+      are_connected(frame, a, b)
     }
   } by {
     the_start_can_move(frame, start, last, b, links - 1)
     prove every rest: Links {
-      if are_within(frame, last, b, rest.count) { are_chained(frame, a, b) }
+      if are_within(frame, last, b, rest.count) { are_connected(frame, a, b) }
     } by {
       a_link_can_come_first(frame, a, last, b, rest.count)
     }
