@@ -11,7 +11,7 @@ pub inline fn is_calm(cell: Cell) -> Bool {
 }
 
 // The two products are compared, since their sum can overflow.
-inline fn is_acute(a: Sample, b: Sample) -> Bool { Int(a.re) * b.re > -(Int(a.im) * b.im) }
+pub inline fn is_acute(a: Sample, b: Sample) -> Bool { Int(a.re) * b.re > -(Int(a.im) * b.im) }
 
 // The rest defines a calm cell for the claims.
 

@@ -11,7 +11,7 @@ import ./winding
 // One frame's chains. Each is explored once, and only if one of its cells is asked about.
 // The sets hold cells, by `number_of`.
 pub type Chains { pub readonly frame: read Frame, explored: BitSet, two_way: BitSet }
-  claim region.holds_whole_regions(@frame, @explored)
+  claim region.holds_whole_regions(@frame, :flipping, @explored)
   claim every at: Position {
     holds(@frame, @two_way, at)
       == (holds(@frame, @explored, at) and is_in_two_way_chain(@frame, at))
@@ -27,7 +27,7 @@ pub fn Chains.winds_both_ways(edit self, at: Position) -> Bool {
   claim result == is_in_two_way_chain(@frame, at)
 
   if not @explored.has(number_of(@frame, at)) {
-    cells = region.explore(@frame, at, edit @explored)
+    cells = region.explore(@frame, :flipping, at, edit @explored)
     proof a_chain_winds_as_its_cells_do(@frame, at, cells, 1)
     proof a_chain_winds_as_its_cells_do(@frame, at, cells, -1)
     if any_winds(@frame, cells, 1) and any_winds(@frame, cells, -1) {
@@ -53,7 +53,7 @@ pub spec fn is_in_two_way_chain(frame: Frame, at: Position) -> Bool {
 
 spec fn chain_winds(frame: Frame, at: Position, turns: Int) -> Bool {
   any other: Position {
-    are_connected(frame, at, other) and cell_winds(frame, other, turns)
+    are_connected(frame, :flipping, at, other) and cell_winds(frame, other, turns)
   }
 }
 
@@ -67,14 +67,16 @@ proof fn a_chain_winds_as_its_cells_do(
   cells: [Position],
   turns: Int,
 ) {
-  require region.is_region_of(frame, start, cells)
+  require region.is_region_of(frame, :flipping, start, cells)
   claim every at in cells {
     chain_winds(frame, at, turns) == any other in cells { cell_winds(frame, other, turns) }
   }
 
   prove every at in cells {
-    every other: Position { are_connected(frame, at, other) == cells.has(other) }
+    every other: Position {
+      are_connected(frame, :flipping, at, other) == cells.has(other)
+    }
   } by {
-    region.any_cell_has_the_same_region(frame, start, cells, at, other)
+    region.any_cell_has_the_same_region(frame, :flipping, start, cells, at, other)
   }
 }

@@ -1,20 +1,24 @@
-// A *region* is all the cells that links connect. Two cells are *linked* if they share a side that
-// flips.
+// A *region* is all the cells that links connect. Two cells are *linked* if they share a side of
+// the kind that a rule names.
 must only panic explicitly
 
 part region_lemmas
 
 import bitset { BitSet }
+import ./calm
 import ./wave { Frame, Sample }
 
 // Names a cell, by its top left corner.
 pub data Position { column: Int, row: Int }
 
+// Sides that flip make chains, and sides that aren't clear make cores.
+pub type Rule = flipping | unclear(floor: u32)
+
 // Returns the cells of a region that hasn't been explored, and adds them to `explored`.
-pub fn explore(frame: Frame, start: Position, edit explored: BitSet) -> List<Position> {
+pub fn explore(frame: Frame, rule: Rule, start: Position, edit explored: BitSet) -> List<Position> {
   require is_cell(frame, start)
-  proved require holds_whole_regions(frame, explored), not holds(frame, explored, start)
-  claim is_region_of(frame, start, result)
+  proved require holds_whole_regions(frame, rule, explored), not holds(frame, explored, start)
+  claim is_region_of(frame, rule, start, result)
   claim every at: Position {
     holds(frame, explored, at) == (holds(frame, old explored, at) or result.has(at))
   }
@@ -22,18 +26,18 @@ pub fn explore(frame: Frame, start: Position, edit explored: BitSet) -> List<Pos
   add_cell(frame, start, edit explored)
   var cells: List<Position> = [start], done = 0
   while done < cells.size {
-    invariant every at in cells { is_cell(frame, at) and are_connected(frame, start, at) }
+    invariant every at in cells { is_cell(frame, at) and are_connected(frame, rule, start, at) }
     invariant every at in cells { not holds(frame, old explored, at) }
 
     // So once every cell is done, no link leads out of the list.
-    invariant every index in 0..done { has_links_of(frame, cells, cells[index]) }
+    invariant every index in 0..done { has_links_of(frame, rule, cells, cells[index]) }
 
     current = cells[done]
-    links = links_from(frame, current)
+    links = links_from(frame, rule, current)
     prove every next: Position {
-      if are_linked(frame, current, next) { are_connected(frame, start, next) }
+      if are_linked(frame, rule, current, next) { are_connected(frame, rule, start, next) }
     } by {
-      a_link_extends_a_region(frame, start, current, next)
+      a_link_extends_a_region(frame, rule, start, current, next)
     }
 
     for side, link in links {
@@ -41,7 +45,7 @@ pub fn explore(frame: Frame, start: Position, edit explored: BitSet) -> List<Pos
         holds(frame, explored, at) == (holds(frame, old explored, at) or cells.has(at))
       }
 
-      invariant every at in cells { is_cell(frame, at) and are_connected(frame, start, at) }
+      invariant every at in cells { is_cell(frame, at) and are_connected(frame, rule, start, at) }
       invariant every index in 0..side {
         if links[index] is some(next) { holds(frame, explored, next) }
       }
@@ -56,23 +60,37 @@ pub fn explore(frame: Frame, start: Position, edit explored: BitSet) -> List<Pos
 }
 
 // For each of a cell's sides, the cell that it links to, if any.
-fn links_from(frame: Frame, at: Position) -> [Position?; 4] {
+fn links_from(frame: Frame, rule: Rule, at: Position) -> [Position?; 4] {
   require is_cell(frame, at)
-  claim every next: Position { result.has(next) == are_linked(frame, at, next) }
+  claim every next: Position { result.has(next) == are_linked(frame, rule, at, next) }
 
   Position { column, row } = at
   cell = frame.cell(column, row)
   [
-    link_to(frame, column - 1, row, cell.top_left, cell.bottom_left),
-    link_to(frame, column + 1, row, cell.top_right, cell.bottom_right),
-    link_to(frame, column, row - 1, cell.top_left, cell.top_right),
-    link_to(frame, column, row + 1, cell.bottom_left, cell.bottom_right),
+    link_to(frame, rule, column - 1, row, cell.top_left, cell.bottom_left),
+    link_to(frame, rule, column + 1, row, cell.top_right, cell.bottom_right),
+    link_to(frame, rule, column, row - 1, cell.top_left, cell.top_right),
+    link_to(frame, rule, column, row + 1, cell.bottom_left, cell.bottom_right),
   ]
 }
 
-fn link_to(frame: Frame, column: Int, row: Int, a: Sample, b: Sample) -> Position? {
+fn link_to(frame: Frame, rule: Rule, column: Int, row: Int, a: Sample, b: Sample) -> Position? {
   next = Position { column, row }
-  if is_cell(frame, next) and flips(a, b) { next } else { none }
+  if not is_cell(frame, next) { return none }
+
+  is_link = match rule {
+    :flipping => flips(a, b)
+    :unclear(floor) => not is_clear(a, b, floor)
+  }
+
+  if is_link { next } else { none }
+}
+
+// Whether both ends of a side are above the noise floor, with phases less than 90 degrees apart.
+pub fn is_clear(a: Sample, b: Sample, floor: u32) -> Bool {
+  claim result == is_clear_side(a, b, floor)
+
+  min(a.probability(), b.probability()) > u64(floor) * floor and calm.is_acute(a, b)
 }
 
 // Whether either end of a side is zero, or their phases are more than 135 degrees apart. At
@@ -120,32 +138,49 @@ pub fn add_cells(frame: Frame, cells: [Position], edit set: BitSet) {
 
 spec data Links { count: Int }  // Unlike a plain Int, this count has no limit.
 
-pub spec fn are_connected(frame: Frame, a: Position, b: Position) -> Bool {
+pub spec fn are_connected(frame: Frame, rule: Rule, a: Position, b: Position) -> Bool {
   opaque
-  any links: Links { are_within(frame, a, b, links.count) }
+  any links: Links { are_within(frame, rule, a, b, links.count) }
 }
 
 // Whether at most this many links lead from one cell to the other.
-spec fn are_within(frame: Frame, a: Position, b: Position, links: Int) -> Bool {
+spec fn are_within(frame: Frame, rule: Rule, a: Position, b: Position, links: Int) -> Bool {
   a == b
     or (links > 0 and any last: Position {
-      are_within(frame, a, last, links - 1) and are_linked(frame, last, b)
+      are_within(frame, rule, a, last, links - 1) and are_linked(frame, rule, last, b)
     })
 }
 
-spec fn are_linked(frame: Frame, a: Position, b: Position) -> Bool {
+spec fn are_linked(frame: Frame, rule: Rule, a: Position, b: Position) -> Bool {
   opaque
-  links_right_or_down(frame, a, b) or links_right_or_down(frame, b, a)
+  links_right_or_down(frame, rule, a, b) or links_right_or_down(frame, rule, b, a)
 }
 
-spec fn links_right_or_down(frame: Frame, a: Position, b: Position) -> Bool {
+spec fn links_right_or_down(frame: Frame, rule: Rule, a: Position, b: Position) -> Bool {
   if not (is_cell(frame, a) and is_cell(frame, b)) { return false }
 
   cell = frame.cell(a.column, a.row)
-  (b.column == a.column + 1 and b.row == a.row and is_flip(cell.top_right, cell.bottom_right))
+  (b.column == a.column + 1
+      and b.row == a.row
+      and is_linking(rule, cell.top_right, cell.bottom_right))
     or (b.column == a.column
       and b.row == a.row + 1
-      and is_flip(cell.bottom_left, cell.bottom_right))
+      and is_linking(rule, cell.bottom_left, cell.bottom_right))
+}
+
+spec fn is_linking(rule: Rule, a: Sample, b: Sample) -> Bool {
+  match rule {
+    :flipping => is_flip(a, b)
+    :unclear(floor) => not is_clear_side(a, b, floor)
+  }
+}
+
+// An angle is under 90 degrees if its cosine is positive.
+pub spec fn is_clear_side(a: Sample, b: Sample, floor: Int) -> Bool {
+  opaque
+  a.re * a.re + a.im * a.im > floor * floor
+    and b.re * b.re + b.im * b.im > floor * floor
+    and a.re * b.re + a.im * b.im > 0
 }
 
 // An angle is over 135 degrees if its cosine is negative, with a square of over a half.
@@ -157,15 +192,17 @@ spec fn is_flip(a: Sample, b: Sample) -> Bool {
     or (dot < 0 and 2 * dot * dot > (a.re * a.re + a.im * a.im) * (b.re * b.re + b.im * b.im))
 }
 
-pub spec fn is_region_of(frame: Frame, start: Position, cells: [Position]) -> Bool {
+pub spec fn is_region_of(frame: Frame, rule: Rule, start: Position, cells: [Position]) -> Bool {
   cells.has(start) and every at in cells {
-    is_cell(frame, at) and are_connected(frame, start, at) and has_links_of(frame, cells, at)
+    is_cell(frame, at)
+      and are_connected(frame, rule, start, at)
+      and has_links_of(frame, rule, cells, at)
   }
 }
 
-spec fn has_links_of(frame: Frame, cells: [Position], at: Position) -> Bool {
+spec fn has_links_of(frame: Frame, rule: Rule, cells: [Position], at: Position) -> Bool {
   every next: Position {
-    if are_linked(frame, at, next) { cells.has(next) }
+    if are_linked(frame, rule, at, next) { cells.has(next) }
   }
 }
 
@@ -174,8 +211,8 @@ pub spec fn holds(frame: Frame, set: BitSet, at: Position) -> Bool {
   is_cell(frame, at) and set.has(number_of(frame, at))
 }
 
-pub spec fn holds_whole_regions(frame: Frame, set: BitSet) -> Bool {
+pub spec fn holds_whole_regions(frame: Frame, rule: Rule, set: BitSet) -> Bool {
   every a: Position, b: Position {
-    if are_linked(frame, a, b) { holds(frame, set, a) == holds(frame, set, b) }
+    if are_linked(frame, rule, a, b) { holds(frame, set, a) == holds(frame, set, b) }
   }
 }

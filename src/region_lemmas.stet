@@ -1,84 +1,110 @@
 // Why exploring from any cell of a region finds the same cells.
 part of region
 
-proof fn connected_within(frame: Frame, a: Position, b: Position, links: Links) {
-  require are_within(frame, a, b, links.count)
-  claim are_connected(frame, a, b)
+proof fn connected_within(frame: Frame, rule: Rule, a: Position, b: Position, links: Links) {
+  require are_within(frame, rule, a, b, links.count)
+  claim are_connected(frame, rule, a, b)
 }
 
-proof fn a_link_extends_a_region(frame: Frame, a: Position, b: Position, c: Position) {
-  require are_connected(frame, a, b), are_linked(frame, b, c)
-  claim are_connected(frame, a, c)
+proof fn a_link_extends_a_region(frame: Frame, rule: Rule, a: Position, b: Position, c: Position) {
+  require are_connected(frame, rule, a, b), are_linked(frame, rule, b, c)
+  claim are_connected(frame, rule, a, c)
 
   prove every links: Links {
-    if are_within(frame, a, b, links.count) { are_connected(frame, a, c) }
+    if are_within(frame, rule, a, b, links.count) { are_connected(frame, rule, a, c) }
   } by {
-    connected_within(frame, a, c, Links { count: max(links.count, 0) + 1 })
+    connected_within(frame, rule, a, c, Links { count: max(links.count, 0) + 1 })
   }
 }
 
 pub proof fn any_cell_has_the_same_region(
   frame: Frame,
+  rule: Rule,
   start: Position,
   cells: [Position],
   a: Position,
   b: Position,
 ) {
-  require is_region_of(frame, start, cells), cells.has(a)
-  claim are_connected(frame, a, b) == cells.has(b)
+  require is_region_of(frame, rule, start, cells), cells.has(a)
+  claim are_connected(frame, rule, a, b) == cells.has(b)
 
   prove every links: Links {
-    if are_within(frame, a, b, links.count) { cells.has(b) }
+    if are_within(frame, rule, a, b, links.count) { cells.has(b) }
   } by {
-    links_stay_inside(frame, cells, a, b, links.count)
+    links_stay_inside(frame, rule, cells, a, b, links.count)
   }
 
   if cells.has(b) {
     prove every links: Links {
-      if are_within(frame, start, a, links.count) { are_connected(frame, a, b) }
+      if are_within(frame, rule, start, a, links.count) { are_connected(frame, rule, a, b) }
     } by {
-      the_start_can_move(frame, start, a, b, links.count)
+      the_start_can_move(frame, rule, start, a, b, links.count)
     }
   }
 }
 
-proof fn links_stay_inside(frame: Frame, cells: [Position], a: Position, b: Position, links: Int) {
-  require every at in cells { has_links_of(frame, cells, at) }
-  require cells.has(a), are_within(frame, a, b, links)
+proof fn links_stay_inside(
+  frame: Frame,
+  rule: Rule,
+  cells: [Position],
+  a: Position,
+  b: Position,
+  links: Int,
+) {
+  require every at in cells { has_links_of(frame, rule, cells, at) }
+  require cells.has(a), are_within(frame, rule, a, b, links)
   claim cells.has(b)
 
   prove every last: Position {
-    if links > 0 and are_within(frame, a, last, links - 1) { cells.has(last) }
+    if links > 0 and are_within(frame, rule, a, last, links - 1) { cells.has(last) }
   } by {
-    links_stay_inside(frame, cells, a, last, links - 1)
+    links_stay_inside(frame, rule, cells, a, last, links - 1)
   }
 }
 
-proof fn a_link_can_come_first(frame: Frame, a: Position, b: Position, c: Position, links: Int) {
-  require are_linked(frame, a, b), are_within(frame, b, c, links)
-  claim are_within(frame, a, c, max(links, 0) + 1)
+proof fn a_link_can_come_first(
+  frame: Frame,
+  rule: Rule,
+  a: Position,
+  b: Position,
+  c: Position,
+  links: Int,
+) {
+  require are_linked(frame, rule, a, b), are_within(frame, rule, b, c, links)
+  claim are_within(frame, rule, a, c, max(links, 0) + 1)
 
   prove every last: Position {
-    if links > 0 and are_within(frame, b, last, links - 1) { are_within(frame, a, last, links) }
-  } by {
-    a_link_can_come_first(frame, a, b, last, links - 1)
-  }
-}
-
-proof fn the_start_can_move(frame: Frame, start: Position, a: Position, b: Position, links: Int) {
-  require are_within(frame, start, a, links), are_connected(frame, start, b)
-  claim are_connected(frame, a, b)
-
-  prove every last: Position {
-    if links > 0 and are_within(frame, start, last, links - 1) and are_linked(frame, last, a) {
-      are_connected(frame, a, b)
+    if links > 0 and are_within(frame, rule, b, last, links - 1) {
+      are_within(frame, rule, a, last, links)
     }
   } by {
-    the_start_can_move(frame, start, last, b, links - 1)
+    a_link_can_come_first(frame, rule, a, b, last, links - 1)
+  }
+}
+
+proof fn the_start_can_move(
+  frame: Frame,
+  rule: Rule,
+  start: Position,
+  a: Position,
+  b: Position,
+  links: Int,
+) {
+  require are_within(frame, rule, start, a, links), are_connected(frame, rule, start, b)
+  claim are_connected(frame, rule, a, b)
+
+  prove every last: Position {
+    if links > 0
+        and are_within(frame, rule, start, last, links - 1)
+        and are_linked(frame, rule, last, a) {
+      are_connected(frame, rule, a, b)
+    }
+  } by {
+    the_start_can_move(frame, rule, start, last, b, links - 1)
     prove every rest: Links {
-      if are_within(frame, last, b, rest.count) { are_connected(frame, a, b) }
+      if are_within(frame, rule, last, b, rest.count) { are_connected(frame, rule, a, b) }
     } by {
-      a_link_can_come_first(frame, a, last, b, rest.count)
+      a_link_can_come_first(frame, rule, a, last, b, rest.count)
     }
   }
 }
