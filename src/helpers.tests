@@ -1,6 +1,7 @@
 // What the tests of several modules share.
 import random
 import ./hue
+import ./region { Position }
 import ./vortex { Vortex }
 import ./wave { Frame, Sample }
 
@@ -62,4 +63,60 @@ pub fn color_of(re: F32, im: F32) -> u32 {
   var out = [u32(0)]
   hue.paint([re], [im], edit out)
   out[0]
+}
+
+// A field of phase with a few vortices of charges from -3 to 3, and with some samples zeroed or
+// negated. So it has cores of many shapes, with holes and slits, where noise has just one.
+pub fn pitted_frame(columns: Size, rows: Size, size: Int, seed: Int) -> Frame {
+  var rng = random.new(u64(seed))
+  centers = List.filled_by(1 + rng.below(6), _ => {
+    (rng.float() * F64(columns - 1), rng.float() * F64(rows - 1), F64(rng.below(7) - 3))
+  })
+
+  damage = rng.below(15)
+  frame_by(columns, rows, (column, row) => {
+    var phase = 0.0
+    for (x, y, charge) in centers { phase += charge * (y - F64(row)).atan2(F64(column) - x) }
+    factor = F64(if rng.below(100) < damage { -rng.below(2) * size } else { size })
+    (
+      (factor * phase.cos()).round().to_int_clamped(),
+      (factor * phase.sin()).round().to_int_clamped(),
+    )
+  })
+}
+
+// The angle that the phase gains from one sample to another, in turns, if that side is clear.
+pub fn clear_step(from: Sample, to: Sample, floor: Int) -> F64? {
+  if [from, to].any(end => F64(end.re).hypot(F64(end.im)) <= F64(floor)) { return none }
+
+  turns = (F64(to.im).atan2(F64(to.re)) - F64(from.im).atan2(F64(from.re))).to_degrees() / 360.0
+  step = turns - turns.round()
+  if step.abs() < 0.25 - 1e-14 { step } else { none }
+}
+
+// For each side of a cell, counterclockwise: the cell beyond it, and its `clear_step`.
+pub fn steps_around(frame: Frame, floor: Int, at: Position) -> List<(Position, F64?)> {
+  Position { column, row } = at
+  walk = [(0, 0), (0, 1), (1, 1), (1, 0), (0, 0)].map(
+    ((x, y)) => frame.samples[(row + y) * frame.columns + column + x]
+  )
+  beyond = [(-1, 0), (0, 1), (1, 0), (0, -1)].map(((x, y)) => Position {
+    column: column + x,
+    row: row + y,
+  })
+
+  List.filled_by(4, side => (beyond[side], clear_step(walk[side], walk[side + 1], floor)))
+}
+
+// The turns along the border of these cells, by adding up angles, if all of it is clear.
+pub fn turns_by_angles(frame: Frame, floor: Int, cells: Set<Position>) -> Int? {
+  var total = 0.0
+  for at in cells {
+    for (beyond, step) in steps_around(frame, floor, at) {
+      if not cells.has(beyond) { total += try step }
+    }
+  }
+
+  expect total.is_near(total.round(), 1e-9)
+  total.round().to_int()
 }

@@ -6,10 +6,16 @@ part region_lemmas
 
 import bitset { BitSet }
 import ./calm
-import ./wave { Frame, Sample }
+import ./wave { Frame, Sample, Side }
 
 // Names a cell, by its top left corner.
 pub data Position { column: Int, row: Int }
+
+pub fn Position.beyond(self, side: Side) -> Position {
+  require 0 <= @column <= 1 << 56, 0 <= @row <= 1 << 56
+
+  Position { column: @column + side.across, row: @row + side.down }
+}
 
 // Sides that flip make chains, and sides that aren't clear make cores.
 pub type Rule = flipping | unclear(floor: u32)

@@ -42,6 +42,24 @@ pub fn Cell.corners(self) -> [Sample; 4] {
   [@top_left, @top_right, @bottom_left, @bottom_right]
 }
 
+// A cell's sides, with the step in columns and rows to the cell beyond each.
+pub table Side | across: Int | down: Int {
+  left         | -1          | 0
+  bottom       | 0           | 1
+  right        | 1           | 0
+  top          | 0           | -1
+}
+
+// A side's ends, in the order that a walk with the cell on its left passes them, as it's pictured.
+pub fn Cell.ends(self, side: Side) -> (Sample, Sample) {
+  match side {
+    :left => (@top_left, @bottom_left)
+    :bottom => (@bottom_left, @bottom_right)
+    :right => (@bottom_right, @top_right)
+    :top => (@top_right, @top_left)
+  }
+}
+
 // A cell is named by the column and row of its top left corner.
 pub fn Frame.cell(self, column: Size, row: Size) -> Cell {
   require column + 1 < @columns, row + 1 < @rows

@@ -33,7 +33,7 @@ fn have_one_sign(a: i32, b: i32, c: i32, d: i32) -> Bool {
 
 // Returns 1 if the line between two values crosses the positive real axis upward, -1 if it crosses
 // downward, and none if it meets zero. The axis itself counts as above.
-fn crossings(from: Sample, to: Sample) -> Int? {
+pub fn crossings(from: Sample, to: Sample) -> Int? {
   claim (result is none) == meets_zero(from, to)
   claim if result is some(n) {
     -1 <= n <= 1 and quarter_turns(from, to) == quadrant(to) - quadrant(from) + 4 * n
