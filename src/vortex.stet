@@ -16,6 +16,12 @@ pub type Spin = counterclockwise | clockwise
 
 pub data Vortex { column: Size, row: Size, spin: Spin }
 
+pub fn Vortex.position(self) -> Position { Position { column: @column, row: @row } }
+
+pub fn Vortex.charge(self) -> Int {
+  if @spin is :counterclockwise { 1 } else { -1 }
+}
+
 // A thousandth of the peak size, rounded down. Anything that small is painted black.
 pub fn default_floor(scale: Scale) -> NoiseFloor {
   claim 1_000_000 * result * result <= scale.peak < 1_000_000 * (result + 1) * (result + 1)
