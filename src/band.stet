@@ -63,6 +63,18 @@ expect mix(0x12_34_56, white, 0.0) == 0x12_34_56
 expect mix(white, 0x12_34_56, 1.0) == 0x12_34_56
 expect mix(0xff_00_10, 0xff_fe_30, 0.5) == 0xff_7f_20
 
+// The pixels in the columns `left..right` and the rows `top..bottom`.
+pub data Rect { left: Int, top: Int, right: Int, bottom: Int }
+
+pub fn Rect.grown(self, pixels: Int) -> Rect {
+  Rect {
+    left: @left - pixels,
+    top: @top - pixels,
+    right: @right + pixels,
+    bottom: @bottom + pixels,
+  }
+}
+
 // The rows `top..bottom` of a picture. Its methods take the whole picture's coordinates.
 pub type Band {
   pub readonly width: Size,
@@ -87,6 +99,13 @@ pub fn Band.row(self, y: Int) -> edit [Color] {
 }
 
 pub fn Band.fill(edit self, color: Color) { @pixels.fill(color) }
+
+// Rows outside this band are left to the bands that have them.
+pub fn Band.fill_rect(edit self, rect: Rect, color: Color) {
+  for y in max(rect.top, @top)..min(rect.bottom, @bottom) {
+    @row(y)[rect.left..rect.right].fill(color)
+  }
+}
 
 // Lays a color over a pixel. A row outside this band is left to the band that has it.
 pub fn Band.blend(edit self, x: Int, y: Int, color: Color, opacity: F32) {

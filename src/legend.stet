@@ -1,8 +1,9 @@
 // The legend is painted once, and copied into every picture.
-import ./band { Band, Color, black, mix }
+import ./band { Band, Color, Rect, black, mix }
 import ./contour
 import ./font
 import ./marker
+import ./outline
 import ./plot { Plot }
 import ./scale { Scale }
 import ./vortex { NoiseFloor, Spin }
@@ -10,6 +11,7 @@ import ./wave { Frame, Sample }
 
 pub const width = 280
 pub const height = 512
+const core_key_height = 88
 
 pub const background: Color = 0x1b_1d_22
 pub const label_color: Color = 0xa4_aa_b6
@@ -20,8 +22,13 @@ const wheel_radius = 84
 const bar_height = 18
 const full_gray: Color = 0xa4_a4_a4  // It's as light as the hues are.
 
-pub fn paint(scale: Scale, contours: contour.Count, floor: NoiseFloor) -> Band {
-  var panel = Band(width, 0, height)
+pub fn paint(
+  scale: Scale,
+  contours: contour.Count,
+  floor: NoiseFloor,
+  has_cores: Bool = false,
+) -> Band {
+  var panel = Band(width, 0, if has_cores { height + core_key_height } else { height })
   panel.fill(background)
 
   font.draw(edit panel, "PHASE", 0, 0, heading_color)
@@ -38,6 +45,7 @@ pub fn paint(scale: Scale, contours: contour.Count, floor: NoiseFloor) -> Band {
   font.draw(edit panel, "VORTICES", 0, 412, heading_color)
   for line, spin in Spin.all { paint_mark(edit panel, 438 + line * line_height, spin) }
   paint_fact(edit panel, 496, "NOISE FLOOR", "{floor}")
+  if has_cores { paint_core_key(edit panel, height + line_height) }
   panel
 }
 
@@ -82,6 +90,15 @@ fn paint_bar(edit panel: Band, top: Int) {
 fn paint_mark(edit panel: Band, top: Int, spin: Spin) {
   marker.draw(edit panel, marker.reach, top + font.height / 2, spin)
   font.draw(edit panel, spin.name.upper_ascii(), 3 * marker.reach, top, label_color)
+}
+
+fn paint_core_key(edit panel: Band, top: Int) {
+  font.draw(edit panel, "CORES", 0, top, heading_color)
+
+  first = top + 26
+  square = Rect { left: 4, top: first, right: 4 + font.height, bottom: first + font.height }
+  outline.draw(edit panel, wave.Side.all.map(side => outline.line_along(square, side)))
+  font.draw(edit panel, "BORDER", 3 * marker.reach, first, label_color)
 }
 
 fn paint_fact(edit panel: Band, top: Int, name: Str, value: Str) {

@@ -48,6 +48,12 @@ test "the key has a plus beside counterclockwise, and a minus beside clockwise" 
   expect (panel.row(top + 4)[10] == band.white) == is_plus
 }
 
+test "the key to cores goes below the rest, which stays as it is" {
+  (bare, keyed) = (paint(Scale.of([]), 4, 0), paint(Scale.of([]), 4, 0, has_cores: true))
+  for y in 0..bare.bottom { expect keyed.row(y) == bare.row(y) }
+  expect has_label(keyed, "BORDER", 30, 562) and keyed.row(562)[4..18] == [outline.color; 14]
+}
+
 test "the bar's light rises evenly, as the probability does" {
   bar = paint(Scale.of([frame_of(1, [(9, 0)])]), 0, 0)
   for x, color in bar.row(280) {

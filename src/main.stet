@@ -105,7 +105,7 @@ fn save_pictures(series: Series, folder: Path, edit lines: List<Text>) {
     name = picture_name(index, count)
     picture = series.picture(index)
     io.save("{folder}/{name}", picture.png_file, durable: false)  // It can be painted again.
-    lines.push("{name}: {summary(picture.vortices)}")
+    lines.push("{name}: {summary(picture.findings.vortices)}")
   }
 }
 

@@ -1,11 +1,13 @@
 // Lays out the pictures of one run. They share a size, a brightness scale and a legend.
 // The plot is at the top left, with the legend to its right and a caption at the bottom.
-import ./band { Band }
+import ./band { Band, Rect }
 import ./contour
+import ./findings { Findings }
 import ./font
 import ./interpolation { Zoom }
 import ./legend
 import ./marker
+import ./outline
 import ./plot { Plot }
 import ./png
 import ./scale { Scale }
@@ -17,7 +19,12 @@ const caption_height = 12 + font.height
 const default_plot_side = 640
 
 // What's none is chosen to suit the frames.
-pub data Choices { zoom: Zoom? = none, floor: NoiseFloor? = none, contours: contour.Count = 0 }
+pub data Choices {
+  zoom: Zoom? = none,
+  floor: NoiseFloor? = none,
+  contours: contour.Count = 0,
+  wants_cores: Bool = false,
+}
 
 // The pictures would be wider or taller than a PNG file can be.
 pub data TooLarge {}
@@ -28,6 +35,7 @@ pub type Series {
   zoom: Zoom,
   pub readonly floor: NoiseFloor,
   contours: contour.Count,
+  pub readonly wants_cores: Bool,
   legend_panel: Band,
   width: png.Side,
   height: png.Side,
@@ -37,9 +45,9 @@ pub type Series {
   // The layout is worked out from the first frame.
   claim wave.have_one_size(@frames)
   // The legend describes the settings that the plots and marks are made with.
-  claim @legend_panel == legend.paint(@scale, @contours, @floor)
+  claim @legend_panel == legend.paint(@scale, @contours, @floor, @wants_cores)
 
-pub data Picture { png_file: List<u8>, vortices: List<Vortex> }
+pub data Picture { png_file: List<u8>, findings: Findings }
 
 pub fn Series.new(frames: [Frame], choices: Choices) -> Series {
   require not frames.is_empty()
@@ -50,12 +58,14 @@ pub fn Series.new(frames: [Frame], choices: Choices) -> Series {
   zoom = choices.zoom else default_zoom(frames[0])
   floor = choices.floor else vortex.default_floor(scale)
 
+  Choices { contours, wants_cores, .. } = choices
+  legend_panel = legend.paint(scale, contours, floor, wants_cores)
+
   plot = Plot { frame: frames[0], scale, zoom }
   width = png.Side.of(plot.width() + legend.width + 3 * margin) else fail TooLarge {}
-  height = png.Side.of(max(plot.height(), legend.height) + caption_height + 2 * margin)
+  height = png.Side.of(max(plot.height(), legend_panel.bottom) + caption_height + 2 * margin)
     else fail TooLarge {}
-  legend_panel = legend.paint(scale, choices.contours, floor)
-  Series { frames, scale, zoom, floor, contours: choices.contours, legend_panel, width, height }
+  Series { frames, scale, zoom, floor, contours, wants_cores, legend_panel, width, height }
 }
 
 fn default_zoom(frame: Frame) -> Zoom {
@@ -64,15 +74,19 @@ fn default_zoom(frame: Frame) -> Zoom {
 }
 
 pub fn Series.picture(self, index: Size) -> Picture {
-  claim result.vortices == vortex.find_all(@frames[index], @floor)
+  claim result.findings == Findings.of(@frames[index], @floor, @wants_cores)
 
-  vortices = vortex.find_all(@frames[index], @floor)
-  png_file = png.encode(@width, @height, (edit band) => @paint_band(edit band, index, vortices))
-  Picture { png_file, vortices }
+  frame = @frames[index]
+  found = Findings.of(frame, @floor, @wants_cores)
+  lines = outline.lines_around(frame, found.cores else [], margin, @zoom)
+  png_file =
+    png.encode(@width, @height, (edit band) => @paint_band(edit band, index, found.vortices, lines))
+  Picture { png_file, findings: found }
 }
 
-fn Series.paint_band(self, edit band: Band, index: Size, vortices: [Vortex]) {
-  proved require index < @frames.size, vortices == vortex.find_all(@frames[index], @floor)
+fn Series.paint_band(self, edit band: Band, index: Size, vortices: [Vortex], lines: [Rect]) {
+  proved require index < @frames.size,
+    vortices == Findings.of(@frames[index], @floor, @wants_cores).vortices
 
   // The plot and the marks are this frame's, and the marks go on top.
   claim Series.paint_plot.calls.size == 1, Series.paint_marks.calls.size == 1
@@ -87,6 +101,7 @@ fn Series.paint_band(self, edit band: Band, index: Size, vortices: [Vortex]) {
   frame = @frames[index]
   band.fill(legend.background)
   @paint_plot(edit band, frame)
+  outline.draw(edit band, outline.lines_near(lines, @zoom, band.top, band.bottom))
   @paint_marks(edit band, frame, vortices)
   @copy_legend(edit band)
   caption = "FRAME {index + 1} OF {@frames.size}"
@@ -106,7 +121,7 @@ fn Series.paint_plot(self, edit band: Band, frame: Frame) {
 
 fn Series.copy_legend(self, edit band: Band) {
   right = @width - margin
-  for y in max(band.top, margin)..min(band.bottom, margin + legend.height) {
+  for y in max(band.top, margin)..min(band.bottom, margin + @legend_panel.bottom) {
     band.row(y)[right - legend.width..right].copy_from(@legend_panel.row(y - margin))
   }
 }

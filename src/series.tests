@@ -1,6 +1,6 @@
 import ./band { Color, channels, white }
 import ./decoding { decode_png }
-import ./helpers { color_of, frame_by, random_frame, vortices_of_each_cell }
+import ./helpers { color_of, frame_by, pitted_frame, random_frame, vortices_of_each_cell }
 
 fn flat(re: Int) -> Frame { frame_by(2, 2, (_, _) => (re, 0)) }
 
@@ -68,7 +68,7 @@ test "a picture is its plot with the listed marks on top, and none is cut off at
   series = Series(frames, Choices { zoom, contours: 3, floor: 20 })
   index = each(0, 1)
   picture = series.picture(index)
-  expect picture.vortices.size > 2
+  expect picture.findings.vortices.size > 2
 
   // The plain version has one band, and draws every mark without a search.
   plot = Plot { frame: frames[index], scale: Scale.of(frames), zoom, contours: 3 }
@@ -78,7 +78,7 @@ test "a picture is its plot with the listed marks on top, and none is cut off at
     for x, color in colors { plain.row(margin + y)[margin + x] = color }
   })
 
-  for found in picture.vortices {
+  for found in picture.findings.vortices {
     (right, down) = found.place_in_cell(frames[index])
     x = ((F64(found.column) + right) * F64(zoom)).round().to_int_clamped()
     y = ((F64(found.row) + down) * F64(zoom)).round().to_int_clamped()
@@ -96,6 +96,63 @@ test "every picture has the legend of the whole series" {
   rows = pixels(series, each(0, 1))
   left = margin + 5 + margin
   for y in 0..legend.height {
+    expect rows[margin + y][left..left + legend.width] == expected.row(y)
+  }
+}
+
+// Each pixel along a side that has a shown core on just one hand, by its offset in the plot.
+fn plain_border(shown: [findings.ShownCore], zoom: Int) -> Set<(Int, Int)> {
+  var border = Set<(Int, Int)>()
+  for one in shown {
+    cells = Set.of(one.cells.map(at => (at.column, at.row)))
+    for (column, row) in cells {
+      for step in 0..=zoom {
+        (x, y) = (column * zoom, row * zoom)
+        if not cells.has((column - 1, row)) { border.add((x, y + step)) }
+        if not cells.has((column + 1, row)) { border.add((x + zoom, y + step)) }
+        if not cells.has((column, row - 1)) { border.add((x + step, y)) }
+        if not cells.has((column, row + 1)) { border.add((x + step, y + zoom)) }
+      }
+    }
+  }
+
+  border
+}
+
+test "a picture with cores is its plot with their borders and the staying marks on top" {
+  zoom = each(1, 8, 23)
+  frames = [pitted_frame(16, 14, 1000, each(1, 2, 3, 4))]
+  series = Series(frames, Choices { zoom, contours: 3, wants_cores: true })
+  picture = series.picture(0)
+  border = plain_border(picture.findings.cores else [], zoom)
+  expect border.size > 0
+
+  var plain = Band(series.width, 0, series.height)
+  plain.fill(legend.background)
+  series.paint_plot(edit plain, frames[0])
+  for (x, y) in border {
+    for at in 0..9 {
+      plain.row(margin + y + at / 3 - 1)[margin + x + at % 3 - 1] = band.black
+    }
+  }
+
+  for (x, y) in border { plain.row(margin + y)[margin + x] = 0xff_ee_00 }
+  series.paint_marks(edit plain, frames[0], picture.findings.vortices)
+
+  painted = decode_png(picture.png_file)
+  end = 15 * zoom + 1 + 2 * margin
+  for y in 0..13 * zoom + 1 + 2 * margin { expect painted[y][..end] == plain.row(y)[..end] }
+}
+
+test "with cores, every legend has their key, even if its picture shows none" {
+  frames = [
+    frame_by(3, 3, (_, _) => (7, 0)),
+    frame_by(3, 3, (column, row) => (column - 1, 1 - row)),
+  ]
+  rows = pixels(Series(frames, Choices { zoom: 2, wants_cores: true }), each(0, 1))
+  expected = legend.paint(Scale.of(frames), 0, 0, has_cores: true)
+  left = margin + 5 + margin
+  for y in 0..expected.bottom {
     expect rows[margin + y][left..left + legend.width] == expected.row(y)
   }
 }
