@@ -32,6 +32,11 @@ pub fn Findings.of(frame: Frame, floor: NoiseFloor, wants_cores: Bool) -> Findin
   Findings { vortices: staying, cores: shown }
 }
 
+// A charge as it's written, such as +2, -1 or 0.
+pub fn signed(charge: Int) -> Text {
+  if charge > 0 { "+{charge}" } else { "{charge}" }
+}
+
 fn cells_marked(frame: Frame, vortices: [Vortex], spin: Spin) -> BitSet {
   var set = BitSet()
   cells = vortices.filter(mark => mark.spin == spin).map(mark => mark.position())

@@ -1,4 +1,4 @@
-// Lettering for the legend and the captions, in capitals of 5 by 7 dots.
+// Lettering for the legend, the captions and the cores' labels, in capitals of 5 by 7 dots.
 import ./band { Band, Color }
 
 const glyph_columns = 5
@@ -8,7 +8,7 @@ const advance = (glyph_columns + 1) * dot_size
 
 pub const height = glyph_rows * dot_size
 
-const alphabet = "ABCDEFGHIJKLMNOPQRSTUVWXYZ0123456789./%π "
+const alphabet = "ABCDEFGHIJKLMNOPQRSTUVWXYZ0123456789./%π +-"
 const glyphs_per_line = 14
 
 const sheet = """
@@ -28,13 +28,21 @@ const sheet = """
   #...# #.... #..#. #..#. ....# ..#.. #...# .#.#. #.#.# #...# ..#.. #.... #...# ..#..
   .###. #.... .##.# #...# ####. ..#.. .###. ..#.. .#.#. #...# ..#.. ##### .###. .###.
 
-  .###. .###. ...#. ##### ..##. ##### .###. .###. ..... ....# ##..# ..... .....
-  #...# #...# ..##. #.... .#... ....# #...# #...# ..... ...#. ##.#. ..... .....
-  ....# ....# .#.#. ####. #.... ...#. #...# #...# ..... ...#. ...#. ##### .....
-  ...#. ..##. #..#. ....# ####. ..#.. .###. .#### ..... ..#.. ..#.. .#.#. .....
-  ..#.. ....# ##### ....# #...# .#... #...# ....# ..... .#... .#... .#.#. .....
-  .#... #...# ...#. #...# #...# .#... #...# ...#. .##.. .#... .#.## .#.#. .....
-  ##### .###. ...#. .###. .###. .#... .###. .##.. .##.. #.... #..## .#.## .....
+  .###. .###. ...#. ##### ..##. ##### .###. .###. ..... ....# ##..# ..... ..... .....
+  #...# #...# ..##. #.... .#... ....# #...# #...# ..... ...#. ##.#. ..... ..... ..#..
+  ....# ....# .#.#. ####. #.... ...#. #...# #...# ..... ...#. ...#. ##### ..... ..#..
+  ...#. ..##. #..#. ....# ####. ..#.. .###. .#### ..... ..#.. ..#.. .#.#. ..... #####
+  ..#.. ....# ##### ....# #...# .#... #...# ....# ..... .#... .#... .#.#. ..... ..#..
+  .#... #...# ...#. #...# #...# .#... #...# ...#. .##.. .#... .#.## .#.#. ..... ..#..
+  ##### .###. ...#. .###. .###. .#... .###. .##.. .##.. #.... #..## .#.## ..... .....
+
+  .....
+  .....
+  .....
+  #####
+  .....
+  .....
+  .....
   """
 
 // Each glyph has a bit for each of its dots, row by row from the lowest bit.
@@ -57,13 +65,15 @@ fn read_sheet() -> Map<Char, Int> {
   found
 }
 
+pub fn width_of(text: Str) -> Int { text.char_count() * advance - dot_size }
+
 // Which part of a text goes at the given x.
 pub type Anchor = left | center | right
 
 pub fn draw(edit band: Band, text: Str, x: Int, top: Int, color: Color, anchor: Anchor = :left) {
   if top >= band.bottom or top + height <= band.top { return }
 
-  width = text.char_count() * advance - dot_size
+  width = width_of(text)
   var left = match anchor {
     :left => x
     :center => x - width / 2

@@ -2,6 +2,7 @@
 import ./band { Band, Color, Rect, black, mix }
 import ./contour
 import ./font
+import ./label
 import ./marker
 import ./outline
 import ./plot { Plot }
@@ -99,6 +100,10 @@ fn paint_core_key(edit panel: Band, top: Int) {
   square = Rect { left: 4, top: first, right: 4 + font.height, bottom: first + font.height }
   outline.draw(edit panel, wave.Side.all.map(side => outline.line_along(square, side)))
   font.draw(edit panel, "BORDER", 3 * marker.reach, first, label_color)
+
+  second = first + line_height
+  label.draw(edit panel, label.Label(2, 0, second - label.padding))
+  font.draw(edit panel, "CHARGE IN TURNS", 3 * marker.reach, second, label_color)
 }
 
 fn paint_fact(edit panel: Band, top: Int, name: Str, value: Str) {

@@ -5,6 +5,7 @@ import ./contour
 import ./findings { Findings }
 import ./font
 import ./interpolation { Zoom }
+import ./label { Label }
 import ./legend
 import ./marker
 import ./outline
@@ -14,7 +15,8 @@ import ./scale { Scale }
 import ./vortex { NoiseFloor, Vortex }
 import ./wave { Frame }
 
-const margin = 24  // It has room for a mark at the plot's edge.
+const margin = 24          // It has room for a mark at the plot's edge, or a label above it.
+const label_clearance = 8  // from the legend and the caption
 const caption_height = 12 + font.height
 const default_plot_side = 640
 
@@ -62,7 +64,9 @@ pub fn Series.new(frames: [Frame], choices: Choices) -> Series {
   legend_panel = legend.paint(scale, contours, floor, wants_cores)
 
   plot = Plot { frame: frames[0], scale, zoom }
-  width = png.Side.of(plot.width() + legend.width + 3 * margin) else fail TooLarge {}
+  label_room = if wants_cores { label.greatest_width(frames[0]) + label_clearance } else { 0 }
+  width = png.Side.of(max(plot.width() + 2 * margin, label_room) + legend.width + margin)
+    else fail TooLarge {}
   height = png.Side.of(max(plot.height(), legend_panel.bottom) + caption_height + 2 * margin)
     else fail TooLarge {}
   Series { frames, scale, zoom, floor, contours, wants_cores, legend_panel, width, height }
@@ -79,12 +83,37 @@ pub fn Series.picture(self, index: Size) -> Picture {
   frame = @frames[index]
   found = Findings.of(frame, @floor, @wants_cores)
   lines = outline.lines_around(frame, found.cores else [], margin, @zoom)
-  png_file =
-    png.encode(@width, @height, (edit band) => @paint_band(edit band, index, found.vortices, lines))
+  labels = @place_labels(frame, found, lines)
+  png_file = png.encode(
+    @width,
+    @height,
+    (edit band) => @paint_band(edit band, index, found.vortices, lines, labels),
+  )
   Picture { png_file, findings: found }
 }
 
-fn Series.paint_band(self, edit band: Band, index: Size, vortices: [Vortex], lines: [Rect]) {
+fn Series.place_labels(self, frame: Frame, found: Findings, lines: [Rect]) -> List<Label> {
+  cores = found.cores else return []
+
+  right = @width - margin - legend.width - label_clearance
+  var space = label.Space(right, @height - margin - font.height - label_clearance)
+  for line in lines { space.occupy(line.grown(outline.edge)) }
+  for mark in found.vortices {
+    (x, y) = @center_of(mark, frame)
+    space.occupy(Rect { left: x, top: y, right: x + 1, bottom: y + 1 }.grown(marker.reach))
+  }
+
+  label.place_all(cores, margin, @zoom, edit space)
+}
+
+fn Series.paint_band(
+  self,
+  edit band: Band,
+  index: Size,
+  vortices: [Vortex],
+  lines: [Rect],
+  labels: [Label],
+) {
   proved require index < @frames.size,
     vortices == Findings.of(@frames[index], @floor, @wants_cores).vortices
 
@@ -103,6 +132,7 @@ fn Series.paint_band(self, edit band: Band, index: Size, vortices: [Vortex], lin
   @paint_plot(edit band, frame)
   outline.draw(edit band, outline.lines_near(lines, @zoom, band.top, band.bottom))
   @paint_marks(edit band, frame, vortices)
+  label.draw_all(edit band, labels)
   @copy_legend(edit band)
   caption = "FRAME {index + 1} OF {@frames.size}"
   font.draw(edit band, caption, margin, @height - margin - font.height, legend.label_color)
@@ -156,9 +186,16 @@ fn Series.paint_marks(self, edit band: Band, frame: Frame, vortices: [Vortex]) {
     invariant marker.draw.calls.size == at - first
 
     found = vortices[at]
-    (right, down) = found.place_in_cell(frame)
-    marker.draw(edit band, @pixel_at(found.column, right), @pixel_at(found.row, down), found.spin)
+    (x, y) = @center_of(found, frame)
+    marker.draw(edit band, x, y, found.spin)
   }
+}
+
+fn Series.center_of(self, found: Vortex, frame: Frame) -> (Int, Int) {
+  claim @is_mark_of(found, result.0, result.1, found.spin)
+
+  (right, down) = found.place_in_cell(frame)
+  (@pixel_at(found.column, right), @pixel_at(found.row, down))
 }
 
 // The picture's column or row that's a share of the way from one of the grid's to the next.

@@ -1,6 +1,7 @@
 import ./band { Color, channels, white }
 import ./decoding { decode_png }
 import ./helpers { color_of, frame_by, pitted_frame, random_frame, vortices_of_each_cell }
+import ./lettering { Charge, read_charges }
 
 fn flat(re: Int) -> Frame { frame_by(2, 2, (_, _) => (re, 0)) }
 
@@ -119,7 +120,7 @@ fn plain_border(shown: [findings.ShownCore], zoom: Int) -> Set<(Int, Int)> {
   border
 }
 
-test "a picture with cores is its plot with their borders and the staying marks on top" {
+test "a picture with cores is its plot with their borders, the staying marks and the labels" {
   zoom = each(1, 8, 23)
   frames = [pitted_frame(16, 14, 1000, each(1, 2, 3, 4))]
   series = Series(frames, Choices { zoom, contours: 3, wants_cores: true })
@@ -138,6 +139,8 @@ test "a picture with cores is its plot with their borders and the staying marks 
 
   for (x, y) in border { plain.row(margin + y)[margin + x] = 0xff_ee_00 }
   series.paint_marks(edit plain, frames[0], picture.findings.vortices)
+  lines = outline.lines_around(frames[0], picture.findings.cores else [], margin, zoom)
+  for one in series.place_labels(frames[0], picture.findings, lines) { label.draw(edit plain, one) }
 
   painted = decode_png(picture.png_file)
   end = 15 * zoom + 1 + 2 * margin
@@ -155,4 +158,47 @@ test "with cores, every legend has their key, even if its picture shows none" {
   for y in 0..expected.bottom {
     expect rows[margin + y][left..left + legend.width] == expected.row(y)
   }
+}
+
+test "a charge is written once, just above its core, at any zoom" {
+  (zoom, sign) = (each(1, 2, 37, 400), each(1, -1))
+  frames = [frame_by(3, 3, (column, row) => (column - 1, sign * (1 - row)))]
+  rows = pixels(Series(frames, Choices { zoom, wants_cores: true }), 0)
+  (text, left) = (if sign > 0 { "+1" } else { "-1" }, margin + (zoom + 1) / 2 - 11)
+  expect read_charges(rows) == [Charge { text, left, top: 4 }]
+  expect rows[2][left - 2..left + 24] == [band.black; 26]
+}
+
+test "a long label on a narrow plot is whole, and clear of the legend" {
+  // The phase rises by a sixth of a turn at each step down the left side, and up the right.
+  (turns, zoom) = (each(9, 100, 1000), each(1, 3))
+  phases = [(10, 0), (5, 9), (-5, 9), (-10, 0), (-5, -9), (5, -9)]
+  frames = [
+    frame_by(3, 3 * turns + 1, (column, row) => {
+      if column == 1 and 0 < row < 3 * turns { return (0, 0) }
+      phases[(if column == 0 { row } else { 6 * turns - row }) % 6]
+    }),
+  ]
+
+  series = Series(frames, Choices { zoom, wants_cores: true })
+  expect read_charges(pixels(series, 0)[..40]) is [Charge { text, left, .. }]
+    and text == "+{turns}"
+    and left + 12 * text.size <= series.width - margin - legend.width - 8
+}
+
+test "a label moves to a free side, so that it hides no mark and no other core" {
+  // A zero on a sample makes a core. The other zero is 14 or 15 pixels above it.
+  (above, cores) = each((28, 2), (29, 1))
+  frames = [
+    frame_by(60, 60, (column, row) => {
+      (x, y) = (2 * column - 60, 60 - 2 * row)
+      (other_x, other_y) = (x - above % 2, y - above)
+      (x * other_x - y * other_y, x * other_y + y * other_x)
+    }),
+  ]
+
+  rows = pixels(Series(frames, Choices { zoom: 1, floor: 0, wants_cores: true }), 0)
+  charges = read_charges(rows)
+  expect charges.size == cores and charges.all(charge => charge.text == "+1")
+  expect charges[charges.size - 1].top == margin + 38
 }
