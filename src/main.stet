@@ -3,6 +3,7 @@ import cli
 import io
 import system
 import ./contour
+import ./findings { Findings, ShownCore, signed }
 import ./input
 import ./interpolation { Zoom }
 import ./series { Choices, Series }
@@ -16,6 +17,7 @@ data Options {
   zoom: Zoom?,                  // pixels between samples (default: enough to fill about 640)
   contours: contour.Count = 4,  // how many sizes get a contour
   floor: NoiseFloor?,           // the noise floor, as a size (default: a thousandth of the peak)
+  cores: Bool,                  // outline each dark core, and measure the charge around it
 }
 
 Options is cli.Cli { file as "FILE", out as "-o --out FOLDER" }
@@ -69,12 +71,27 @@ fn summary(vortices: [Vortex]) -> Text {
   "{vortices.size} {noun} ({vortices.size - clockwise} counterclockwise, {clockwise} clockwise)"
 }
 
-// A frame's line counts the vortices that its picture marks.
+fn core_summary(cores: [ShownCore]) -> Text {
+  noun = if cores.size == 1 { "core" } else { "cores" }
+  "{cores.size} {noun} ({cores.map(shown => signed(shown.charge)).join(", ")})"
+}
+
+fn describe(found: Findings) -> Text {
+  marks = summary(found.vortices)
+  cores = found.cores else return marks
+
+  net = signed(found.vortices.sum(mark => mark.charge()) + cores.sum(shown => shown.charge))
+  if cores.is_empty() { return "{marks}, net charge {net}" }
+  if found.vortices.is_empty() { return "{core_summary(cores)}, net charge {net}" }
+  "{marks}, {core_summary(cores)}, net charge {net}"
+}
+
+// A frame's line tells the marks and cores that its picture shows.
 spec fn line_of(series: Series, index: Int) -> [u8] {
   require 0 <= index < series.frames.size
 
-  vortices = vortex.find_all(series.frames[index], series.floor)
-  "{picture_name(index, series.frames.size)}: {summary(vortices)}".bytes
+  found = Findings.of(series.frames[index], series.floor, series.wants_cores)
+  "{picture_name(index, series.frames.size)}: {describe(found)}".bytes
 }
 
 // Adds a line for each picture that it saves, even if a later one fails.
@@ -105,7 +122,7 @@ fn save_pictures(series: Series, folder: Path, edit lines: List<Text>) {
     name = picture_name(index, count)
     picture = series.picture(index)
     io.save("{folder}/{name}", picture.png_file, durable: false)  // It can be painted again.
-    lines.push("{name}: {summary(picture.findings.vortices)}")
+    lines.push("{name}: {describe(picture.findings)}")
   }
 }
 
@@ -179,6 +196,7 @@ fn run(options: Options) -> u8 {
     last read_frames returned frames
       and painted.frames == frames
       and painted.floor == (options.floor else vortex.default_floor(painted.scale))
+      and painted.wants_cores == options.cores
   }
 
   frames = read_frames(options.file?.path()) catch e {
@@ -188,7 +206,13 @@ fn run(options: Options) -> u8 {
     }
   }
 
-  choices = Choices { zoom: options.zoom, floor: options.floor, contours: options.contours }
+  choices = Choices {
+    zoom: options.zoom,
+    floor: options.floor,
+    contours: options.contours,
+    wants_cores: options.cores,
+  }
+
   pictures = Series(frames, choices) catch series.TooLarge(_) {
     return report(cannot_start, "at this zoom, a picture is too large for PNG")
   }
