@@ -1,6 +1,6 @@
 """Prints frames of some textbook wave functions, for wavecolor to paint.
 
-usage: python3 waves.py oscillator|beams|box|packet [FRAMES [SAMPLES]]
+usage: python3 waves.py oscillator|doughnut|beams|box|packet [FRAMES [SAMPLES]]
 """
 import sys
 from cmath import exp, pi, sin, sqrt
@@ -10,6 +10,12 @@ def oscillator(x, y, t):
     """Two states of a round well, with angular momenta 3 and 0. Three vortices orbit."""
     z = 3.6 * complex(x, y)
     return 0.55 * (z**3 * exp(-2j * pi * t) + 1.2) * exp(-abs(z) ** 2 / 2)
+
+
+def doughnut(x, y, t):
+    """A round well's state with angular momentum m = 2. The phase turns twice around its middle."""
+    z = 2.6 * complex(x, y)
+    return z**2 * exp(-abs(z) ** 2 / 2 - 2j * pi * t)
 
 
 def beams(x, y, t):
@@ -41,7 +47,7 @@ def print_frames(wave, frames=12, samples=128):
         print()
 
 
-waves = {wave.__name__: wave for wave in (oscillator, beams, box, packet)}
+waves = {wave.__name__: wave for wave in (oscillator, doughnut, beams, box, packet)}
 if not 2 <= len(sys.argv) <= 4 or sys.argv[1] not in waves:
     sys.exit(__doc__)
 print_frames(waves[sys.argv[1]], *map(int, sys.argv[2:]))

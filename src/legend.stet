@@ -99,11 +99,11 @@ fn paint_core_key(edit panel: Band, top: Int) {
   first = top + 26
   square = Rect { left: 4, top: first, right: 4 + font.height, bottom: first + font.height }
   outline.draw(edit panel, wave.Side.all.map(side => outline.line_along(square, side)))
-  font.draw(edit panel, "BORDER", 3 * marker.reach, first, label_color)
+  font.draw(edit panel, "BORDER", 4 * marker.reach, first, label_color)
 
   second = first + line_height
   label.draw(edit panel, label.Label(2, 0, second - label.padding))
-  font.draw(edit panel, "CHARGE IN TURNS", 3 * marker.reach, second, label_color)
+  font.draw(edit panel, "CHARGE IN TURNS", 4 * marker.reach, second, label_color)
 }
 
 fn paint_fact(edit panel: Band, top: Int, name: Str, value: Str) {

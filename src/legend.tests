@@ -51,8 +51,8 @@ test "the key has a plus beside counterclockwise, and a minus beside clockwise" 
 test "the key to cores goes below the rest, which stays as it is" {
   (bare, keyed) = (paint(Scale.of([]), 4, 0), paint(Scale.of([]), 4, 0, has_cores: true))
   for y in 0..bare.bottom { expect keyed.row(y) == bare.row(y) }
-  expect has_label(keyed, "BORDER", 30, 562) and keyed.row(562)[4..18] == [outline.color; 14]
-  expect has_label(keyed, "CHARGE IN TURNS", 30, 586)
+  expect has_label(keyed, "BORDER", 40, 562) and keyed.row(562)[4..18] == [outline.color; 14]
+  expect has_label(keyed, "CHARGE IN TURNS", 40, 586)
     and keyed.row(592)[2..12] == [outline.color; 10]
 }
 

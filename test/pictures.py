@@ -128,6 +128,25 @@ def test_a_chain_that_fills_a_large_frame():
     assert paint([frame]) == ["frame-0001.png: no vortices"]
 
 
+def test_a_core_that_fills_a_large_frame():
+    # Only the samples on the edge aren't zero, and the phase turns 300 times around them.
+    frame = [[0] * 1000 for _ in range(1000)]
+    for along in range(1000):
+        for x, y in (along, 0), (along, 999), (0, along), (999, along):
+            frame[y][x] = cmath.rect(30000, 300 * cmath.phase(complex(x - 499.5, 499.5 - y)))
+    assert paint([frame], "--cores") == ["frame-0001.png: 1 core (+300), net charge +300"]
+
+
+def test_a_large_frame_that_is_full_of_cores():
+    # The zeros of sin x - i sin y fall on every fourth sample, with alternating charges.
+    sines = [round(1000 * cmath.sin(cmath.pi * (at - 2) / 4).real) for at in range(1001)]
+    frame = [[complex(re, -im) for re in sines] for im in sines]
+    charges = ", ".join("-1" if (x + y) % 2 else "+1" for y in range(250) for x in range(250))
+    assert paint([frame], "--cores") == [f"frame-0001.png: 62500 cores ({charges}), net charge 0"]
+
+
 test_each_pixel_has_the_color_of_its_value_in_the_wheel()
 test_a_large_frame_of_noise()
 test_a_chain_that_fills_a_large_frame()
+test_a_core_that_fills_a_large_frame()
+test_a_large_frame_that_is_full_of_cores()
