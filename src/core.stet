@@ -9,19 +9,18 @@ import ./vortex { NoiseFloor }
 import ./wave { Frame, Side }
 import ./winding
 
-// The list of cells begins with the first, row by row. An open core has no charge.
-pub data Core { cells: List<Position>, charge: Int? }
+// The list of cells begins with the first, row by row.
+pub data Core { cells: List<Position>, charge: Int }
 
-// Lists a frame's cores, in the order of their first cells.
-pub fn find_all(frame: Frame, floor: NoiseFloor) -> List<Core> {
+// Lists a frame's cores in the order of their first cells, leaving out the open ones.
+pub fn find_closed(frame: Frame, floor: NoiseFloor) -> List<Core> {
   var cores = List<Core>(), explored = BitSet()
   for row in 0..frame.rows - 1 {
     for column in 0..frame.columns - 1 {
       at = Position { column, row }
       if not explored.has(number_of(frame, at)) and has_unclear_side(frame, floor, at) {
         cells = region.explore(frame, :unclear(floor), at, edit explored)
-        charge = charge_of(frame, floor, cells)
-        cores.push(Core { cells, charge })
+        if charge_of(frame, floor, cells) is some(charge) { cores.push(Core { cells, charge }) }
       }
     }
   }
@@ -42,6 +41,8 @@ fn is_clear(frame: Frame, floor: NoiseFloor, at: Position, side: Side) -> Bool {
   region.is_clear(from, to, floor)
 }
 
+// Returns none if the core is open.
+//
 // Every side on a closed core's border is clear, and a clear side inside it is walked once each
 // way, which cancels. So it's enough to count crossings on all the clear sides of all its cells.
 fn charge_of(frame: Frame, floor: NoiseFloor, cells: [Position]) -> Int? {

@@ -1,19 +1,19 @@
 import graph
 import ./helpers { frame_by, frame_of, pitted_frame, random_frame, steps_around, turns_by_angles }
 
-fn charges(frame: Frame) -> List<Int?> { find_all(frame, 0).map(core => core.charge) }
+fn charges(frame: Frame) -> List<Int> { find_closed(frame, 0).map(core => core.charge) }
 
 test "a zero on a sample makes a core of the four cells around it" {
   sign = each(1, -1)
   frame = frame_by(5, 5, (column, row) => (column - 2, sign * (2 - row)))
   expect charges(frame) == [sign]
-  expect find_all(frame, 0)[0].cells.map(at => (at.column, at.row)).sorted()
+  expect find_closed(frame, 0)[0].cells.map(at => (at.column, at.row)).sorted()
     == [(1, 1), (1, 2), (2, 1), (2, 2)]
 }
 
 test "a core that reaches the edge is open only if a side there isn't clear" {
   expect charges(frame_by(3, 3, (column, row) => (column - 1, 1 - row))) == [1]
-  expect charges(frame_by(3, 3, (column, row) => (column - 1, -row))) == [none]
+  expect charges(frame_by(3, 3, (column, row) => (column - 1, -row))).is_empty()
 }
 
 test "a dark ring has charge 0, whatever it surrounds" {
@@ -30,7 +30,7 @@ test "a strip has no cores" {
 }
 
 // The plain version, which merges cells across every unclear side, and adds up angles.
-fn plain_cores(frame: Frame, floor: NoiseFloor) -> List<(Set<Position>, Int?)> {
+fn plain_cores(frame: Frame, floor: NoiseFloor) -> List<(Set<Position>, Int)> {
   width = frame.columns - 1
   cells =
     List.filled_by(width * (frame.rows - 1), at => Position { column: at % width, row: at / width })
@@ -48,11 +48,11 @@ fn plain_cores(frame: Frame, floor: NoiseFloor) -> List<(Set<Position>, Int?)> {
     groups.get_or_insert(sets.find(index), Set()).add(cells[index])
   }
 
-  groups.values().map(group => (group, turns_by_angles(frame, floor, group)))
+  groups.values().filter_map(group => (group, try turns_by_angles(frame, floor, group)))
 }
 
 fn expect_plain_cores(frame: Frame, floor: NoiseFloor) {
-  cores = find_all(frame, floor)
+  cores = find_closed(frame, floor)
   expect cores.map(core => (Set.of(core.cells), core.charge)) == plain_cores(frame, floor)
 }
 

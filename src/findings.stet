@@ -7,10 +7,8 @@ import ./region { Position, is_cell, number_of }
 import ./vortex { NoiseFloor, Spin, Vortex }
 import ./wave { Frame }
 
-pub data ShownCore { cells: List<Position>, charge: Int }
-
-// `cores` is none if they weren't asked for.
-pub data Findings { vortices: List<Vortex>, cores: List<ShownCore>? }
+// The cores are those that are shown. They're none if they weren't asked for.
+pub data Findings { vortices: List<Vortex>, cores: List<Core>? }
 
 pub fn Findings.of(frame: Frame, floor: NoiseFloor, wants_cores: Bool) -> Findings {
   vortices = vortex.find_all(frame, floor)
@@ -18,18 +16,17 @@ pub fn Findings.of(frame: Frame, floor: NoiseFloor, wants_cores: Bool) -> Findin
 
   pluses = cells_marked(frame, vortices, :counterclockwise)
   minuses = cells_marked(frame, vortices, :clockwise)
-  var shown = List<ShownCore>(), overruled = BitSet()
-  for found in core.find_all(frame, floor) {
-    charge = found.charge else continue
+  var cores = core.find_closed(frame, floor)
+  cores.retain(found => {
     marks = count_in(frame, pluses, found.cells) - count_in(frame, minuses, found.cells)
-    if -1 <= charge <= 1 and marks == charge { continue }
+    found.charge.abs() > 1 or marks != found.charge
+  })
 
-    region.add_cells(frame, found.cells, edit overruled)
-    if charge != 0 { shown.push(ShownCore { cells: found.cells, charge }) }
-  }
-
+  var overruled = BitSet()
+  for found in cores { region.add_cells(frame, found.cells, edit overruled) }
   staying = vortices.filter(mark => not overruled.has(number_of(frame, mark.position())))
-  Findings { vortices: staying, cores: shown }
+  cores.retain(found => found.charge != 0)
+  Findings { vortices: staying, cores }
 }
 
 // A charge as it's written, such as +2, -1 or 0.

@@ -1,7 +1,7 @@
 import random
 import ./helpers { frame_by, pitted_frame, steps_around, turns_by_angles }
 
-fn shown_cores(frame: Frame, floor: NoiseFloor) -> List<ShownCore> {
+fn shown_cores(frame: Frame, floor: NoiseFloor) -> List<Core> {
   Findings.of(frame, floor, true).cores else panic("cores were asked for")
 }
 
@@ -17,11 +17,11 @@ test "two marks in one core give way to its charge, though they add up to it" {
   expect shown_cores(frame, 0).map(shown => shown.charge) == [2]
 }
 
-// What the ticket says becomes of a core.
-type Fate = open | marks_stay | shown | hidden
+// What the ticket says becomes of a core that isn't open.
+type Fate = marks_stay | shown | hidden
 
 fn plain_fate(found: Core, marks: [Vortex]) -> Fate {
-  charge = found.charge else return :open
+  charge = found.charge
   inside = marks.filter(mark => found.cells.has(Position { column: mark.column, row: mark.row }))
   total = inside.size - 2 * inside.count(mark => mark.spin is :clockwise)
   if [-1, 0, 1].has(charge) and total == charge { return :marks_stay }
@@ -33,14 +33,12 @@ test "each core keeps its marks, or is shown or hidden, as the plain version say
   for seed in 0..400 {
     (frame, floor) = (pitted_frame(16, 14, [3, 1000][seed % 2], seed), u32(seed % 3))
     marks = vortex.find_all(frame, floor)
-    var staying = copy marks, shown = List<ShownCore>()
-    for found in core.find_all(frame, floor) {
+    var staying = copy marks, shown = List<Core>()
+    for found in core.find_closed(frame, floor) {
       fate = plain_fate(found, marks)
       if marks.any(mark => found.cells.has(mark.position())) { fates_of_marks.add(fate) }
       if fate is :shown | :hidden { staying.retain(mark => not found.cells.has(mark.position())) }
-      if fate is :shown {
-        shown.push(ShownCore { cells: found.cells, charge: found.charge else 0 })
-      }
+      if fate is :shown { shown.push(found) }
     }
 
     expect Findings.of(frame, floor, true) == Findings { vortices: staying, cores: shown }

@@ -1,7 +1,8 @@
 // A shown core's charge is written beside its line, on a black plate that keeps it readable.
 import bitset { BitSet }
 import ./band { Band, Rect, black }
-import ./findings { ShownCore, signed }
+import ./core { Core }
+import ./findings { signed }
 import ./font
 import ./interpolation { Zoom }
 import ./outline
@@ -57,7 +58,7 @@ fn each_tile_row(rect: Rect, space_width: Int, visit: fn(Size, Size)) {
 }
 
 // Returns a label for each core, in order of their tops. Each goes where it covers the least.
-pub fn place_all(cores: [ShownCore], origin: Int, zoom: Zoom, edit space: Space) -> List<Label> {
+pub fn place_all(cores: [Core], origin: Int, zoom: Zoom, edit space: Space) -> List<Label> {
   var labels = List<Label>()
   for shown in cores {
     places = [Side.top, Side.bottom, Side.right, Side.left]
@@ -74,7 +75,7 @@ pub fn place_all(cores: [ShownCore], origin: Int, zoom: Zoom, edit space: Space)
 }
 
 // The label beyond the cell that's furthest toward this side, where it can't cover its own line.
-fn beside(shown: ShownCore, side: Side, origin: Int, zoom: Zoom, space_width: Int) -> Label {
+fn beside(shown: Core, side: Side, origin: Int, zoom: Zoom, space_width: Int) -> Label {
   furthest = shown.cells.max_by(at => side.across * at.column + side.down * at.row)
     else panic("a core has cells")
   around = outline.square_of(furthest, origin, zoom).grown(gap)

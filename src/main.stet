@@ -3,7 +3,8 @@ import cli
 import io
 import system
 import ./contour
-import ./findings { Findings, ShownCore, signed }
+import ./core { Core }
+import ./findings { Findings, signed }
 import ./input
 import ./interpolation { Zoom }
 import ./series { Choices, Series }
@@ -71,7 +72,7 @@ fn summary(vortices: [Vortex]) -> Text {
   "{vortices.size} {noun} ({vortices.size - clockwise} counterclockwise, {clockwise} clockwise)"
 }
 
-fn core_summary(cores: [ShownCore]) -> Text {
+fn core_summary(cores: [Core]) -> Text {
   noun = if cores.size == 1 { "core" } else { "cores" }
   "{cores.size} {noun} ({cores.map(shown => signed(shown.charge)).join(", ")})"
 }

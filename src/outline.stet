@@ -2,7 +2,7 @@
 // looks nothing like a contour, which only pales what's under it.
 import bitset { BitSet }
 import ./band { Band, Color, Rect, black }
-import ./findings { ShownCore }
+import ./core { Core }
 import ./interpolation { Zoom }
 import ./region { Position, is_cell, number_of }
 import ./wave { Frame, Side }
@@ -14,7 +14,7 @@ pub const edge = 1
 
 // Returns a line for each side on the cores' borders, in order of their tops. The first sample's
 // pixel is `origin` pixels across and down.
-pub fn lines_around(frame: Frame, cores: [ShownCore], origin: Int, zoom: Zoom) -> List<Rect> {
+pub fn lines_around(frame: Frame, cores: [Core], origin: Int, zoom: Zoom) -> List<Rect> {
   var lines = List<Rect>(), inside = BitSet()
   for shown in cores {
     region.add_cells(frame, shown.cells, edit inside)

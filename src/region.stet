@@ -80,7 +80,14 @@ fn links_from(frame: Frame, rule: Rule, at: Position) -> [Position?; 4] {
   ]
 }
 
-fn link_to(frame: Frame, rule: Rule, column: Int, row: Int, a: Sample, b: Sample) -> Position? {
+inline fn link_to(
+  frame: Frame,
+  rule: Rule,
+  column: Int,
+  row: Int,
+  a: Sample,
+  b: Sample,
+) -> Position? {
   next = Position { column, row }
   if not is_cell(frame, next) { return none }
 

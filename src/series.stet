@@ -191,7 +191,7 @@ fn Series.paint_marks(self, edit band: Band, frame: Frame, vortices: [Vortex]) {
   }
 }
 
-fn Series.center_of(self, found: Vortex, frame: Frame) -> (Int, Int) {
+inline fn Series.center_of(self, found: Vortex, frame: Frame) -> (Int, Int) {
   claim @is_mark_of(found, result.0, result.1, found.spin)
 
   (right, down) = found.place_in_cell(frame)

@@ -1,4 +1,5 @@
 import ./band { Color, channels, white }
+import ./core { Core }
 import ./decoding { decode_png }
 import ./helpers { color_of, frame_by, pitted_frame, random_frame, vortices_of_each_cell }
 import ./lettering { Charge, read_charges }
@@ -102,7 +103,7 @@ test "every picture has the legend of the whole series" {
 }
 
 // Each pixel along a side that has a shown core on just one hand, by its offset in the plot.
-fn plain_border(shown: [findings.ShownCore], zoom: Int) -> Set<(Int, Int)> {
+fn plain_border(shown: [Core], zoom: Int) -> Set<(Int, Int)> {
   var border = Set<(Int, Int)>()
   for one in shown {
     cells = Set.of(one.cells.map(at => (at.column, at.row)))
