@@ -78,6 +78,19 @@ fn core_summary(cores: [Core]) -> Text {
 }
 
 fn describe(found: Findings) -> Text {
+  spec pluses = found.vortices.count(mark => mark.spin == :counterclockwise)
+  spec minuses = found.vortices.count(mark => mark.spin == :clockwise)
+  claim if found.cores is none { result == summary(found.vortices) }
+  claim if found.cores is some(shown) {
+    total = signed(pluses - minuses + shown.sum(one => one.charge))
+    result == match (pluses + minuses, shown.size) {
+      (0, 0) => "no vortices, net charge {total}"
+      (0, _) => "{core_summary(shown)}, net charge {total}"
+      (_, 0) => "{summary(found.vortices)}, net charge {total}"
+      else => "{summary(found.vortices)}, {core_summary(shown)}, net charge {total}"
+    }
+  }
+
   marks = summary(found.vortices)
   cores = found.cores else return marks
 

@@ -15,6 +15,10 @@ pub const edge = 1
 // Returns a line for each side on the cores' borders, in order of their tops. The first sample's
 // pixel is `origin` pixels across and down.
 pub fn lines_around(frame: Frame, cores: [Core], origin: Int, zoom: Zoom) -> List<Rect> {
+  proved require every shown in cores {
+    every at in shown.cells { is_cell(frame, at) }
+  }
+
   var lines = List<Rect>(), inside = BitSet()
   for shown in cores {
     region.add_cells(frame, shown.cells, edit inside)

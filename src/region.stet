@@ -25,6 +25,8 @@ pub fn explore(frame: Frame, rule: Rule, start: Position, edit explored: BitSet)
   require is_cell(frame, start)
   proved require holds_whole_regions(frame, rule, explored), not holds(frame, explored, start)
   claim is_region_of(frame, rule, start, result)
+  claim every at in result { not holds(frame, old explored, at) }
+  claim result[0] == start, are_distinct(result)
   claim every at: Position {
     holds(frame, explored, at) == (holds(frame, old explored, at) or result.has(at))
   }
@@ -149,6 +151,11 @@ pub fn add_cells(frame: Frame, cells: [Position], edit set: BitSet) {
 
 // The rest defines regions for the claims.
 
+// Row by row, and from left to right in each.
+pub spec fn comes_before(at: Position, column: Int, row: Int) -> Bool {
+  at.row < row or (at.row == row and at.column < column)
+}
+
 spec data Links { count: Int }  // Unlike a plain Int, this count has no limit.
 
 pub spec fn are_connected(frame: Frame, rule: Rule, a: Position, b: Position) -> Bool {
@@ -164,7 +171,7 @@ spec fn are_within(frame: Frame, rule: Rule, a: Position, b: Position, links: In
     })
 }
 
-spec fn are_linked(frame: Frame, rule: Rule, a: Position, b: Position) -> Bool {
+pub spec fn are_linked(frame: Frame, rule: Rule, a: Position, b: Position) -> Bool {
   opaque
   links_right_or_down(frame, rule, a, b) or links_right_or_down(frame, rule, b, a)
 }
@@ -213,7 +220,13 @@ pub spec fn is_region_of(frame: Frame, rule: Rule, start: Position, cells: [Posi
   }
 }
 
-spec fn has_links_of(frame: Frame, rule: Rule, cells: [Position], at: Position) -> Bool {
+pub spec fn are_distinct(cells: [Position]) -> Bool {
+  every later, at in cells {
+    every earlier in 0..later { cells[earlier] != at }
+  }
+}
+
+pub spec fn has_links_of(frame: Frame, rule: Rule, cells: [Position], at: Position) -> Bool {
   every next: Position {
     if are_linked(frame, rule, at, next) { cells.has(next) }
   }

@@ -113,3 +113,26 @@ proof fn squares_keep_their_order(a: Int, b: Int) {
   require a >= 0
   claim (a < b) == (b > 0 and a * a < b * b)
 }
+
+pub proof fn a_region_has_no_way_out(
+  frame: Frame,
+  rule: Rule,
+  cells: [Position],
+  a: Position,
+  b: Position,
+) {
+  require every at in cells { has_links_of(frame, rule, cells, at) }
+  require cells.has(a), are_connected(frame, rule, a, b)
+  claim cells.has(b)
+
+  prove every links: Links {
+    if are_within(frame, rule, a, b, links.count) { cells.has(b) }
+  } by {
+    links_stay_inside(frame, rule, cells, a, b, links.count)
+  }
+}
+
+pub proof fn a_connection_ends_in_a_link(frame: Frame, rule: Rule, a: Position, b: Position) {
+  require are_connected(frame, rule, a, b), a != b
+  claim any last: Position { are_linked(frame, rule, b, last) }
+}

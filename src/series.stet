@@ -116,6 +116,7 @@ fn Series.paint_band(
 ) {
   proved require index < @frames.size,
     vortices == Findings.of(@frames[index], @floor, @wants_cores).vortices
+  proved require vortex.is_in_order(vortices)
 
   // The plot and the marks are this frame's, and the marks go on top.
   claim Series.paint_plot.calls.size == 1, Series.paint_marks.calls.size == 1

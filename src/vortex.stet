@@ -76,7 +76,16 @@ spec fn comes_before(vortex: Vortex, column: Int, row: Int) -> Bool {
   vortex.row < row or (vortex.row == row and vortex.column < column)
 }
 
-spec fn is_vortex_of(frame: Frame, floor: NoiseFloor, vortex: Vortex) -> Bool {
+pub proof fn a_filter_keeps_the_order(vortices: [Vortex], keeps: fn(Vortex) -> Bool) {
+  require is_in_order(vortices)
+  claim is_in_order(vortices.filter(keeps))
+
+  if vortices.size > 0 {
+    a_filter_keeps_the_order(vortices[..vortices.size - 1], keeps)
+  }
+}
+
+pub spec fn is_vortex_of(frame: Frame, floor: NoiseFloor, vortex: Vortex) -> Bool {
   vortex.column + 1 < frame.columns
     and vortex.row + 1 < frame.rows
     and spin_of(frame.cell(vortex.column, vortex.row), floor) == vortex.spin

@@ -69,7 +69,7 @@ spec fn meets_zero(a: Sample, b: Sample) -> Bool {
 }
 
 // The phase goes the shorter way around.
-spec fn quarter_turns(from: Sample, to: Sample) -> Int {
+pub spec fn quarter_turns(from: Sample, to: Sample) -> Int {
   match (quadrant(to) - quadrant(from) + 4) % 4 {
     0 => 0
     1 => 1
@@ -78,7 +78,7 @@ spec fn quarter_turns(from: Sample, to: Sample) -> Int {
   }
 }
 
-spec fn quadrant(sample: Sample) -> Int {
+pub spec fn quadrant(sample: Sample) -> Int {
   if sample.re > 0 and sample.im >= 0 { return 0 }
   if sample.im > 0 { return 1 }
   if sample.re < 0 { 2 } else { 3 }
@@ -101,3 +101,39 @@ pub proof fn real_values_never_wind(cell: Cell) {
 
   claim turns(cell) is none or turns(cell) == 0
 }
+
+// Four steps that are each under 90 degrees can't make a turn. Each would have to enter the next
+// quadrant, and end less far into it than it began in the last.
+pub proof fn acute_steps_never_wind(cell: Cell) {
+  require dot(cell.top_left, cell.bottom_left) > 0, dot(cell.bottom_left, cell.bottom_right) > 0
+  require dot(cell.bottom_right, cell.top_right) > 0, dot(cell.top_right, cell.top_left) > 0
+
+  claim quarter_turns_around(cell) == 0
+
+  an_acute_step(cell.top_left, cell.bottom_left)
+  an_acute_step(cell.bottom_left, cell.bottom_right)
+  an_acute_step(cell.bottom_right, cell.top_right)
+  an_acute_step(cell.top_right, cell.top_left)
+}
+
+proof fn an_acute_step(from: Sample, to: Sample) {
+  require dot(from, to) > 0
+  claim -1 <= quarter_turns(from, to) <= 1
+  claim (quarter_turns(from, to) - quadrant(to) + quadrant(from)) % 4 == 0
+  claim if quarter_turns(from, to) == 1 { slope_falls(from, to) }
+  claim if quarter_turns(from, to) == -1 { slope_falls(to, from) }
+}
+
+// Whether the second sample is less far into its quadrant than the first.
+spec fn slope_falls(a: Sample, b: Sample) -> Bool { across(b) * along(a) < across(a) * along(b) }
+
+// A sample's parts, once it's turned back into the first quadrant.
+spec fn along(a: Sample) -> Int {
+  if quadrant(a) % 2 == 0 { Int(a.re).abs() } else { Int(a.im).abs() }
+}
+
+spec fn across(a: Sample) -> Int {
+  if quadrant(a) % 2 == 0 { Int(a.im).abs() } else { Int(a.re).abs() }
+}
+
+spec fn dot(a: Sample, b: Sample) -> Int { a.re * b.re + a.im * b.im }
