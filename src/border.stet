@@ -80,7 +80,7 @@ spec fn shared_flow(frame: Frame, floor: Int, at: Position, other: Position) -> 
     + flow_to(frame, floor, at, :top, other)
 }
 
-pub proof fn a_clear_side_reverses(a: wave.Sample, b: wave.Sample, floor: Int) {
+proof fn a_clear_side_reverses(a: wave.Sample, b: wave.Sample, floor: Int) {
   claim is_clear_side(a, b, floor) == is_clear_side(b, a, floor)
   claim if is_clear_side(a, b, floor) { quarter_turns(a, b) == -quarter_turns(b, a) }
 }
@@ -107,13 +107,6 @@ proof fn a_side_is_shared_or_on_the_border(
   claim flow(frame, floor, at, side)
     == border_step(frame, cells, at, side)
       + cells.sum(other => flow_to(frame, floor, at, side, other))
-
-  sums.one_term(
-    cells,
-    other => is_beyond(at, side, other),
-    flow(frame, floor, at, side),
-    other => flow_to(frame, floor, at, side, other),
-  )
 }
 
 pub proof fn the_border_has_the_cells_turns(frame: Frame, floor: Int, cells: [Position]) {

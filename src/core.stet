@@ -21,8 +21,6 @@ pub fn find_closed(frame: Frame, floor: NoiseFloor) -> List<Core> {
 
   var cores = List<Core>(), explored = BitSet()
   for row in 0..frame.rows - 1 {
-    invariant are_found_before(frame, floor, cores, explored, 0, row)
-
     for column in 0..frame.columns - 1 {
       invariant are_found_before(frame, floor, cores, explored, column, row)
 
@@ -51,7 +49,6 @@ fn add_core(
 
   cells = region.explore(frame, :unclear(floor), first, edit explored)
   proof every_cell_has_an_unclear_side(frame, floor, first, cells)
-  prove every at in cells { not comes_before(at, first.column, first.row) }
   if cells.any(at => is_open(frame, floor, at)) {
     proof one_open_cell_opens_a_core(frame, floor, first, cells)
     return

@@ -6,28 +6,6 @@ proof fn a_join_is_an_unclear_side(frame: Frame, floor: NoiseFloor, a: Position,
     == (is_cell(frame, a) and is_cell(frame, b) and any side: Side {
       is_beyond(a, side, b) and not is_clear_at(frame, floor, a, side)
     })
-
-  if is_cell(frame, a) {
-    cell = frame.cell(a.column, a.row)
-    border.a_clear_side_reverses(cell.top_left, cell.bottom_left, floor)
-    border.a_clear_side_reverses(cell.bottom_left, cell.bottom_right, floor)
-    border.a_clear_side_reverses(cell.bottom_right, cell.top_right, floor)
-    border.a_clear_side_reverses(cell.top_right, cell.top_left, floor)
-    prove every side: Side {
-      if is_beyond(a, side, b) and is_cell(frame, b) {
-        are_linked(frame, :unclear(floor), a, b) == not is_clear_at(frame, floor, a, side)
-      }
-    } by {
-      cases side
-    }
-
-    prove if are_linked(frame, :unclear(floor), a, b) {
-      is_beyond(a, :left, b)
-        or is_beyond(a, :bottom, b)
-        or is_beyond(a, :right, b)
-        or is_beyond(a, :top, b)
-    }
-  }
 }
 
 proof fn every_cell_has_an_unclear_side(
@@ -41,11 +19,6 @@ proof fn every_cell_has_an_unclear_side(
   claim every at in cells { is_in_a_core(frame, floor, at) } by {
     if at != first {
       region.a_connection_ends_in_a_link(frame, :unclear(floor), first, at)
-      prove every last: Position {
-        if are_linked(frame, :unclear(floor), at, last) { is_in_a_core(frame, floor, at) }
-      } by {
-        a_join_is_an_unclear_side(frame, floor, at, last)
-      }
     }
   }
 }
@@ -95,14 +68,6 @@ proof fn no_join_crosses_a_fence(
 ) {
   require is_fenced(frame, floor, area), area.has(a), are_connected(frame, :unclear(floor), a, b)
   claim area.has(b), not is_open_at(frame, floor, b)
-
-  prove every at in area {
-    every next: Position {
-      if are_linked(frame, :unclear(floor), at, next) { area.has(next) }
-    }
-  } by {
-    a_join_is_an_unclear_side(frame, floor, at, next)
-  }
 
   region.a_region_has_no_way_out(frame, :unclear(floor), area, a, b)
 }
@@ -168,9 +133,6 @@ pub proof fn only_a_core_winds(frame: Frame, floor: NoiseFloor, at: Position) {
   require is_cell(frame, at), not is_in_a_core(frame, floor, at)
   claim winding.quarter_turns_around(frame.cell(at.column, at.row)) == 0
   claim circulation(frame, floor, at) == 0
-
-  prove is_clear_at(frame, floor, at, :left), is_clear_at(frame, floor, at, :bottom)
-  prove is_clear_at(frame, floor, at, :right), is_clear_at(frame, floor, at, :top)
 
   cell = frame.cell(at.column, at.row)
   winding.acute_steps_never_wind(cell)

@@ -28,8 +28,6 @@ proof fn marks_can_be_counted_by_cell(
     mark => if cells.has(mark.position()) { mark.charge() } else { 0 },
     at => marks_in(marks, [at]),
   )
-  prove cells.sum(at => Int(is_plus(at)) - Int(is_minus(at)))
-    == cells.count(is_plus) - cells.count(is_minus)
 }
 
 proof fn a_cell_has_one_mark(marks: [Vortex], at: Position) {
@@ -76,12 +74,6 @@ proof fn turns_are_those_of_the_cores(
     at => circulation(frame, floor, at),
     found => if is_inside(found, area) { 4 * found.charge } else { 0 },
   )
-  sum_scaled(
-    cores,
-    4,
-    found => if is_inside(found, area) { found.charge } else { 0 },
-    found => if is_inside(found, area) { 4 * found.charge } else { 0 },
-  )
 }
 
 proof fn turns_of_one_core(frame: Frame, floor: NoiseFloor, found: Core, area: [Position]) {
@@ -120,7 +112,6 @@ proof fn marks_are_those_of_the_cores(
       core.only_a_core_winds(frame, floor, mark.position())
     }
 
-    prove core.is_in_a_core(frame, floor, mark.position())
     core.no_core_inside_a_fence_is_open(frame, floor, cores, area, mark.position())
   }
 
@@ -141,11 +132,6 @@ proof fn marks_are_those_of_the_cores(
     (mark, found) => found.cells.has(mark.position()),
     mark => kept_mark(mark, marks, cores, area),
     found => kept_charge(found, marks, area),
-  )
-  filter_sum(
-    marks,
-    mark => stays(mark, marks, cores),
-    mark => if area.has(mark.position()) { mark.charge() } else { 0 },
   )
 }
 
@@ -185,22 +171,4 @@ proof fn what_is_shown_adds_up(
 
   turns_are_those_of_the_cores(frame, floor, cores, area)
   marks_are_those_of_the_cores(frame, floor, marks, cores, area)
-  a_charge_is_kept_or_shown(marks, cores, area)
-}
-
-proof fn a_charge_is_kept_or_shown(marks: [Vortex], cores: [Core], area: [Position]) {
-  claim charges_in(cores, area)
-    == cores.sum(found => kept_charge(found, marks, area))
-      + charges_in(shown_of(marks, cores), area)
-
-  filter_sum(
-    cores.filter(found => overrules(found, marks)),
-    found => found.charge != 0,
-    found => if is_inside(found, area) { found.charge } else { 0 },
-  )
-  filter_sum(
-    cores,
-    found => overrules(found, marks),
-    found => if is_inside(found, area) { found.charge } else { 0 },
-  )
 }

@@ -184,8 +184,6 @@ fn Series.paint_marks(self, edit band: Band, frame: Frame, vortices: [Vortex]) {
   prove vortices.count(found => @can_reach(found, top, bottom)) == end - first
 
   for at in first..end {
-    invariant marker.draw.calls.size == at - first
-
     found = vortices[at]
     (x, y) = @center_of(found, frame)
     marker.draw(edit band, x, y, found.spin)

@@ -39,16 +39,6 @@ pub proof fn by_groups<T: Exact, G: Exact>(
 
   claim items.sum(term) == groups.sum(subtotal)
 
-  prove every item in items {
-    term(item) == groups.sum(group => if is_in(item, group) { term(item) } else { 0 })
-  } by {
-    one_term(groups, group => is_in(item, group), term(item), group => if is_in(item, group) {
-      term(item)
-    } else {
-      0
-    })
-  }
-
   sum_by_rows_or_columns(
     items,
     groups,
@@ -67,12 +57,7 @@ pub proof fn exchanges_cancel<T: Exact>(items: [T], gives: fn(T, T) -> Int, tota
   require every a in items { total(a) == items.sum(b => gives(a, b)) }
   claim items.sum(total) == 0
 
-  prove every b in items { -total(b) == items.sum(a => gives(a, b)) } by {
-    sum_scaled(items, -1, a => gives(b, a), a => gives(a, b))
-  }
-
   sum_by_rows_or_columns(items, items, gives, total, b => -total(b))
-  sum_scaled(items, -1, total, b => -total(b))
 }
 
 // A sum over some of the items is the same in whatever order they're listed.
@@ -87,16 +72,6 @@ pub proof fn over_a_subset<T: Exact>(items: [T], chosen: [T], term: fn(T) -> Int
 
   require every item in chosen { items.has(item) }
   claim items.sum(item => if chosen.has(item) { term(item) } else { 0 }) == chosen.sum(term)
-
-  prove every one in chosen {
-    term(one) == items.sum(item => if item == one { term(item) } else { 0 })
-  } by {
-    one_term(items, item => item == one, term(one), item => if item == one {
-      term(item)
-    } else {
-      0
-    })
-  }
 
   by_groups(
     items,
