@@ -9,7 +9,7 @@ That paints x + iy into tmp/vortex/frame-0001.png, and prints:
 
     frame-0001.png: 1 vortex (1 counterclockwise, 0 clockwise)
 
-For twelve frames of three orbiting vortices, run this. The script also has `beams`, `box` and `packet`.
+For twelve frames of three orbiting vortices, run this. The script also has `doughnut`, `beams`, `box` and `packet`.
 
     python3 examples/waves.py oscillator | tmp/wavecolor -o tmp/oscillator
 
@@ -20,6 +20,7 @@ For twelve frames of three orbiting vortices, run this. The script also has `bea
 | `--zoom N` | pixels from one sample to the next, 1 to 1024 | the most that fits 640 pixels, or 1 |
 | `--contours N` | how many sizes get a contour, 0 to 255 | 4 |
 | `--floor N` | the noise floor, as a size in the input's units | a thousandth of the peak size, rounded down |
+| `--cores` | outline each dark core, and measure the charge around it | off |
 
 It exits with 1 for a mistake in the input, 2 for a wrong option or an input that can't be read, and 3 if a picture can't be saved. The pictures saved before that one still get their lines.
 
@@ -34,7 +35,7 @@ Multiply floating-point values by one large number for all frames, such as 30000
 - **Hue** is the phase. Positive values are red and negative ones are cyan. All hues are about equally light.
 - **Brightness:** a pixel's light is proportional to the probability, the square of the size. The *peak*, which is the largest size in any frame, gets full brightness.
 - **Contours** are evenly spaced sizes between zero and the peak. Each level is raised by 2 units, but by at least 0.002% and at most 0.2% of the peak size. So if the peak is 1000 or more, rounding doesn't speckle a flat region that's at a level.
-- **⊕** marks a zero around which the phase rises counterclockwise, and **⊖** clockwise. A zero exactly on a sample or on a cell's side gets no mark, so center a symmetric state on a grid with even sides.
+- **⊕** marks a zero around which the phase rises counterclockwise, and **⊖** clockwise. A zero exactly on a sample or on a cell's side gets no mark, so center a symmetric state on a grid with even sides, or use `--cores`.
 - **The wheel** is the complex plane out to the peak size, with the same colors and contours.
 
 ## The size that contours follow
@@ -53,23 +54,52 @@ Samples can't always tell a nodal line from a string of close vortices, so one r
 
 The limit is that real, opposite vortices in one chain go unmarked. A finer grid may separate them, but not if a vortex lies on a node. And a node whose chain winds only one way keeps its false marks.
 
+## Cores
+A state with angular momentum m = 2 has a dark middle where no cell can be marked, so it prints "no vortices". `--cores` measures the turns around that middle:
+
+    python3 examples/waves.py doughnut 1 | tmp/wavecolor -o tmp/doughnut --cores
+
+    frame-0001.png: 1 core (+2), net charge +2
+
+- A cell's side is *clear* if both its ends are above the noise floor, and their phases differ by less than 90 degrees, the shorter way.
+- Cells that share a side that isn't clear are joined. A *core* is a cell with such a side, and all the cells that joins connect to it. A strip has none.
+- A core is *open* if one of its sides on the frame's edge isn't clear. It's never shown, and keeps its marks.
+- Any other core has a *charge*: the whole turns that the phase makes along its border, walked with the core on the left. The borders of its holes count too, so a ring-shaped node has charge 0, whatever it surrounds.
+- If the charge is -1, 0 or +1, and the marks in the core add up to it, they stay, and the core isn't shown. ⊕ counts +1, and ⊖ counts -1.
+- Otherwise its marks are neither drawn nor counted, and the core is *shown*, unless its charge is 0.
+
+A shown core gets a yellow line along its border, with its charge beside it, and every legend of the run gets a key. The printed line counts the marks that stay, and then gives the shown charges in the order of each core's first cell, row by row. The net charge is the sum of both:
+
+    frame-0001.png: 1 vortex (1 counterclockwise, 0 clockwise), 2 cores (-1, +2), net charge +2
+
+The limits are:
+- An open core's charge is unknown. Only its marks are in the net charge.
+- A coarse grid can split a multiple vortex, or merge close ones. A merged pair of opposite vortices may not show at all.
+- In a crowded picture, a label may have to cover other labels, lines or marks. A larger `--zoom` parts them.
+
 ## Other limits
-- A cell has four corners, so it can show only one turn. A double or higher vortex gets several marks or none, and one of them may have the wrong sign.
-- A finer grid has smaller samples beside each zero, so the default noise floor can hide real vortices, with no warning. The `beams` example has 42 at 128 samples, 26 at 1024 and 10 at 3000. With `--floor 0` it has 42 at each.
+- A cell has four corners, so it can show only one turn. A double or higher vortex gets several marks or none, and one of them may have the wrong sign. `--cores` measures it.
+- A finer grid has smaller samples beside each zero, so the default noise floor can hide real vortices, with no warning. The `beams` example has 42 at 128 samples, 26 at 1024 and 10 at 3000. With `--floor 0` it has 42 at each, and at 1024 `--cores` shows the other 16 as cores.
 - A kill or a power cut may leave a folder with pictures from two runs, on two scales, or with damaged ones. Nothing is ever removed.
 - An input that's cut short is accepted if what's left is still valid, as when the first frame loses whole rows.
 
 ## What's proved
-**Vortices**
+**Vortices,** before `--cores` overrules any
 - A cell is listed as a vortex only if the interpolated phase makes exactly one turn around it, in the direction given, and all four corners are above the noise floor. Values that only cross the real axis on one side of zero, or that are all real, never count as a turn.
 - No cell is listed whose chain winds both ways.
 - Every other cell with such a turn and such corners is listed, unless it's taken for the rounded node of a stationary state, by the rule in NOTES.md. The list goes row by row, and has no cell twice.
 - That rule hides only very flat cells. It never applies if a corner is √2 units or more from the line through zero and another corner that's at least as large, or if there's a corner inside each quadrant. It always applies if the corners are real numbers times one phase, each part rounded by less than a half.
 - The noise floor is the one given, or else a thousandth of the peak size of all the frames, rounded down.
 
+**Cores**
+- The cores that are found are exactly those that aren't open, as defined above, in the order of their first cells. Each one's charge is the turns along its border.
+- The marks that stay and the cores that are shown follow the rules above. Without `--cores`, every mark stays and no core is shown.
+- A mark that stays is one that's listed without `--cores`, and its cell isn't in a shown core.
+- Take any cells whose whole border is clear, such as those inside a loop of clear sides. The marks and the shown charges among them add up to the turns along that border.
+
 **Marks and counts**
 - A picture is painted in bands of rows. Each mark that's drawn in a band is centered in a listed vortex's cell and has its sign, and every listed vortex that could reach the band is drawn there, after the plot.
-- Each frame gets one printed line, in order, once all the pictures are saved. It counts each sign in that same list. If a save fails, the exit code is 3, and only the pictures before it can get lines.
+- Each frame gets one printed line, in order, once all the pictures are saved. It counts each sign in that same list. With `--cores`, it has the parts that have something to count, and its net charge is the sum of those marks and the shown cores' charges. If a save fails, the exit code is 3, and only the pictures before it can get lines.
 
 **Colors**
 - A run's scale comes from all its frames: its peak is the greatest probability of any sample, or 1 if all are zero. Every plot is painted with that scale, and the legend is given the same scale, contours and noise floor.
@@ -91,6 +121,8 @@ The proofs stop at a plot's rows of colors and at the calls that draw marks. The
 - Between samples, interpolation is accurate, and the tables give each angle its hue. Both are compared with plain versions, and there's a test for a false stripe where the phase wraps.
 - Contours do appear at each level, in both kinds of cell, and have the right strength. A rounded wave of one size gets none if it's at a level, or clear of one, and has over four samples a wavelength.
 - The rule for chains clears the marks from the straight and ring-shaped nodes that were tried.
+- Each shown core's whole border is outlined, and nothing else is. Its charge is written once, whole and clear of the legend, and moves aside for a mark or another core. Every legend has the key to cores.
+- The printed line lists the shown charges in order, with their signs. They're also compared with the labels that are read back from saved pictures.
 - A mark has its shape, and stands at the interpolated zero within its cell.
 - Each picture has the same legend, and a value has the same color in the wheel as in a plot. The legend's peak size, contour step and noise floor are read back from saved pictures. Its angles, rings and key to the marks are checked too.
 - Every line of the input reaches the parser, and a mistake's message names the right problem and sample.
@@ -101,7 +133,10 @@ The proofs stop at a plot's rows of colors and at the calls that draw marks. The
 ## What's checked at run time
 - A frame has as many samples as its rows times its columns.
 - The place of a vortex's zero is a number.
+- A core's label fits in the picture, to the left of the legend, and a clear side doesn't pass through zero.
 - Indexes and sums in the painting and compressing code are in range, where that isn't proved.
 
 ## Speed
 On four cores, 500 frames of 256 by 256 samples (356 MB of text) take about 3 seconds and 270 MB of memory. Every frame is held, at 8 bytes a sample, because the scale isn't known until the last has been read. A chain takes another 16 bytes a cell while it's explored.
+
+With `--cores`, the time stays in proportion to the samples. A frame of 3000 by 3000 takes about 0.7 seconds in place of 0.2, whether it has one core that fills it or half a million small ones. A frame's cores take 16 bytes a cell while it's painted, and their lines 32 bytes a side.
