@@ -1,7 +1,7 @@
 # Notes
 
 ## Open questions
-There are none.
+- **What color should a size above `--peak N` have?** The ticket's "its hue's own, times its size over N" soon passes 255 there. Cutting off each channel would change the hue (rule 1). Brightening each hue as far as it can go would make one probability brighter at some phases than at others (rule 4), in colors that the wheel doesn't have (rule 5). So such a pixel gets its hue's own color, as at N, and the legend says so. Would you like those pixels flagged in the plot too?
 
 ## Rules that always hold
 1. The hue that I see is the angle of the interpolated value, so there's no false stripe where the phase wraps around.
@@ -18,6 +18,8 @@ There are none.
 12. With `--cores`, inside any loop of clear sides that doesn't touch itself, the marks and the shown charges add up to the turns that the phase makes counterclockwise around it. README.md says what clear sides and cores are.
 13. A mark that stays with `--cores` is one that I'd get without it, and never stands in a shown core.
 14. A shown core's whole border is outlined. Its charge is written once beside that line, whole, and clear of the legend.
+15. `--peak` never changes which marks and cores I get, or the printed lines.
+16. With the same `--peak`, `--zoom` and `--contours`, a frame's plot is the same whatever other frames are in the run, apart from its marks and cores.
 
 ## Other rules
 - A pixel on the plot's right or bottom edge has no cell beyond it, so for contours it belongs to the cell whose side it's on.
@@ -29,5 +31,6 @@ There are none.
 - A core's label is on a black plate. It goes above the core, below it, to its right or to its left, wherever it covers the least of the marks, the lines and the earlier labels. It's on top of what it does cover, which is still counted.
 - With `--cores`, a plot that's only a few pixels wide gets a wider gap before the legend, if its longest possible label needs that.
 - The zoom stops at 1024, and a picture that would be wider or taller than PNG allows is refused with exit code 2.
-- If every sample is zero, the plots are black and the legend gives a peak size of 1.
+- If every sample is zero, the plots are black and the legend gives a peak size of 1, or the one that `--peak` sets.
+- If any sample of the run is larger than `--peak`, full brightness stands for the peak or more, so every legend's bar ends in `PEAK+` in place of `PEAK`. There's no warning.
 - File names have four digits, or more if there are over 9999 frames, so they always sort in order.
