@@ -21,7 +21,8 @@ test "lines are where the plain version puts them, and nowhere else" {
   levels = Levels { count: u8(each(0, 1, 4, 255)), lift: F32(each(0.00002, 0.002)) }
   width = each(1, 2, 3, 200)
   var rng = random.new(u64(width))
-  rows = List.filled_by(3, _ => List.filled_by(width, _ => F32(rng.below(101)) / 100.0))
+  most = each(100, 250)  // in hundredths of the peak size
+  rows = List.filled_by(3, _ => List.filled_by(width, _ => F32(rng.below(most + 1)) / 100.0))
 
   var colors = List.filled(width, black)
   draw(rows[0], rows[1], rows[2], levels, edit colors)

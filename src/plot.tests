@@ -12,12 +12,16 @@ fn pixels(plot: Plot) -> List<List<Color>> {
 // The plain version, which uses no tables, vectors or stretched rows.
 fn plain_channels(plot: Plot, x: Int, y: Int) -> List<F64> {
   (re, im) = value_at(plot.frame, F64(x) / F64(plot.zoom), F64(y) / F64(plot.zoom))
-  probability = (re * re + im * im) / F64(plot.scale.peak)
+  probability = min((re * re + im * im) / F64(plot.scale.peak), 1.0)
   channels(hue.wheel_color(im.atan2(re))).map(full => (F64(full).powi(2) * probability).sqrt())
 }
 
-fn expect_like_plain(frame: Frame, zoom: Zoom) {
-  plot = Plot { frame, scale: Scale.of([frame]), zoom }
+fn scale_for(frame: Frame, peak: scale.PeakSize?) -> Scale {
+  if peak is some(size) { Scale.with_peak_size(size) } else { Scale.of([frame]) }
+}
+
+fn expect_like_plain(frame: Frame, zoom: Zoom, peak: scale.PeakSize? = none) {
+  plot = Plot { frame, scale: scale_for(frame, peak), zoom }
   for y, row in pixels(plot) {
     for x, color in row {
       // The angle's step accounts for up to 2 levels of 255, and rounding the brightness for 1.
@@ -39,6 +43,30 @@ test "so does every pixel of any cell" (corners: [wave.Sample; 4]) {
 test "and of a cell with the highest possible peak" {
   low = -2_147_483_648
   expect_like_plain(frame_of(2, [(low, low), (0, low), (-1 - low, 7), (0, 0)]), 9)
+}
+
+test "and of a frame whose peak size is chosen, above its largest size or below" {
+  (limit, peak) = each(
+    (1, 1),
+    (1000, 1),
+    (1000, 400),
+    (1000, 5000),
+    (2_147_483_647, 1),
+    (2_147_483_647, 1_000_000_000),
+    (2_147_483_647, 4_294_967_295),
+  )
+  expect_like_plain(random_frame(5, 4, limit, each(0..3)), each(1, 2, 9), u32(peak))
+}
+
+test "and of any cell, with any peak size" (corners: [wave.Sample; 4], peak: scale.PeakSize) {
+  expect_like_plain(Frame { columns: 2, rows: 2, samples: corners.list() }, 5, peak)
+}
+
+test "above the peak size, a value has its hue's own color, and no contour" {
+  (re, im) = each((10, 0), (-10, 0), (6, 8), (-8, 6), (0, -10))
+  frame = frame_of(4, [1, 2, 5, 200_000_000].map(times => (times * re, times * im)))
+  plot = Plot { frame, scale: Scale.with_peak_size(u32(each(1, 9, 10))), zoom: 8, contours: 4 }
+  expect pixels(plot)[0] == List.filled(25, color_of(F32(re), F32(im)))
 }
 
 test "there's no stripe where the phase wraps around" {
@@ -150,8 +178,8 @@ fn plain_contour_size(plot: Plot, x: Int, y: Int) -> F32 {
   F32(size / plot.scale.peak_size())
 }
 
-fn expect_plain_contours(frame: Frame, zoom: Zoom) {
-  bare = Plot { frame, scale: Scale.of([frame]), zoom }
+fn expect_plain_contours(frame: Frame, zoom: Zoom, peak: scale.PeakSize? = none) {
+  bare = Plot { frame, scale: scale_for(frame, peak), zoom }
   sizes = List.filled_by(bare.height(), y => {
     List.filled_by(bare.width(), x => plain_contour_size(bare, x, y))
   })
@@ -184,6 +212,15 @@ test "and so they do at the ends of the samples' range" {
   (low, high) = (-2_147_483_648, 2_147_483_647)
   other = each((low, low), (low, high), (high, low), (high, -high), (low, 0), (high, high), (-1, 0))
   expect_plain_contours(frame_of(2, [(low, low), other, (low, low), other]), 9)
+}
+
+test "and with a chosen peak size, where a cell can have corners on both sides of it" {
+  (zoom, peak) = (each(1, 5), each(1, 1500, 4000, 20_000))
+  var rng = random.new(u64(peak))
+  for _ in 0..10 {
+    frame = frame_by(5, 4, (_, _) => (1000 * rng.below(6), 1000 * (rng.below(7) - 3)))
+    expect_plain_contours(frame, zoom, u32(peak))
+  }
 }
 
 test "a single sample fills a square" {

@@ -6,6 +6,16 @@ import ./wave { Frame }
 // Only this module can make a Scale. `peak` is the probability that gets full brightness.
 pub type Scale { pub readonly peak: u64 } where peak >= 1
 
+// A size, in the input's units, that's chosen to get full brightness.
+pub type PeakSize = u32 where it >= 1
+
+// Samples may be larger than this scale's peak size.
+pub fn Scale.with_peak_size(size: PeakSize) -> Scale {
+  claim result.peak == size * size
+
+  Scale { peak: u64(size) * u64(size) }
+}
+
 // The peak is the greatest probability in any frame, or 1 if everything is zero.
 pub fn Scale.of(frames: [Frame]) -> Scale {
   // No sample is too bright to show.
@@ -26,12 +36,11 @@ pub fn Scale.of(frames: [Frame]) -> Scale {
 // The size that gets full brightness.
 pub fn Scale.peak_size(self) -> F64 { @peak_as_float().sqrt() }
 
-// The highest possible peak is 2^63. One less gives the same float, and the prover can follow that.
 pub fn Scale.peak_as_float(self) -> F64 {
-  claim 1.0 <= result <= 1e19
-  claim if @peak < 1 << 63 { result == F64(@peak) }
+  claim 1.0 <= result <= 2e19
+  claim result == F64(@peak)
 
-  F64(min(@peak, (1 << 63) - 1))
+  F64(@peak)
 }
 
 simd fn peak_of(frame: Frame) -> u64 {

@@ -9,3 +9,12 @@ test "the brightest frame sets the scale, wherever it comes" {
 
 expect Scale.of([frame_of(1, [(0, 0)])]).peak == 1
 expect Scale.of([frame_of(1, [(-(1 << 31), -(1 << 31))])]).peak_as_float() == F64(u64(1) << 63)
+
+test "a chosen peak size is kept exactly" (size: PeakSize) {
+  expect Scale.with_peak_size(size).peak_size() == F64(size)
+}
+
+test "even if no sample could be that large" {
+  size = u32(each(3_037_000_499, 3_037_000_500, 4_000_000_001, 4_294_967_295))
+  expect Scale.with_peak_size(size).peak_size() == F64(size)
+}
