@@ -7,6 +7,7 @@ import ./core { Core }
 import ./findings { Findings, signed }
 import ./input
 import ./interpolation { Zoom }
+import ./scale { PeakSize, Scale }
 import ./series { Choices, Series }
 import ./vortex { NoiseFloor, Vortex }
 import ./wave { Frame }
@@ -17,7 +18,8 @@ data Options {
   out: cli.File,                // the folder for frame-0001.png and the rest
   zoom: Zoom?,                  // pixels between samples (default: enough to fill about 640)
   contours: contour.Count = 4,  // how many sizes get a contour
-  floor: NoiseFloor?,           // the noise floor, as a size (default: a thousandth of the peak)
+  peak: PeakSize?,              // the size that gets full brightness (default: the largest size)
+  floor: NoiseFloor?,           // the noise floor, as a size (default: a thousandth of the largest)
   cores: Bool,                  // outline each dark core, and measure the charge around it
 }
 
@@ -206,10 +208,12 @@ fn run(options: Options) -> u8 {
   claim never uses files except [files.read, io.save, io.make_folders]
 
   // Every picture comes from one series, which has all the frames and the noise floor for them.
+  // That floor owes nothing to the chosen peak size, so neither do the marks, cores and lines.
   claim before Series.picture(painted, _) {
     last read_frames returned frames
       and painted.frames == frames
-      and painted.floor == (options.floor else vortex.default_floor(painted.scale))
+      and painted.floor == (options.floor else vortex.default_floor(Scale.of(frames)))
+      and painted.peak == options.peak
       and painted.wants_cores == options.cores
   }
 
@@ -222,6 +226,7 @@ fn run(options: Options) -> u8 {
 
   choices = Choices {
     zoom: options.zoom,
+    peak: options.peak,
     floor: options.floor,
     contours: options.contours,
     wants_cores: options.cores,

@@ -1,7 +1,7 @@
 // These tests run the real main on a simulated machine.
 import crc { crc32 }
 import server/scenarios { CommandResult, read_file_bytes, run_command, start_command, write_file }
-import ./band { Color, white }
+import ./band { Color, black, channels, white }
 import ./decoding { decode_png }
 import ./helpers { random_frame, vortices_of_each_cell }
 import ./lettering { read_charges, read_label }
@@ -662,6 +662,99 @@ test "--cores takes no value, so a file can follow it" with scenarios {
   with_tool(() => {
     expect run_command("-o out --zoom 8 --cores in").stdout.contains("net charge +1")
     expect run_command("in -o out --cores=2").exit_code == 2
+  })
+}
+
+// The plot of a saved picture, which is `side` pixels each way.
+fn saved_plot(number: Int, side: Int) -> List<List<Color>> {
+  saved_pixels(number)[24..24 + side].map(row => copy row[24..24 + side])
+}
+
+const one_vortex = "1 vortex (1 counterclockwise, 0 clockwise)"
+
+test "a --peak of twice the size halves the red, green and blue" with scenarios {
+  input = "15000,0 15000,0\n15000,0 15000,0\n"
+  with_tool(() => {
+    expect_summary("", input, "no vortices")
+    full = saved_plot(1, 641).flatten()
+    expect_summary("--peak 30000", input, "no vortices")
+    expect saved_plot(1, 641).flatten().map(color => channels(color).list())
+      == full.map(color => channels(color).map(value => value.ceil_div(2)))
+    expect legend_numbers(saved_pixels(1)) == ["30000", "6000", "15"]
+  })
+}
+
+test "a --peak that's the input's largest size changes nothing" with scenarios {
+  input = "18000,24000 18000,24000\n18000,24000 18000,24000\n\n"
+    + "-5000,5000 5000,5000\n-5000,-5000 5000,-5000\n"
+  stdout = "frame-0001.png: no vortices\nframe-0002.png: {one_vortex}\n"
+  with_tool(() => {
+    expect run_command("-o out --peak 30000", input: input) == CommandResult { stdout }
+    expect run_command("-o usual", input: input) == CommandResult { stdout }
+    expect saved_files("out", 2) == saved_files("usual", 2)
+  })
+}
+
+test "contours are evenly spaced up to --peak, and raised to suit it" with scenarios {
+  // The size rises over 90 pixels to 30000. Raising a level puts part of its line in the next
+  // pixel.
+  (peak, lines) =
+    each((60_000, [30, 31, 60, 61].list()), (12_000, [6, 7, 12, 13, 18, 19, 24, 25, 30, 31]))
+  with_tool(() => {
+    expect_summary("--peak {peak} --contours 0 --zoom 90", "0,0 30000,0\n", "no vortices")
+    bare = saved_plot(1, 91)[0]
+    expect_summary("--peak {peak} --contours 5 --zoom 90", "0,0 30000,0\n", "no vortices")
+    lined = saved_plot(1, 91)[0]
+    expect List.filled_by(91, x => x).filter(x => lined[x] != bare[x]) == lines
+  })
+}
+
+test "the default noise floor goes by the input, and not by --peak" with scenarios {
+  input = "30000,0 30000,0\n30000,0 30000,0\n\n-35,35 35,35\n-35,-35 35,-35\n\n"
+    + "-21,21 21,21\n-21,-21 21,-21\n"
+  (peak, step) = each(("60000", "12000"), ("50", "10"))
+  with_tool(() => {
+    stdout = "frame-0001.png: no vortices\nframe-0002.png: {one_vortex}\n"
+      + "frame-0003.png: no vortices\n"
+    expect run_command("-o out --peak {peak}", input: input) == CommandResult { stdout }
+    expect legend_numbers(saved_pixels(3)) == [peak, step, "30"]
+  })
+}
+
+test "the largest --peak is in the legend, and hides no core" with scenarios {
+  input = "-100,100 0,100 100,100\n-100,0 0,0 100,0\n-100,-100 0,-100 100,-100\n"
+  with_tool(() => {
+    expect_lines("--peak 4294967295 --cores", input, ["1 core (+1), net charge +1"])
+    expect legend_numbers(saved_pixels(1)) == ["4294967295", "858993459", "0"]
+  })
+}
+
+test "the legend gives --peak even if every sample is zero" with scenarios {
+  with_tool(() => {
+    expect_summary("--peak 1000", "0,0 0,0\n0,0 0,0\n", "no vortices")
+    expect saved_plot(1, 641).flatten().all(color => color == black)
+    expect legend_numbers(saved_pixels(1)) == ["1000", "200", "0"]
+  })
+}
+
+test "a --peak that isn't a whole number from 1 to 4294967295 is refused" with scenarios {
+  value = each("0", "4294967296", "4294967297", "-1", "1.5", "1e3", "many", "")
+  with_tool(() => {
+    ran = run_command("-o out --peak {value}", input: "0,0 0,0\n0,0 0,0\n")
+    expect ran.exit_code == 2 and ran.stdout == "" and ran.stderr.contains("--peak")
+    expect read_file_bytes("out/frame-0001.png") is none
+  })
+}
+
+test "--peak changes no line, mark or core" with scenarios {
+  (options, input) = (each("", "--cores"), each(mark_and_two_cores, multiple_vortices, coarse_3p))
+  with_tool(() => {
+    usual = run_command("-o out --zoom 24 {options}", input: input)
+    drawn = (marks_in_plot(1), read_charges(saved_pixels(1)))
+    for peak in [1, 4_294_967_295] {
+      expect run_command("-o out --zoom 24 {options} --peak {peak}", input: input) == usual
+      expect (marks_in_plot(1), read_charges(saved_pixels(1))) == drawn
+    }
   })
 }
 

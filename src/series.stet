@@ -11,7 +11,7 @@ import ./marker
 import ./outline
 import ./plot { Plot }
 import ./png
-import ./scale { Scale }
+import ./scale { PeakSize, Scale }
 import ./vortex { NoiseFloor, Vortex }
 import ./wave { Frame }
 
@@ -23,6 +23,7 @@ const default_plot_side = 640
 // What's none is chosen to suit the frames.
 pub data Choices {
   zoom: Zoom? = none,
+  peak: PeakSize? = none,
   floor: NoiseFloor? = none,
   contours: contour.Count = 0,
   wants_cores: Bool = false,
@@ -33,6 +34,7 @@ pub data TooLarge {}
 
 pub type Series {
   pub readonly frames: [Frame],
+  pub readonly peak: PeakSize?,  // as it was chosen
   pub readonly scale: Scale,
   zoom: Zoom,
   pub readonly floor: NoiseFloor,
@@ -42,8 +44,9 @@ pub type Series {
   width: png.Side,
   height: png.Side,
 }
-  // The scale comes from all of the frames, and never from just the one that's being painted.
-  claim @scale == Scale.of(@frames)
+  // The scale is the chosen one, or else comes from all of the frames. It never comes from just the
+  // one that's being painted.
+  claim if @peak is some(size) { @scale.peak == size * size } else { @scale == Scale.of(@frames) }
   // The layout is worked out from the first frame.
   claim wave.have_one_size(@frames)
   // The legend describes the settings that the plots and marks are made with.
@@ -56,11 +59,12 @@ pub fn Series.new(frames: [Frame], choices: Choices) -> Series {
   require frames.all(frame => frame.columns == frames[0].columns and frame.rows == frames[0].rows)
   proved require frames.size > 0, wave.have_one_size(frames)
 
-  scale = Scale.of(frames)
+  input_scale = Scale.of(frames)
+  scale = choices.peak.map(size => Scale.with_peak_size(size)) else input_scale
   zoom = choices.zoom else default_zoom(frames[0])
-  floor = choices.floor else vortex.default_floor(scale)
+  floor = choices.floor else vortex.default_floor(input_scale)
 
-  Choices { contours, wants_cores, .. } = choices
+  Choices { peak, contours, wants_cores, .. } = choices
   legend_panel = legend.paint(scale, contours, floor, wants_cores)
 
   plot = Plot { frame: frames[0], scale, zoom }
@@ -69,7 +73,7 @@ pub fn Series.new(frames: [Frame], choices: Choices) -> Series {
     else fail TooLarge {}
   height = png.Side.of(max(plot.height(), legend_panel.bottom) + caption_height + 2 * margin)
     else fail TooLarge {}
-  Series { frames, scale, zoom, floor, contours, wants_cores, legend_panel, width, height }
+  Series { frames, peak, scale, zoom, floor, contours, wants_cores, legend_panel, width, height }
 }
 
 fn default_zoom(frame: Frame) -> Zoom {
@@ -141,7 +145,10 @@ fn Series.paint_band(
 
 fn Series.paint_plot(self, edit band: Band, frame: Frame) {
   claim before Plot.paint(plot, _, _, _) {
-    plot.frame == frame and plot.scale == Scale.of(@frames) and plot.contours == @contours
+    plot.frame == frame
+      and plot.scale == @scale
+      and plot.zoom == @zoom
+      and plot.contours == @contours
   }
 
   plot = Plot { frame, scale: @scale, zoom: @zoom, contours: @contours }

@@ -22,7 +22,7 @@ pub fn Vortex.charge(self) -> Int {
   if @spin is :counterclockwise { 1 } else { -1 }
 }
 
-// A thousandth of the peak size, rounded down. Anything that small is painted black.
+// A thousandth of the peak size, rounded down. On that scale, anything that small is painted black.
 pub fn default_floor(scale: Scale) -> NoiseFloor {
   claim 1_000_000 * result * result <= scale.peak < 1_000_000 * (result + 1) * (result + 1)
 

@@ -26,6 +26,10 @@ diff expected out
 expect_exit 2 "$PROGRAM" missing -o pictures
 expect_text err 'no such file or folder'
 
+expect_exit 2 "$PROGRAM" in -o refused --peak 0
+expect_text err '--peak'
+test ! -e refused
+
 # At this zoom the plot would be over 2^31 pixels high.
 yes 0,0 | head -n 2100000 > tall
 expect_exit 2 "$PROGRAM" tall -o refused --zoom 1024
@@ -34,3 +38,4 @@ test ! -e refused
 
 expect_exit 0 "$PROGRAM" --help
 expect_text out usage
+expect_text out '--peak N'
