@@ -23,11 +23,13 @@ const wheel_radius = 84
 const bar_height = 18
 const full_gray: Color = 0xa4_a4_a4  // It's as light as the hues are.
 
+// `is_peak_exceeded` says that some sample of the run is larger than the peak size.
 pub fn paint(
   scale: Scale,
   contours: contour.Count,
   floor: NoiseFloor,
   has_cores: Bool = false,
+  is_peak_exceeded: Bool = false,
 ) -> Band {
   var panel = Band(width, 0, if has_cores { height + core_key_height } else { height })
   panel.fill(background)
@@ -36,7 +38,7 @@ pub fn paint(
   paint_wheel(edit panel, width / 2, 124, contours)
 
   font.draw(edit panel, "PROBABILITY", 0, 256, heading_color)
-  paint_bar(edit panel, 280)
+  paint_bar(edit panel, 280, is_peak_exceeded)
   paint_fact(edit panel, 338, "PEAK SIZE", size_text(scale.peak_size()))
   if contours > 0 {
     step = scale.peak_size() / (F64(contours) + 1.0)
@@ -74,8 +76,8 @@ fn paint_wheel(edit panel: Band, x: Int, y: Int, contours: contour.Count) {
   font.draw(edit panel, "3π/2", x, y + outside, label_color, :center)
 }
 
-// Probability rises evenly along the bar, from zero to the peak.
-fn paint_bar(edit panel: Band, top: Int) {
+// Probability rises evenly along the bar, from zero to the peak. Any more is no brighter.
+fn paint_bar(edit panel: Band, top: Int, is_peak_exceeded: Bool) {
   for y in top..top + bar_height {
     for x in 0..width {
       panel.row(y)[x] = mix(black, full_gray, (F32(x) / F32(width - 1)).sqrt())
@@ -85,7 +87,8 @@ fn paint_bar(edit panel: Band, top: Int) {
   below = top + bar_height + 6
   font.draw(edit panel, "0", 0, below, label_color)
   font.draw(edit panel, "50%", width / 2, below, label_color, :center)
-  font.draw(edit panel, "PEAK", width, below, label_color, :right)
+  end = if is_peak_exceeded { "PEAK+" } else { "PEAK" }
+  font.draw(edit panel, end, width, below, label_color, :right)
 }
 
 fn paint_mark(edit panel: Band, top: Int, spin: Spin) {

@@ -27,7 +27,7 @@ fn has_label(panel: Band, text: Str, left: Int, top: Int) -> Bool {
   var alone = Band(width, top, top + font.height)
   alone.fill(background)
   font.draw(edit alone, text, left, top, label_color)
-  end = left + 12 * text.char_count()
+  end = min(left + 12 * text.char_count(), width)
   for y in top..alone.bottom {
     if panel.row(y)[left..end] != alone.row(y)[left..end] { return false }
   }
@@ -61,6 +61,15 @@ test "the bar's light rises evenly, as the probability does" {
   for x, color in bar.row(280) {
     light = F64(x) / F64(width - 1)
     for channel in band.channels(color) { expect F64(channel).is_near(164.0 * light.sqrt(), 1.0) }
+  }
+}
+
+test "the bar ends in PEAK, or in PEAK+ if that's exceeded, and the rest stays as it is" {
+  (usual, exceeded) = (paint(Scale.of([]), 4, 0), paint(Scale.of([]), 4, 0, is_peak_exceeded: true))
+  expect has_label(usual, " PEAK", 222, 304) and has_label(exceeded, "PEAK+", 222, 304)
+  for y in 0..usual.bottom {
+    end = if 304 <= y < 304 + font.height { 222 } else { width }
+    expect exceeded.row(y)[..end] == usual.row(y)[..end]
   }
 }
 

@@ -737,6 +737,25 @@ test "the legend gives --peak even if every sample is zero" with scenarios {
   })
 }
 
+test "every legend has a plus after PEAK if any sample of the run is above it" with scenarios {
+  (options, sample, is_exceeded) = each(
+    ("--peak 4999", "3000,-4000", true),
+    ("--peak 5000", "3000,-4000", false),
+    ("--peak 5000", "5000,1", true),
+    ("--peak 1", "0,0", false),
+    ("", "3000,-4000", false),
+  )
+
+  with_tool(() => {
+    input = "0,0 0,0\n\n0,0 {sample}"
+    expect run_command("-o out --zoom 1 {options}", input: input).exit_code == 0
+    for number in 1..=2 {
+      rows = saved_pixels(number)
+      expect (read_label(rows, rows[0].size - 24 - 10, 24 + 304, 1) == "+") == is_exceeded
+    }
+  })
+}
+
 test "a --peak that isn't a whole number from 1 to 4294967295 is refused" with scenarios {
   value = each("0", "4294967296", "4294967297", "-1", "1.5", "1e3", "many", "")
   with_tool(() => {

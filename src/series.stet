@@ -50,7 +50,8 @@ pub type Series {
   // The layout is worked out from the first frame.
   claim wave.have_one_size(@frames)
   // The legend describes the settings that the plots and marks are made with.
-  claim @legend_panel == legend.paint(@scale, @contours, @floor, @wants_cores)
+  claim @legend_panel
+    == legend.paint(@scale, @contours, @floor, @wants_cores, Scale.of(@frames).peak > @scale.peak)
 
 pub data Picture { png_file: List<u8>, findings: Findings }
 
@@ -65,7 +66,7 @@ pub fn Series.new(frames: [Frame], choices: Choices) -> Series {
   floor = choices.floor else vortex.default_floor(input_scale)
 
   Choices { peak, contours, wants_cores, .. } = choices
-  legend_panel = legend.paint(scale, contours, floor, wants_cores)
+  legend_panel = legend.paint(scale, contours, floor, wants_cores, input_scale.peak > scale.peak)
 
   plot = Plot { frame: frames[0], scale, zoom }
   label_room = if wants_cores { label.greatest_width(frames[0]) + label_clearance } else { 0 }
