@@ -1,6 +1,6 @@
 """Prints frames of some textbook wave functions, for wavecolor to paint.
 
-usage: python3 waves.py oscillator|doughnut|beams|box|packet [FRAMES [SAMPLES]]
+usage: python3 waves.py oscillator|doughnut|beams|box|packet|spreading [FRAMES [SAMPLES]]
 """
 import sys
 from cmath import exp, pi, sin, sqrt
@@ -37,6 +37,12 @@ def packet(x, _, t):
     return exp(-((x + 0.55 - 0.8 * t) ** 2) / (0.04 * spread) + 25j * (x - 0.4 * t)) / sqrt(spread)
 
 
+def spreading(x, y, t):
+    """A free particle at rest in two dimensions. Its size falls to about an eighth as it spreads."""
+    spread = 1 + 9j * t
+    return exp(-(x**2 + y**2) / (0.175**2 * spread)) / spread
+
+
 def print_frames(wave, frames=12, samples=128):
     xs = [2 * column / (samples - 1) - 1 for column in range(samples)]
     ys = [0] if wave is packet else xs[::-1]  # The first row is the top of the picture.
@@ -47,7 +53,7 @@ def print_frames(wave, frames=12, samples=128):
         print()
 
 
-waves = {wave.__name__: wave for wave in (oscillator, doughnut, beams, box, packet)}
+waves = {wave.__name__: wave for wave in (oscillator, doughnut, beams, box, packet, spreading)}
 if not 2 <= len(sys.argv) <= 4 or sys.argv[1] not in waves:
     sys.exit(__doc__)
 print_frames(waves[sys.argv[1]], *map(int, sys.argv[2:]))
