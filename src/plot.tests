@@ -55,7 +55,7 @@ test "and of a frame whose peak size is chosen, above its largest size or below"
     (2_147_483_647, 1_000_000_000),
     (2_147_483_647, 4_294_967_295),
   )
-  expect_like_plain(random_frame(5, 4, limit, each(0..3)), each(1, 2, 9), u32(peak))
+  expect_like_plain(random_frame(5, 4, limit, each(0..3)), each(1, 2, 9), peak)
 }
 
 test "and of any cell, with any peak size" (corners: [wave.Sample; 4], peak: scale.PeakSize) {
@@ -65,7 +65,7 @@ test "and of any cell, with any peak size" (corners: [wave.Sample; 4], peak: sca
 test "above the peak size, a value has its hue's own color, and no contour" {
   (re, im) = each((10, 0), (-10, 0), (6, 8), (-8, 6), (0, -10))
   frame = frame_of(4, [1, 2, 5, 200_000_000].map(times => (times * re, times * im)))
-  plot = Plot { frame, scale: Scale.with_peak_size(u32(each(1, 9, 10))), zoom: 8, contours: 4 }
+  plot = Plot { frame, scale: Scale.with_peak_size(each(1, 9, 10)), zoom: 8, contours: 4 }
   expect pixels(plot)[0] == List.filled(25, color_of(F32(re), F32(im)))
 }
 
@@ -219,7 +219,7 @@ test "and with a chosen peak size, where a cell can have corners on both sides o
   var rng = random.new(u64(peak))
   for _ in 0..10 {
     frame = frame_by(5, 4, (_, _) => (1000 * rng.below(6), 1000 * (rng.below(7) - 3)))
-    expect_plain_contours(frame, zoom, u32(peak))
+    expect_plain_contours(frame, zoom, peak)
   }
 }
 

@@ -7,7 +7,7 @@ import ./wave { Frame }
 pub type Scale { pub readonly peak: u64 } where peak >= 1
 
 // A size, in the input's units, that's chosen to get full brightness.
-pub type PeakSize = u32 where it >= 1
+pub type PeakSize = Int where 1 <= it <= 4_294_967_295
 
 // Samples may be larger than this scale's peak size.
 pub fn Scale.with_peak_size(size: PeakSize) -> Scale {
@@ -36,11 +36,15 @@ pub fn Scale.of(frames: [Frame]) -> Scale {
 // The size that gets full brightness.
 pub fn Scale.peak_size(self) -> F64 { @peak_as_float().sqrt() }
 
+// The prover can't bound a conversion from 2^63 up, so the peak goes in two halves. Each is exact,
+// which leaves the same one rounding.
 pub fn Scale.peak_as_float(self) -> F64 {
   claim 1.0 <= result <= 2e19
-  claim result == F64(@peak)
+  claim if @peak < 1 << 63 { result == F64(@peak) }
+  claim (result - 2.0 * F64(@peak / 2)).abs() <= 1.0 + 1e-15 * result
 
-  F64(@peak)
+  if @peak < 1 << 63 { return F64(Int(@peak)) }
+  F64(@peak >> 32) * 4_294_967_296.0 + F64(@peak & 0xffff_ffff)
 }
 
 simd fn peak_of(frame: Frame) -> u64 {

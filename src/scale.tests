@@ -15,6 +15,6 @@ test "a chosen peak size is kept exactly" (size: PeakSize) {
 }
 
 test "even if no sample could be that large" {
-  size = u32(each(3_037_000_499, 3_037_000_500, 4_000_000_001, 4_294_967_295))
+  size = each(3_037_000_499, 3_037_000_500, 4_000_000_001, 4_294_967_295)
   expect Scale.with_peak_size(size).peak_size() == F64(size)
 }
