@@ -117,6 +117,7 @@ def test_a_large_frame_of_noise():
     printed = paint([frame], "--floor", "0", "--zoom", "4")
     assert printed == [expected], (printed, expected)
     assert len(filtered_rows(1)) > 4 * side
+    assert paint([frame], "--floor", "0", "--peak", "1") == [expected]
 
 
 def test_a_chain_that_fills_a_large_frame():
