@@ -9,7 +9,7 @@ That paints x + iy into tmp/vortex/frame-0001.png, and prints:
 
     frame-0001.png: 1 vortex (1 counterclockwise, 0 clockwise)
 
-For twelve frames of three orbiting vortices, run this. The script also has `doughnut`, `beams`, `box` and `packet`.
+For twelve frames of three orbiting vortices, run this. The script also has `doughnut`, `beams`, `box`, `packet` and `spreading`.
 
     python3 examples/waves.py oscillator | tmp/wavecolor -o tmp/oscillator
 
@@ -19,7 +19,8 @@ For twelve frames of three orbiting vortices, run this. The script also has `dou
 | `-o FOLDER` | where the pictures go | required |
 | `--zoom N` | pixels from one sample to the next, 1 to 1024 | the most that fits 640 pixels, or 1 |
 | `--contours N` | how many sizes get a contour, 0 to 255 | 4 |
-| `--floor N` | the noise floor, as a size in the input's units | a thousandth of the peak size, rounded down |
+| `--peak N` | the peak size, in the input's units, 1 to 4294967295 | the input's largest size |
+| `--floor N` | the noise floor, as a size in the input's units | a thousandth of the input's largest size, rounded down |
 | `--cores` | outline each dark core, and measure the charge around it | off |
 
 It exits with 1 for a mistake in the input, 2 for a wrong option or an input that can't be read, and 3 if a picture can't be saved. The pictures saved before that one still get their lines.
@@ -33,10 +34,25 @@ Multiply floating-point values by one large number for all frames, such as 30000
 
 ## Reading a picture
 - **Hue** is the phase. Positive values are red and negative ones are cyan. All hues are about equally light.
-- **Brightness:** a pixel's light is proportional to the probability, the square of the size. The *peak*, which is the largest size in any frame, gets full brightness.
+- **Brightness:** a pixel's light is proportional to the probability, the square of the size. The *peak* gets full brightness. It's the largest size in any frame, unless `--peak` sets it.
 - **Contours** are evenly spaced sizes between zero and the peak. Each level is raised by 2 units, but by at least 0.002% and at most 0.2% of the peak size. So if the peak is 1000 or more, rounding doesn't speckle a flat region that's at a level.
 - **⊕** marks a zero around which the phase rises counterclockwise, and **⊖** clockwise. A zero exactly on a sample or on a cell's side gets no mark, so center a symmetric state on a grid with even sides, or use `--cores`.
 - **The wheel** is the complex plane out to the peak size, with the same colors and contours.
+
+## Choosing the scale
+This packet's size falls from 29879 to 3721 as it spreads, so its last picture is nearly black and has no contour:
+
+    python3 examples/waves.py spreading 9 | tmp/wavecolor -o tmp/dim
+
+`--peak` sets the peak size for the whole run. Now the last picture is bright, with contours 800 apart:
+
+    python3 examples/waves.py spreading 9 | tmp/wavecolor -o tmp/bright --peak 4000
+
+- To lay two runs side by side, give them the same `--peak`, `--zoom` and `--contours`. A frame's plot is then the same whatever other frames are in its run, apart from its marks and cores.
+- A size above the peak keeps its hue, at full brightness, and has no contours of its own. That's the middle of the packet's earlier frames. If a run has such a sample, the bar in every legend ends in `PEAK+`, for "the peak or more".
+- The marks, the cores and the printed lines don't change. The default noise floor still goes by the input, so a low peak can light up a vortex that's under the floor and unmarked. Lower `--floor` to mark it.
+
+The limit is that values are interpolated as 32-bit floats, to about seven digits of their cell's largest corner. If that corner is over about 10,000 times the peak size, a pixel that's almost exactly on a zero can have the wrong brightness or hue.
 
 ## The size that contours follow
 - A cell is *calm* if no corner is `0,0`, and the phases at the ends of each side differ by less than 90 degrees, the shorter way. In a strip, a cell is two neighboring samples.
@@ -89,7 +105,7 @@ The limits are:
 - No cell is listed whose chain winds both ways.
 - Every other cell with such a turn and such corners is listed, unless it's taken for the rounded node of a stationary state, by the rule in NOTES.md. The list goes row by row, and has no cell twice.
 - That rule hides only very flat cells. It never applies if a corner is √2 units or more from the line through zero and another corner that's at least as large, or if there's a corner inside each quadrant. It always applies if the corners are real numbers times one phase, each part rounded by less than a half.
-- The noise floor is the one given, or else a thousandth of the peak size of all the frames, rounded down.
+- The noise floor is the one given, or else a thousandth of the largest size in all the frames, rounded down. `--peak` has no part in it, or in which vortices and cores are listed and printed.
 
 **Cores**
 - The cores that are found are exactly those that aren't open, as defined above, in the order of their first cells. Each one's charge is the turns along its border.
@@ -102,9 +118,9 @@ The limits are:
 - Each frame gets one printed line, in order, once all the pictures are saved. It counts each sign in that same list. With `--cores`, it has the parts that have something to count, and its net charge is the sum of those marks and the shown cores' charges. If a save fails, the exit code is 3, and only the pictures before it can get lines.
 
 **Colors**
-- A run's scale comes from all its frames: its peak is the greatest probability of any sample, or 1 if all are zero. Every plot is painted with that scale, and the legend is given the same scale, contours and noise floor.
+- A run's peak size is the one that `--peak` gives. Without it, the scale comes from all the frames: its peak is the greatest probability of any sample, or 1 if all are zero. Every plot is painted with that scale. The legend is given the same scale, contours and noise floor, and is told whether any sample is above the peak.
 - Off the contours, a plot's pixel has the hue of the value that's interpolated from the four samples around it. At a sample's own pixel, that value is the sample, as 32-bit floats.
-- Its red, green and blue are the hue's own times the value's size over the peak size, to about one level in 255. So its light is proportional to the probability.
+- Its red, green and blue are the hue's own times the value's size over the peak size, to about one level in 255. So its light is proportional to the probability, up to the peak. Above the peak, they're the hue's own.
 - A contour changes a pixel only if a level lies between its size and a neighbor's. That's the size that contours follow, as given above, and the level as raised, by at most 0.2% of the peak size.
 - In a calm cell, that size stays between the least and the greatest of the corners' sizes, to about 0.0003% of the greatest. So it has no dip between samples.
 
@@ -120,11 +136,12 @@ The proofs stop at a plot's rows of colors and at the calls that draw marks. The
 - The rows, the marks and the legend reach the right places in the picture, and no band or row is left out. The printed counts are also compared with the marks in a saved picture.
 - Between samples, interpolation is accurate, and the tables give each angle its hue. Both are compared with plain versions, and there's a test for a false stripe where the phase wraps.
 - Contours do appear at each level, in both kinds of cell, and have the right strength. A rounded wave of one size gets none if it's at a level, or clear of one, and has over four samples a wavelength.
+- With `--peak`, a frame's plot is the same alone as beside a dimmer or a brighter frame, and saved pictures have the same marks and charges as without it.
 - The rule for chains clears the marks from the straight and ring-shaped nodes that were tried.
 - Each shown core's whole border is outlined, and nothing else is. Its charge is written once, whole and clear of the legend, and moves aside for a mark or another core. Every legend has the key to cores.
 - The printed line lists the shown charges in order, with their signs. They're also compared with the labels that are read back from saved pictures.
 - A mark has its shape, and stands at the interpolated zero within its cell.
-- Each picture has the same legend, and a value has the same color in the wheel as in a plot. The legend's peak size, contour step and noise floor are read back from saved pictures. Its angles, rings and key to the marks are checked too.
+- Each picture has the same legend, and a value has the same color in the wheel as in a plot. The legend's peak size, contour step, noise floor and the plus of `PEAK+` are read back from saved pictures. Its angles, rings and key to the marks are checked too.
 - Every line of the input reaches the parser, and a mistake's message names the right problem and sample.
 - The other options, the file names and the exit codes are as described above, and an earlier run's leftover pictures get a warning.
 - With a closed or a full pipe, the same pictures are saved and the same messages arrive. After a failed save, every earlier picture gets its line.
