@@ -22,6 +22,7 @@ pub fn find_closed(frame: Frame, floor: NoiseFloor) -> List<Core> {
   var cores = List<Core>(), explored = BitSet()
   for row in 0..frame.rows - 1 {
     for column in 0..frame.columns - 1 {
+      // The closed cores that begin before this cell are listed already.
       invariant are_found_before(frame, floor, cores, explored, column, row)
 
       at = Position { column, row }
