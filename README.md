@@ -52,8 +52,6 @@ This packet's size falls from 29879 to 3721 as it spreads, so its last picture i
 - A size above the peak keeps its hue, at full brightness, and has no contours of its own. That's the middle of the packet's earlier frames. If a run has such a sample, the bar in every legend ends in `PEAK+`, for "the peak or more".
 - The marks, the cores and the printed lines don't change. The default noise floor still goes by the input, so a low peak can light up a vortex that's under the floor and unmarked. Lower `--floor` to mark it.
 
-The limit is that values are interpolated as 32-bit floats, to about seven digits of their cell's largest corner. If that corner is over about 10,000 times the peak size, a pixel that's almost exactly on a zero can have the wrong brightness or hue.
-
 ## The size that contours follow
 - A cell is *calm* if no corner is `0,0`, and the phases at the ends of each side differ by less than 90 degrees, the shorter way. In a strip, a cell is two neighboring samples.
 - In a calm cell, contours follow the corners' own sizes, interpolated linearly along rows and columns. So a travelling wave isn't striped where its size is constant.
@@ -134,7 +132,7 @@ The proofs stop at a plot's rows of colors and at the calls that draw marks. The
 
 ## What's only tested
 - The rows, the marks and the legend reach the right places in the picture, and no band or row is left out. The printed counts are also compared with the marks in a saved picture.
-- Between samples, interpolation is accurate, and the tables give each angle its hue. Both are compared with plain versions, and there's a test for a false stripe where the phase wraps.
+- Between samples, interpolation is accurate, and the tables give each angle its hue. Both are compared with plain versions, also for samples that are billions of times the peak size, and there's a test for a false stripe where the phase wraps.
 - Contours do appear at each level, in both kinds of cell, and have the right strength. A rounded wave of one size gets none if it's at a level, or clear of one, and has over four samples a wavelength.
 - With `--peak`, a frame's plot is the same alone as beside a dimmer or a brighter frame, and saved pictures have the same marks and charges as without it.
 - The rule for chains clears the marks from the straight and ring-shaped nodes that were tried.

@@ -5,7 +5,7 @@ part of plot
 spec fn Plot.color_at(self, x: Int, y: Int) -> Color {
   require x >= 0, y >= 0
 
-  (re, im) = pixel_value(@frame, @zoom, x, y)
+  (re, im) = pixel_value(@frame, @scale, @zoom, x, y)
   mix(black, hue.phase_color(re, im), share_of_peak(re, im, @scale))
 }
 
@@ -13,7 +13,7 @@ spec fn Plot.share_at(self, x: Int, y: Int) -> F32 {
   require x >= 0, y >= 0
   claim contour.is_size(result)
 
-  (re, im) = pixel_value(@frame, @zoom, x, y)
+  (re, im) = pixel_value(@frame, @scale, @zoom, x, y)
   proof a_share_is_accurate(re, im, @scale)
   share_of_peak(re, im, @scale)
 }
@@ -22,7 +22,7 @@ spec fn Plot.contour_size_at(self, x: Int, y: Int) -> F32 {
   require x >= 0, y >= 0
   claim contour.is_size(result)
 
-  (re, im) = pixel_value(@frame, @zoom, x, y)
+  (re, im) = pixel_value(@frame, @scale, @zoom, x, y)
   proof a_share_is_accurate(re, im, @scale)
   proof interpolation.a_calm_cell_has_no_dip(@frame, @scale, @zoom, x, y)
   interpolation.contour_size(@frame, @scale, @zoom, x, y)
@@ -48,7 +48,7 @@ spec fn Plot.has_row(self, y: Int, row: PixelRow) -> Bool {
     and row.sizes.size == @width()
     and row.contour_sizes.size == @width()
     and every x in 0..@width() {
-      identical((row.re[x], row.im[x]), pixel_value(@frame, @zoom, x, y))
+      identical((row.re[x], row.im[x]), pixel_value(@frame, @scale, @zoom, x, y))
         and identical(row.sizes[x], @share_at(x, y))
         and identical(row.contour_sizes[x], @contour_size_at(x, y))
     }
@@ -59,7 +59,7 @@ spec fn Plot.has_row(self, y: Int, row: PixelRow) -> Bool {
 pub proof fn brightness_follows_the_scale(plot: Plot, x: Size, y: Size, channel: Int) {
   require 0 <= channel < 3
 
-  spec value = pixel_value(plot.frame, plot.zoom, x, y)
+  spec value = pixel_value(plot.frame, plot.scale, plot.zoom, x, y)
   spec (re, im) = (value.0, value.1)
   spec probability = F64(re) * F64(re) + F64(im) * F64(im)
   spec share = F64(share_of_peak(re, im, plot.scale))

@@ -5,7 +5,7 @@ part of interpolation
 pub spec fn contour_size(frame: Frame, scale: Scale, zoom: Zoom, x: Int, y: Int) -> F32 {
   require x >= 0, y >= 0
 
-  (re, im) = pixel_value(frame, zoom, x, y)
+  (re, im) = pixel_value(frame, scale, zoom, x, y)
   if calm.is_calm_at(frame, cell_at(x, frame.columns, zoom), cell_at(y, frame.rows, zoom)) {
     upper = size_along_row(frame.row(min(y / zoom, frame.rows - 1)), scale, zoom, x)
     lower = size_along_row(frame.row(min(y / zoom + 1, frame.rows - 1)), scale, zoom, x)

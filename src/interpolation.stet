@@ -1,6 +1,6 @@
 // Interpolates a frame's real and imaginary parts across rows of pixels. Angles are never
 // interpolated, so it doesn't matter where they wrap.
-part contour_size
+part contour_size, fine_blend
 
 import ./calm
 import ./scale { Scale }
@@ -39,7 +39,8 @@ pub type Interpolator {
   upper_row: Int? = none,
   upper: StretchedRow,
   lower: StretchedRow,
-  is_calm: List<Bool>,  // whether each pixel between those rows is in a calm cell
+  is_calm: List<Bool>,    // whether each pixel between those rows is in a calm cell
+  is_fine: Bool = false,  // whether those rows need `blend_finely`
 }
   claim @upper.has_width(span(@frame.columns, @zoom)), @lower.has_width(span(@frame.columns, @zoom))
   claim @is_calm.size == span(@frame.columns, @zoom)
@@ -51,6 +52,7 @@ pub type Interpolator {
       and has_sizes(@frame.row(row), @scale, @zoom, @upper.sizes)
       and has_sizes(@frame.row(min(row + 1, @frame.rows - 1)), @scale, @zoom, @lower.sizes)
       and shows_calm(@frame, @zoom, row, @is_calm)
+      and @is_fine == is_fine_row(@frame, @scale, row)
   }
 
 pub fn Interpolator.new(frame: Frame, scale: Scale, zoom: Zoom) -> Interpolator {
@@ -67,30 +69,37 @@ pub fn Interpolator.fill(edit self, y: Size, edit out: PixelRow) {
     out.sizes.size == out.re.size,
     out.contour_sizes.size == out.re.size
   claim every x in 0..out.re.size {
-    identical((out.re[x], out.im[x]), pixel_value(@frame, @zoom, x, y))
+    identical((out.re[x], out.im[x]), pixel_value(@frame, @scale, @zoom, x, y))
       and identical(out.sizes[x], share_of_peak(out.re[x], out.im[x], @scale))
       and identical(out.contour_sizes[x], contour_size(@frame, @scale, @zoom, x, y))
   }
 
   last_row = @frame.rows - 1
   row = min(y / @zoom, last_row)
+  (upper, lower) = (@frame.row(row), @frame.row(min(row + 1, last_row)))
   if @upper_row != row {
     if @upper_row == row - 1 {
       swap(edit @upper, edit @lower)
     } else {
-      stretch(@frame.row(row), @zoom, edit @upper.re, edit @upper.im)
-      stretch_sizes(@frame.row(row), @scale, @zoom, edit @upper.sizes)
+      stretch(upper, @zoom, edit @upper.re, edit @upper.im)
+      stretch_sizes(upper, @scale, @zoom, edit @upper.sizes)
     }
 
-    stretch(@frame.row(min(row + 1, last_row)), @zoom, edit @lower.re, edit @lower.im)
-    stretch_sizes(@frame.row(min(row + 1, last_row)), @scale, @zoom, edit @lower.sizes)
+    stretch(lower, @zoom, edit @lower.re, edit @lower.im)
+    stretch_sizes(lower, @scale, @zoom, edit @lower.sizes)
     stretch_calm(@frame, @zoom, row, edit @is_calm)
+    @is_fine = @scale.is_exceeded_by(upper) or @scale.is_exceeded_by(lower)
     @upper_row = row
   }
 
   share = F32(y % @zoom) / F32(@zoom)
-  blend(@upper.re, @lower.re, share, edit out.re)
-  blend(@upper.im, @lower.im, share, edit out.im)
+  if @is_fine {
+    blend_finely(upper, lower, @zoom, F64(y % @zoom) / F64(@zoom), edit out.re, edit out.im)
+  } else {
+    blend(@upper.re, @lower.re, share, edit out.re)
+    blend(@upper.im, @lower.im, share, edit out.im)
+  }
+
   measure(out.re, out.im, @scale, edit out.sizes)
   blend(@upper.sizes, @lower.sizes, share, edit out.contour_sizes)
   replace_unless(@is_calm, out.sizes, edit out.contour_sizes)
@@ -202,12 +211,17 @@ fn between(from: F32, to: F32, share: F32) -> F32 {
 
 // The rest defines a pixel's value for the claims, from the four samples around it.
 
-pub spec fn pixel_value(frame: Frame, zoom: Zoom, x: Int, y: Int) -> (F32, F32) {
+pub spec fn pixel_value(frame: Frame, scale: Scale, zoom: Zoom, x: Int, y: Int) -> (F32, F32) {
   require x >= 0, y >= 0
   claim result.0.abs() <= 1e11, result.1.abs() <= 1e11
 
-  upper = along_row(frame.row(min(y / zoom, frame.rows - 1)), zoom, x)
-  lower = along_row(frame.row(min(y / zoom + 1, frame.rows - 1)), zoom, x)
+  top = frame.row(min(y / zoom, frame.rows - 1))
+  bottom = frame.row(min(y / zoom + 1, frame.rows - 1))
+  if is_fine_row(frame, scale, y / zoom) {
+    return fine_value(top, bottom, zoom, x, F64(y % zoom) / F64(zoom))
+  }
+
+  (upper, lower) = (along_row(top, zoom, x), along_row(bottom, zoom, x))
   share = F32(y % zoom) / F32(zoom)
   (between(upper.0, lower.0, share), between(upper.1, lower.1, share))
 }
@@ -222,16 +236,31 @@ spec fn along_row(samples: [Sample], zoom: Zoom, x: Int) -> (F32, F32) {
   (between(F32(left.re), F32(right.re), share), between(F32(left.im), F32(right.im), share))
 }
 
-pub proof fn a_sample_falls_on_its_pixel(frame: Frame, zoom: Zoom, column: Size, row: Size) {
+pub proof fn a_sample_falls_on_its_pixel(
+  frame: Frame,
+  scale: Scale,
+  zoom: Zoom,
+  column: Size,
+  row: Size,
+) {
   require column < frame.columns, row < frame.rows
 
   spec sample = frame.samples[row * frame.columns + column]
-  claim pixel_value(frame, zoom, column * zoom, row * zoom) == (F32(sample.re), F32(sample.im))
+  spec value = pixel_value(frame, scale, zoom, column * zoom, row * zoom)
 
-  prove column * zoom / zoom == column, column * zoom % zoom == 0
+  // An F64 holds a part exactly, so these two say the same. The prover doesn't know that.
+  claim if is_fine_row(frame, scale, row) {
+    value == (F32(F64(sample.re)), F32(F64(sample.im)))
+  } else {
+    value == (F32(sample.re), F32(sample.im))
+  }
+
+  prove column * zoom / zoom == column, column * zoom % zoom == 0, row * zoom / zoom == row
   prove F32(column * zoom % zoom) * (1.0 / F32(zoom)) == 0.0,
     F32(row * zoom % zoom) / F32(zoom) == 0.0
   prove along_row(frame.row(row), zoom, column * zoom) == (F32(sample.re), F32(sample.im))
+  prove identical(F64(row * zoom % zoom) / F64(zoom), 0.0)
+  a_sample_is_its_fine_value(frame.row(row), frame.row(min(row + 1, frame.rows - 1)), zoom, column)
 }
 
 pub spec fn share_of_peak(re: F32, im: F32, scale: Scale) -> F32 {

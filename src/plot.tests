@@ -11,7 +11,9 @@ fn pixels(plot: Plot) -> List<List<Color>> {
 
 // The plain version, which uses no tables, vectors or stretched rows.
 fn plain_channels(plot: Plot, x: Int, y: Int) -> List<F64> {
-  (re, im) = value_at(plot.frame, F64(x) / F64(plot.zoom), F64(y) / F64(plot.zoom))
+  across = min(F64(x) / F64(plot.zoom), F64(plot.frame.columns - 1))
+  down = min(F64(y) / F64(plot.zoom), F64(plot.frame.rows - 1))
+  (re, im) = value_at(plot.frame, across, down)
   probability = min((re * re + im * im) / F64(plot.scale.peak), 1.0)
   channels(hue.wheel_color(im.atan2(re))).map(full => (F64(full).powi(2) * probability).sqrt())
 }
@@ -60,6 +62,31 @@ test "and of a frame whose peak size is chosen, above its largest size or below"
 
 test "and of any cell, with any peak size" (corners: [wave.Sample; 4], peak: scale.PeakSize) {
   expect_like_plain(Frame { columns: 2, rows: 2, samples: corners.list() }, 5, peak)
+}
+
+test "and where samples that are far above the peak size nearly cancel" {
+  (large, other, peak) = each(
+    (2_145_577_793, -2_145_577_408, 1),
+    (2_145_577_793, -2_145_577_408, 100),
+    (2_000_000_000, -2_000_000_000, 1000),
+    (2_000_000_000, -500_000_000, 1),
+  )
+
+  // They're on a cell's diagonal, along its top or bottom, down its side, or in a strip.
+  a = (large, 0)
+  b = (other, 1)
+  zero = (0, 0)
+  frame = each(
+    frame_of(2, [zero, (large, 0), (other, 0), zero]),
+    frame_of(2, [a, b, zero, zero]),
+    frame_of(2, [zero, zero, a, b]),
+    frame_of(2, [zero, a, zero, b]),
+    frame_of(2, [a, b]),
+    frame_of(1, [a, b]),
+  )
+  zoom = each(5, 82)
+  expect_like_plain(frame, zoom, peak)
+  expect_plain_contours(frame, zoom, peak)
 }
 
 test "above the peak size, a value has its hue's own color, and no contour" {

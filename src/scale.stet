@@ -1,10 +1,10 @@
 // The one brightness scale that all frames share.
 must not panic
 
-import ./wave { Frame }
+import ./wave { Frame, Sample }
 
 // Only this module can make a Scale. `peak` is the probability that gets full brightness.
-pub type Scale { pub readonly peak: u64 } where peak >= 1
+pub type Scale { pub readonly peak: u64, is_chosen: Bool = false } where peak >= 1
 
 // A size, in the input's units, that's chosen to get full brightness.
 pub type PeakSize = Int where 1 <= it <= 4_294_967_295
@@ -13,7 +13,7 @@ pub type PeakSize = Int where 1 <= it <= 4_294_967_295
 pub fn Scale.with_peak_size(size: PeakSize) -> Scale {
   claim result.peak == size * size
 
-  Scale { peak: u64(size) * u64(size) }
+  Scale { peak: u64(size) * u64(size), is_chosen: true }
 }
 
 // The peak is the greatest probability in any frame, or 1 if everything is zero.
@@ -31,6 +31,12 @@ pub fn Scale.of(frames: [Frame]) -> Scale {
   var peak: u64 = 1
   for frame in frames { peak = max(peak, peak_of(frame)) }
   Scale { peak }
+}
+
+// Whether the peak is a chosen one, and one of these samples is above it. A peak that comes from
+// the frames is above none of theirs, so no time goes to looking.
+pub fn Scale.is_exceeded_by(self, samples: [Sample]) -> Bool {
+  @is_chosen and samples.any(sample => sample.probability() > @peak)
 }
 
 // The size that gets full brightness.
