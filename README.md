@@ -98,40 +98,44 @@ The limits are:
 - An input that's cut short is accepted if what's left is still valid, as when the first frame loses whole rows.
 
 ## What's proved
+The proofs cover which vortices and cores are *listed* for a frame, the plot's rows of colors, and the calls that draw marks, in runs that don't panic. Putting all that into a PNG file, with the cores' lines and labels and the legend, is only tested.
+
 **Vortices,** before `--cores` overrules any
 - A cell is listed as a vortex only if the interpolated phase makes exactly one turn around it, in the direction given, and all four corners are above the noise floor. Values that only cross the real axis on one side of zero, or that are all real, never count as a turn.
-- No cell is listed whose chain winds both ways.
-- Every other cell with such a turn and such corners is listed, unless it's taken for the rounded node of a stationary state, by the rule in NOTES.md. The list goes row by row, and has no cell twice.
-- That rule hides only very flat cells. It never applies if a corner is √2 units or more from the line through zero and another corner that's at least as large, or if there's a corner inside each quadrant. It always applies if the corners are real numbers times one phase, each part rounded by less than a half.
-- The noise floor is the one given, or else a thousandth of the largest size in all the frames, rounded down. `--peak` has no part in it, or in which vortices and cores are listed and printed.
+- Every such cell is listed, once, unless its chain winds both ways or rounding can explain it, by the rule in NOTES.md. In those two cases it never is.
+- The rule for rounding hides only cells whose corners are nearly on one line through zero. It doesn't apply if a corner is √2 units or more from the line through zero and another corner that's at least as large. Nor does it if there's a corner inside each quadrant.
+- A stationary state gets no marks, if its values are real numbers times one phase, with each part rounded by less than a half.
+- The noise floor is the one given, or else a thousandth of the largest size in all the frames, rounded down.
+- `--peak` changes neither the noise floor, nor the vortices and cores that are listed, nor the printed lines.
 
 **Cores**
-- The cores that are found are exactly those that aren't open, as defined above, in the order of their first cells. Each one's charge is the turns along its border.
-- The marks that stay and the cores that are shown follow the rules above. Without `--cores`, every mark stays and no core is shown.
+- Every core that isn't open is found, and no other, in the order of their first cells. Each one's charge is the turns along its border.
+- The marks that stay and the cores that are shown follow the rules under "Cores". Without `--cores`, every mark stays and no core is shown.
 - A mark that stays is one that's listed without `--cores`, and its cell isn't in a shown core.
 - Take any cells whose whole border is clear, such as those inside a loop of clear sides. The marks and the shown charges among them add up to the turns along that border.
 
 **Marks and counts**
-- A picture is painted in bands of rows. Each mark that's drawn in a band is centered in a listed vortex's cell and has its sign, and every listed vortex that could reach the band is drawn there, after the plot.
-- Each frame gets one printed line, in order, once all the pictures are saved. It counts each sign in that same list. With `--cores`, it has the parts that have something to count, and its net charge is the sum of those marks and the shown cores' charges. If a save fails, the exit code is 3, and only the pictures before it can get lines.
+- Each mark has its center somewhere in a listed vortex's cell, and has that vortex's sign. A picture is painted in bands of rows, and each band gets every mark that could reach it, on top of the plot.
+- A run that succeeds prints one line for each frame, in order, once all the pictures are saved. The line counts the listed vortices of each sign.
+- With `--cores`, the net charge is the sum of those marks and the shown cores' charges. How the cores and the charges are written, with their signs, is only tested.
+- If a save fails, the exit code is 3, and only the pictures before it can get lines.
 
 **Colors**
-- A run's peak size is the one that `--peak` gives. Without it, the scale comes from all the frames: its peak is the greatest probability of any sample, or 1 if all are zero. Every plot is painted with that scale. The legend is given the same scale, contours and noise floor, and is told whether any sample is above the peak.
-- Off the contours, a plot's pixel has the hue of the value that's interpolated from the four samples around it. At a sample's own pixel, that value is the sample, as 32-bit floats.
-- Its red, green and blue are the hue's own times the value's size over the peak size, to about one level in 255. So its light is proportional to the probability, up to the peak. Above the peak, they're the hue's own.
-- A contour changes a pixel only if a level lies between its size and a neighbor's. That's the size that contours follow, as given above, and the level as raised, by at most 0.2% of the peak size.
-- In a calm cell, that size stays between the least and the greatest of the corners' sizes, to about 0.0003% of the greatest. So it has no dip between samples.
+- Every plot of a run has the same peak size. It's the one that `--peak` gives, or else the largest size in all the frames, or 1 if all are zero.
+- The legend is given the plots' peak size, contours and noise floor, and is told whether any sample is above the peak.
+- Off the contours, a pixel's hue and brightness both come from one value, which is interpolated from the four samples around it. At a sample's own pixel, that value is the sample, as 32-bit floats. That it's accurate between samples, and that each angle gets the right hue, is only tested.
+- A pixel's red, green and blue are its hue's own, times that value's size over the peak size, to about one level in 255. So its light is proportional to the probability, up to the peak. Above the peak, they're the hue's own.
+- A contour changes a pixel only if a level lies between its size and a neighbor's (see "The size that contours follow"). The levels are evenly spaced, and raised by at most 0.2% of the peak size. Their number and the exact raise are only tested.
+- In a calm cell, the size that contours follow stays between the least and the greatest of the corners' sizes, to about 0.0003% of the greatest. So it has no dip between samples.
 
 **Input and files**
 - A row is accepted exactly when each of its words is two 32-bit integers with a comma between them, and it's as wide as the first row. Its samples are kept as written and in order. A comment adds nothing, and a blank line ends a frame.
-- An accepted input has at least one frame, and all its frames have one size. A mistake names its own line, or the first line of a frame that has the wrong height.
-- No picture is saved until reading the input has finished without an error. The command changes files only by making folders and saving.
+- An accepted input has at least one frame, and all its frames have one size. A mistake is blamed on its own line, or on the first line of a frame that has the wrong height.
+- No picture is saved until the input has been read without an error. The command changes files only by making folders and saving.
 - No frame's line is printed before a save, or before a warning or an error about the input or the pictures.
 
-The proofs stop at a plot's rows of colors and at the calls that draw marks. They cover runs that don't panic.
-
 ## What's only tested
-- The rows, the marks and the legend reach the right places in the picture, and no band or row is left out. The printed counts are also compared with the marks in a saved picture.
+- Each picture shows its own frame. The rows, the marks and the legend reach the right places in it, and no band or row is left out. The printed counts are also compared with the marks in a saved picture.
 - Between samples, interpolation is accurate, and the tables give each angle its hue. Both are compared with plain versions, also for samples that are billions of times the peak size, and there's a test for a false stripe where the phase wraps.
 - Contours do appear at each level, in both kinds of cell, and have the right strength. A rounded wave of one size gets none if it's at a level, or clear of one, and has over four samples a wavelength.
 - With `--peak`, a frame's plot is the same alone as beside a dimmer or a brighter frame, and saved pictures have the same marks and charges as without it.
@@ -140,7 +144,7 @@ The proofs stop at a plot's rows of colors and at the calls that draw marks. The
 - The printed line lists the shown charges in order, with their signs. They're also compared with the labels that are read back from saved pictures.
 - A mark has its shape, and stands at the interpolated zero within its cell.
 - Each picture has the same legend, and a value has the same color in the wheel as in a plot. The legend's peak size, contour step, noise floor and the plus of `PEAK+` are read back from saved pictures. Its angles, rings and key to the marks are checked too.
-- Every line of the input reaches the parser, and a mistake's message names the right problem and sample.
+- Every line of the input reaches the parser, and a mistake's message names the right line, problem and sample.
 - The other options, the file names and the exit codes are as described above, and an earlier run's leftover pictures get a warning.
 - With a closed or a full pipe, the same pictures are saved and the same messages arrive. After a failed save, every earlier picture gets its line.
 - The PNG files are read back by a separate decoder, and by Python's zlib.
