@@ -777,6 +777,49 @@ test "--peak changes no line, mark or core" with scenarios {
   })
 }
 
+fn comment_warning(line: Int) -> Text {
+  "wavecolor: warning: line {line}: "
+    + "this comment is between two rows of one frame, since only a blank line ends a frame\n"
+}
+
+const top_row = "-5,5 5,5\n"
+const bottom_row = "-5,-5 5,-5\n"
+
+test "frames that only a comment parts are joined, with a warning" with scenarios {
+  with_tool(() => {
+    expect run_command("-o out", input: "# t=0\n{top_row}{bottom_row}# t=1\n{top_row}{bottom_row}")
+      == CommandResult {
+        stdout: "frame-0001.png: 3 vortices (2 counterclockwise, 1 clockwise)\n",
+        stderr: comment_warning(4),
+      }
+  })
+}
+
+test "a comment before or after a frame gets no warning" with scenarios {
+  input = "# t=0\n{top_row}{bottom_row}# end\n\n# t=1\n{top_row}{bottom_row}# end\n"
+  with_tool(() => { expect_lines("", input, [one_vortex, one_vortex]) })
+}
+
+test "only the run's first comment between rows is warned of" with scenarios {
+  input = ["", "# a\n# b\n", "# c\n"].map(between => "{top_row}{between}{bottom_row}").join("\n")
+  stdout = List.filled_by(3, index => "frame-000{index + 1}.png: {one_vortex}\n").join("")
+  with_tool(() => {
+    expect run_command("-o out", input: input)
+      == CommandResult { stdout, stderr: comment_warning(5) }
+  })
+}
+
+test "an input with a comment between rows and a mistake gets only its error" with scenarios {
+  (rest, message) = each(
+    ("5,5\n", "line 4: this row has 1 sample, but the first has 2"),
+    ("\n{top_row}", "line 5: this frame has 1 row, but the first has 2"),
+  )
+
+  with_tool(() => {
+    expect run_command("-o out", input: "{top_row}# a\n{bottom_row}{rest}") == refusal(1, message)
+  })
+}
+
 expect picture_name(0, 9999) == "frame-0001.png"
 expect picture_name(0, 10_000) == "frame-00001.png"
 
