@@ -820,6 +820,41 @@ test "an input with a comment between rows and a mistake gets only its error" wi
   })
 }
 
+type RowCount = Int where 1 <= it <= 3
+type Aside = comment | indented_comment | gap
+
+test "comments change no picture or line, and the first that's inside a frame is warned of" (
+  count: FrameCount,
+  rows: RowCount,
+  asides: List<(u8, Aside)>,
+) with scenarios {
+  plain = "1,2 3,4\n".repeat(rows) + "\n"
+  var lines = plain.repeat(count).lines().map(line => "{line}")
+  for (place, aside) in asides {
+    at = Int(place) % (lines.size + 1)
+    match aside {
+      :comment => lines.insert(at, "# 5,6 7,8")
+      :indented_comment => lines.insert(at, " \t#")
+      :gap => if at == 0 or lines[at - 1].is_blank() { lines.insert(at, " ") }
+    }
+  }
+
+  // A comment is inside a frame if the nearest other line on each side of it is a row.
+  inside = List.filled_by(lines.size, at => at).first_where(at => {
+    above = lines[..at].last_where(line => not line.contains("#")) else return false
+    below = lines[at..].first_where(line => not line.contains("#")) else return false
+    lines[at].contains("#") and not above.is_blank() and not below.is_blank()
+  })
+
+  with_tool(() => {
+    usual = run_command("-o usual --zoom 1", input: plain.repeat(count))
+    stderr = inside.map(at => comment_warning(at + 1)) else ""
+    expect run_command("-o out --zoom 1", input: lines.join("\n"))
+      == CommandResult { stdout: usual.stdout, stderr }
+    expect saved_files("out", count) == saved_files("usual", count)
+  })
+}
+
 expect picture_name(0, 9999) == "frame-0001.png"
 expect picture_name(0, 10_000) == "frame-00001.png"
 
