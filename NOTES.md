@@ -22,6 +22,7 @@
 16. With the same `--peak`, `--zoom` and `--contours`, a frame's plot is the same whatever other frames are in the run, apart from its marks and cores.
 
 ## Other rules
+- The warning about a comment inside a frame comes as soon as the input has been read without a mistake, so a run that's then refused or fails still gives it.
 - A pixel on the plot's right or bottom edge has no cell beyond it, so for contours it belongs to the cell whose side it's on.
 - A cell that winds isn't marked if rounding to integers can explain it: each pair of its corners is less than half a unit, in each part, from a line through zero. That's what the nodes of a stationary state look like.
 - A picture replaces any file of its name, whole or not at all, unless the power fails. Nothing is ever removed, so if an earlier run's pictures are still in the folder once all are saved, the command warns about them. It warns too if it can't list the folder.

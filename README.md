@@ -30,6 +30,8 @@ The lines are printed once the saving is over, after any warning or error. So `|
 ## The input
 Each line is a row of the grid, top row first. A sample is `REAL,IMAGINARY`, two signed 32-bit integers, and spaces or tabs separate samples. A blank line ends a frame, and a line that starts with `#` is a comment. All frames have the same size. A single row or column is painted as a strip.
 
+Only a blank line ends a frame. If a comment stands between two rows of one frame, the command warns once a run, with the first such comment's line. Frames with nothing between them, as `cat` can leave them, are joined into one with no warning.
+
 Multiply floating-point values by one large number for all frames, such as 30000, and round them. Use ten or more samples per wavelength: interpolating between very different phases makes the size dip, which ripples the brightness.
 
 ## Reading a picture
@@ -145,6 +147,7 @@ The proofs cover which vortices and cores are *listed* for a frame, the plot's r
 - A mark has its shape, and stands at the interpolated zero within its cell.
 - Each picture has the same legend, and a value has the same color in the wheel as in a plot. The legend's peak size, contour step, noise floor and the plus of `PEAK+` are read back from saved pictures. Its angles, rings and key to the marks are checked too.
 - Every line of the input reaches the parser, and a mistake's message names the right line, problem and sample.
+- The first comment between two rows of one frame gets a warning, unless the input has a mistake. No other comment gets one.
 - The other options, the file names and the exit codes are as described above, and an earlier run's leftover pictures get a warning.
 - With a closed or a full pipe, the same pictures are saved and the same messages arrive. After a failed save, every earlier picture gets its line.
 - The PNG files are read back by a separate decoder, and by Python's zlib.

@@ -31,10 +31,13 @@ pub fn Mistake.message(self) -> Text {
 // Takes the input a line at a time, so that only its samples are held in memory.
 pub type Parser {
   frames: List<Frame> = [],
-  line: Int = 0,
+  line: Size = 0,
   columns: Size? = none,
+  // The line of the first comment that stands between two rows of one frame.
+  pub readonly inner_comment: Int? = none,
   // These describe the frame that's being read.
   first_line: Int = 0,
+  last_line: Size = 0,
   rows: Size = 0,
   samples: List<Sample> = [],
 }
@@ -93,7 +96,13 @@ fn Parser.add_row(edit self, text: [u8]) {
     fail Mistake { line: @line, problem: :wrong_columns(found, expected) }
   }
 
+  // Only comments can stand between a frame's rows.
+  if @rows > 0 and @last_line + 1 < @line and @inner_comment is none {
+    @inner_comment = @last_line + 1
+  }
+
   if @rows == 0 { @first_line = @line }
+  @last_line = @line
   @columns = found
   @rows += 1
 }

@@ -40,7 +40,17 @@ fn read_frames(path: Path?) -> List<Frame> {
 
   var parser = input.Parser()
   io.reader_or_stdin(path).each_line(line => parser.add_line(line))
-  parser.finish()
+  inner_comment = parser.inner_comment
+  frames = parser.finish()
+
+  // It may have been meant to part two frames.
+  if inner_comment is some(line) {
+    Log.line(
+      "wavecolor: warning: line {line}: this comment is inside a frame; only a blank line ends a frame"
+    )
+  }
+
+  frames
 }
 
 const min_digits = 4

@@ -779,7 +779,7 @@ test "--peak changes no line, mark or core" with scenarios {
 
 fn comment_warning(line: Int) -> Text {
   "wavecolor: warning: line {line}: "
-    + "this comment is between two rows of one frame, since only a blank line ends a frame\n"
+    + "this comment is inside a frame; only a blank line ends a frame\n"
 }
 
 const top_row = "-5,5 5,5\n"
