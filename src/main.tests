@@ -855,6 +855,32 @@ test "comments change no picture or line, and the first that's inside a frame is
   })
 }
 
+// The square around the wheel in a saved picture's legend.
+fn saved_wheel(number: Int) -> List<List<Color>> {
+  rows = saved_pixels(number)
+  center = rows[0].size - 24 - 140
+  rows[24 + 124 - 84..=24 + 124 + 84].map(row => copy row[center - 84..=center + 84])
+}
+
+test "21 contours leave the wheel bare and stay in the plot, and 20 keep their rings"
+    with scenarios {
+  input = "-30000,30000 30000,30000\n-30000,-30000 30000,-30000\n"
+  with_tool(() => {
+    expect_summary("--contours 0", input, one_vortex)
+    bare = saved_wheel(1)
+
+    // Both checksums are from the time when every wheel had its rings.
+    expect_summary("--contours 21", input, one_vortex)
+    plot = saved_plot(1, 641).flatten().flat_map(color => channels(color).list())
+    expect crc32(0, plot) == 0xde6f_5d19
+    expect legend_numbers(saved_pixels(1)) == ["42426", "1928", "42"]
+    expect saved_wheel(1) == bare
+
+    expect_summary("--contours 20", input, one_vortex)
+    expect read_file_bytes("out/frame-0001.png") is some(file) and crc32(0, file) == 0x5fc5_b715
+  })
+}
+
 expect picture_name(0, 9999) == "frame-0001.png"
 expect picture_name(0, 10_000) == "frame-00001.png"
 
