@@ -23,6 +23,28 @@ test "the wheel's contours are at even steps of its radius" {
   }
 }
 
+// The wheel's pixels, row by row, without those on its rim that blend into the background.
+fn wheel_colors(scale: Scale, contours: contour.Count) -> List<Color> {
+  panel = paint(scale, contours, 0)
+  var colors = List<Color>()
+  for down in -wheel_radius..=wheel_radius {
+    reach = (wheel_radius * wheel_radius - down * down).isqrt()
+    colors.extend(panel.row(124 + down)[width / 2 - reach..=width / 2 + reach])
+  }
+
+  colors
+}
+
+test "with any number of contours, most of the wheel keeps its colors, and above 20 all of it" {
+  scale = Scale.of([frame_of(1, [(30_000, 0)])])
+  bare = wheel_colors(scale, 0)
+  contours = each(1..=255)
+  colors = wheel_colors(scale, u8(contours))
+  paled = List.filled_by(bare.size, at => at).count(at => colors[at] != bare[at])
+  expect paled < bare.size / 2
+  expect (paled > 0) == (contours <= 20)
+}
+
 fn has_label(panel: Band, text: Str, left: Int, top: Int) -> Bool {
   var alone = Band(width, top, top + font.height)
   alone.fill(background)
