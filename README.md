@@ -39,7 +39,7 @@ Multiply floating-point values by one large number for all frames, such as 30000
 - **Brightness:** a pixel's light is proportional to the probability, the square of the size. The *peak* gets full brightness. It's the largest size in any frame, unless `--peak` sets it.
 - **Contours** are evenly spaced sizes between zero and the peak. Each level is raised by 2 units, but by at least 0.002% and at most 0.2% of the peak size. So if the peak is 1000 or more, rounding doesn't speckle a flat region that's at a level.
 - **⊕** marks a zero around which the phase rises counterclockwise, and **⊖** clockwise. A zero exactly on a sample or on a cell's side gets no mark, so center a symmetric state on a grid with even sides, or use `--cores`.
-- **The wheel** is the complex plane out to the peak size, with the same colors and contours.
+- **The wheel** is the complex plane out to the peak size, with the same colors and contours. With more than 20 contours it has no rings, which would wash out its colors. The plot keeps them all, and the legend still gives their step.
 
 ## Choosing the scale
 This packet's size falls from 29879 to 3721 as it spreads, so its last picture is nearly black and has no contour:
@@ -145,7 +145,7 @@ The proofs cover which vortices and cores are *listed* for a frame, the plot's r
 - Each shown core's whole border is outlined, and nothing else is. Its charge is written once, whole and clear of the legend, and moves aside for a mark or another core. Every legend has the key to cores.
 - The printed line lists the shown charges in order, with their signs. They're also compared with the labels that are read back from saved pictures.
 - A mark has its shape, and stands at the interpolated zero within its cell.
-- Each picture has the same legend, and a value has the same color in the wheel as in a plot. The legend's peak size, contour step, noise floor and the plus of `PEAK+` are read back from saved pictures. Its angles, rings and key to the marks are checked too.
+- Each picture has the same legend, and a value has the same color in the wheel as in a plot. The legend's peak size, contour step, noise floor and the plus of `PEAK+` are read back from saved pictures. Its angles and key to the marks are checked too, and its rings for every number of contours.
 - Every line of the input reaches the parser, and a mistake's message names the right line, problem and sample.
 - The first comment between two rows of one frame gets a warning, unless the input has a mistake. No other comment gets one.
 - The other options, the file names and the exit codes are as described above, and an earlier run's leftover pictures get a warning.

@@ -20,6 +20,7 @@ const heading_color: Color = 0xf0_f2_f5
 const line_height = 24
 
 const wheel_radius = 84
+const max_rings = 20  // Any more would wash out the wheel's colors, so it then has none.
 const bar_height = 18
 const full_gray: Color = 0xa4_a4_a4  // It's as light as the hues are.
 
@@ -35,7 +36,7 @@ pub fn paint(
   panel.fill(background)
 
   font.draw(edit panel, "PHASE", 0, 0, heading_color)
-  paint_wheel(edit panel, width / 2, 124, contours)
+  paint_wheel(edit panel, width / 2, 124, if contours <= max_rings { contours } else { 0 })
 
   font.draw(edit panel, "PROBABILITY", 0, 256, heading_color)
   paint_bar(edit panel, 280, is_peak_exceeded)
