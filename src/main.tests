@@ -1,6 +1,9 @@
 // These tests run the real main on a simulated machine.
 import crc { crc32 }
-import server/scenarios { CommandResult, read_file_bytes, run_command, start_command, write_file }
+import server/scenarios {
+  CommandResult, HostProcess, becomes_true, read_file_bytes, run_command, set_disk_fault,
+  start_command, write_file,
+}
 import ./band { Color, black, channels, white }
 import ./decoding { decode_png }
 import ./helpers { random_frame, vortices_of_each_cell }
@@ -878,6 +881,29 @@ test "21 contours leave the wheel bare and stay in the plot, and 20 keep their r
 
     expect_summary("--contours 20", input, one_vortex)
     expect read_file_bytes("out/frame-0001.png") is some(file) and crc32(0, file) == 0x5fc5_b715
+  })
+}
+
+// Starts a run of two frames, and holds it up between its saves until the disk is set to :ok.
+fn start_held_run() -> HostProcess {
+  write_file("out/frame-0002.png", "old")
+  set_disk_fault(:stalled("out/frame-0002.png"))
+  run = start_command("in -o out --zoom 1")
+  expect becomes_true(10s, () => read_file_bytes("out/frame-0001.png") is not none)
+  run
+}
+
+const in_use = "the folder is in use by another run"
+
+test "a run is refused while another is saving in its folder" with scenarios {
+  with_tool(() => {
+    expect run_command("in -o alone --zoom 1").exit_code == 0
+    first = start_held_run()
+    expect run_command("-o out --zoom 1 --peak 999", input: "40,0") == refusal(3, in_use)
+
+    set_disk_fault(:ok)
+    expect first.wait_for_exit(10s) == 0
+    expect saved_files("out", 2) == saved_files("alone", 2)
   })
 }
 
