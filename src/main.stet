@@ -35,6 +35,11 @@ claim before io.save(_, _, _) { not Console.print called and not io.write_stdout
 claim before Log.line(_) { not Console.print called and not io.write_stdout called }
 claim never uses Stdout except [Console.print, io.write_stdout, cli.read, cli.report]
 
+// A run asks for the folder's lock before it saves, and saves nothing if another run has it.
+claim before io.save(_, _, _) {
+  io.lock called and every io.lock failed error { error.reason is not :busy }
+}
+
 fn read_frames(path: Path?) -> List<Frame> {
   claim if succeeds { result.size > 0 and wave.have_one_size(result) }
 

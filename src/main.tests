@@ -1,5 +1,6 @@
 // These tests run the real main on a simulated machine.
 import crc { crc32 }
+import file_details
 import server/scenarios {
   CommandResult, HostProcess, becomes_true, read_file_bytes, run_command, set_disk_fault,
   start_command, write_file,
@@ -904,6 +905,25 @@ test "a run is refused while another is saving in its folder" with scenarios {
     set_disk_fault(:ok)
     expect first.wait_for_exit(10s) == 0
     expect saved_files("out", 2) == saved_files("alone", 2)
+  })
+}
+
+test "wherever one run is paused, another by any path leaves the folder on one scale"
+    with scenarios {
+  path = each("out", "/here/out/", "link")
+  with_tool(() => {
+    if path == "link" {
+      write_file("out/a", "")
+      scenarios.main_host().edit_disk(disk => {
+        with Fs, Disk, FileInfo, FileControl = edit disk {
+          file_details.make_symlink("out", "link")
+        }
+      })
+    }
+
+    scenarios.check_concurrent("in -o out --zoom 1", "in -o {path} --zoom 1 --peak 999", busy: [
+      in_use,
+    ])
   })
 }
 
