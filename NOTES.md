@@ -20,12 +20,14 @@
 14. A shown core's whole border is outlined. Its charge is written once beside that line, whole, and clear of the legend.
 15. `--peak` never changes which marks and cores I get, or the printed lines.
 16. With the same `--peak`, `--zoom` and `--contours`, a frame's plot is the same whatever other frames are in the run, apart from its marks and cores.
+17. If two runs save in one folder, their saves never interleave, wherever the file system can tell.
 
 ## Other rules
 - The warning about a comment inside a frame comes as soon as the input has been read without a mistake, so a run that's then refused or fails still gives it.
 - A pixel on the plot's right or bottom edge has no cell beyond it, so for contours it belongs to the cell whose side it's on.
 - A cell that winds isn't marked if rounding to integers can explain it: each pair of its corners is less than half a unit, in each part, from a line through zero. That's what the nodes of a stationary state look like.
 - A picture replaces any file of its name, whole or not at all, unless the power fails. Nothing is ever removed, so if an earlier run's pictures are still in the folder once all are saved, the command warns about them. It warns too if it can't list the folder.
+- A run asks for the folder only once its input is accepted. So one that's still reading keeps nobody out, and a mistake in the input is reported even if the folder is in use.
 - A failed save gives exit code 3 even if the pipe is closed. Otherwise a closed pipe ends the command with SIGPIPE, once all is saved.
 - Marks aren't moved apart, so close ones can cover each other. Each is still counted.
 - A core's line is yellow with a black edge, and passes under marks. A clear side between two cells of one core isn't part of its border.

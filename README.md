@@ -23,9 +23,11 @@ For twelve frames of three orbiting vortices, run this. The script also has `dou
 | `--floor N` | the noise floor, as a size in the input's units | a thousandth of the input's largest size, rounded down |
 | `--cores` | outline each dark core, and measure the charge around it | off |
 
-It exits with 1 for a mistake in the input, 2 for a wrong option or an input that can't be read, and 3 if a picture can't be saved. The pictures saved before that one still get their lines.
+It exits with 1 for a mistake in the input, 2 for a wrong option or an input that can't be read, and 3 if the folder is in use or a picture can't be saved. The pictures saved before that one still get their lines.
 
 The lines are printed once the saving is over, after any warning or error. So `| head` may end the command, but it loses no picture and no message.
+
+While one run is saving in a folder, another that would save there, by any path, is refused without waiting. It saves nothing and prints no lines. A run that was killed, or has finished saving, keeps nobody out. The lock is on the folder itself, so there's no lock file.
 
 ## The input
 Each line is a row of the grid, top row first. A sample is `REAL,IMAGINARY`, two signed 32-bit integers, and spaces or tabs separate samples. A blank line ends a frame, and a line that starts with `#` is a comment. All frames have the same size. A single row or column is painted as a strip.
@@ -96,6 +98,7 @@ The limits are:
 ## Other limits
 - A cell has four corners, so it can show only one turn. A double or higher vortex gets several marks or none, and one of them may have the wrong sign. `--cores` measures it.
 - A finer grid has smaller samples beside each zero, so the default noise floor can hide real vortices, with no warning. The `beams` example has 42 at 128 samples, 26 at 1024 and 10 at 3000. With `--floor 0` it has 42 at each, and at 1024 `--cores` shows the other 16 as cores.
+- Where the file system can't tell that a folder is in use, runs save there without a warning, and two at once can mix their scales. That's so if it has no locks, or if you may not read the folder or name it as `/dev/fd/N`. On NFS and SMB, it may only tell of runs on the same machine.
 - A kill or a power cut may leave a folder with pictures from two runs, on two scales, or with damaged ones. Nothing is ever removed.
 - An input that's cut short is accepted if what's left is still valid, as when the first frame loses whole rows.
 
@@ -133,7 +136,8 @@ The proofs cover which vortices and cores are *listed* for a frame, the plot's r
 **Input and files**
 - A row is accepted exactly when each of its words is two 32-bit integers with a comma between them, and it's as wide as the first row. Its samples are kept as written and in order. A comment adds nothing, and a blank line ends a frame.
 - An accepted input has at least one frame, and all its frames have one size. A mistake is blamed on its own line, or on the first line of a frame that has the wrong height.
-- No picture is saved until the input has been read without an error. The command changes files only by making folders and saving.
+- No picture is saved until the input has been read without an error. The command changes files only by making folders, locking the one that it saves in, and saving.
+- No picture is saved before the run has tried to lock the folder, or after it has found the lock taken. Holding it until the last save is only tested.
 - No frame's line is printed before a save, or before a warning or an error about the input or the pictures.
 
 ## What's only tested
@@ -149,6 +153,7 @@ The proofs cover which vortices and cores are *listed* for a frame, the plot's r
 - Every line of the input reaches the parser, and a mistake's message names the right line, problem and sample.
 - The first comment between two rows of one frame gets a warning, unless the input has a mistake. No other comment gets one.
 - The other options, the file names and the exit codes are as described above, and an earlier run's leftover pictures get a warning.
+- Two runs don't interleave their saves, wherever one is paused, and by whichever path the other names the folder. A run that's killed or waits for its reader keeps nobody out, and a folder that can't be locked is still saved in.
 - With a closed or a full pipe, the same pictures are saved and the same messages arrive. After a failed save, every earlier picture gets its line.
 - The PNG files are read back by a separate decoder, and by Python's zlib.
 

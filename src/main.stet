@@ -37,7 +37,8 @@ claim never uses Stdout except [Console.print, io.write_stdout, cli.read, cli.re
 
 // A run asks for the folder's lock before it saves, and saves nothing if another run has it.
 claim before io.save(_, _, _) {
-  io.lock called and every io.lock failed error { error.reason is not :busy }
+  (io.Folder.lock called or io.Folder.open_to_edit failed)
+    and every io.Folder.lock failed error { error.reason is not :busy }
 }
 
 fn read_frames(path: Path?) -> List<Frame> {
@@ -125,6 +126,18 @@ spec fn line_of(series: Series, index: Int) -> [u8] {
   "{picture_name(index, series.frames.size)}: {describe(found)}".bytes
 }
 
+data FolderInUse {}
+
+// Keeps other runs out until the result is dropped, or this one ends. It's none if the folder can't
+// be locked, which is no reason not to save there.
+fn lock_folder(folder: Path) -> io.Lock? {
+  // `io.lock` would need a slash after the path, and then fails for one such as `out/.`.
+  io.Folder.open_to_edit(folder).lock(0s) catch error {
+    if error.reason is :busy { fail FolderInUse {} }
+    return none
+  }
+}
+
 // Adds a line for each picture that it saves, even if a later one fails.
 fn save_pictures(series: Series, folder: Path, edit lines: List<Text>) {
   proved require lines.is_empty()
@@ -147,6 +160,7 @@ fn save_pictures(series: Series, folder: Path, edit lines: List<Text>) {
 
   count = series.frames.size
   io.make_folders(folder)
+  _lock = lock_folder(folder)
   for index in 0..count {
     invariant lines.size == index, io.save.calls.size == index, io.save never failed
 
@@ -199,8 +213,11 @@ fn save_and_print(series: Series, folder: Path) -> u8 {
   claim if io.save failed _ { result == cannot_save }
 
   var lines = List<Text>()
-  save_pictures(series, folder, edit lines) catch error {
-    exit_code = report(cannot_save, "{error}")
+  save_pictures(series, folder, edit lines) catch e {
+    exit_code = match e {
+      FolderInUse(_) => report(cannot_save, "the folder is in use by another run")
+      io.Error(error) => report(cannot_save, "{error}")
+    }
 
     // Unlike a print, this can't end the command, so the exit code survives a closed pipe.
     for index, line in lines {
@@ -220,7 +237,7 @@ fn save_and_print(series: Series, folder: Path) -> u8 {
 fn run(options: Options) -> u8 {
   // No picture is written unless the whole input was read without a mistake.
   claim before io.save(_, _, _) { read_frames returned _ }
-  claim never uses files except [files.read, io.save, io.make_folders]
+  claim never uses files except [files.read, io.save, io.make_folders, lock_folder]
 
   // Every picture comes from one series, which has all the frames and the noise floor for them.
   // That floor owes nothing to the chosen peak size, so neither do the marks, cores and lines.

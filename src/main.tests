@@ -2,8 +2,7 @@
 import crc { crc32 }
 import file_details
 import server/scenarios {
-  CommandResult, HostProcess, becomes_true, read_file_bytes, run_command, set_disk_fault,
-  start_command, write_file,
+  CommandResult, HostProcess, read_file_bytes, run_command, start_command, write_file,
 }
 import ./band { Color, black, channels, white }
 import ./decoding { decode_png }
@@ -885,12 +884,12 @@ test "21 contours leave the wheel bare and stay in the plot, and 20 keep their r
   })
 }
 
-// Starts a run of two frames, and holds it up between its saves until the disk is set to :ok.
+// Starts a run of two frames, and stops it between its saves.
 fn start_held_run() -> HostProcess {
-  write_file("out/frame-0002.png", "old")
-  set_disk_fault(:stalled("out/frame-0002.png"))
   run = start_command("in -o out --zoom 1")
-  expect becomes_true(10s, () => read_file_bytes("out/frame-0001.png") is not none)
+  while read_file_bytes("out/frame-0001.png") is none { scenarios.wait(1ms) }
+  run.signal(:stop)
+  expect read_file_bytes("out/frame-0002.png") is none
   run
 }
 
@@ -902,7 +901,7 @@ test "a run is refused while another is saving in its folder" with scenarios {
     first = start_held_run()
     expect run_command("-o out --zoom 1 --peak 999", input: "40,0") == refusal(3, in_use)
 
-    set_disk_fault(:ok)
+    first.signal(:cont)
     expect first.wait_for_exit(10s) == 0
     expect saved_files("out", 2) == saved_files("alone", 2)
   })
@@ -910,7 +909,7 @@ test "a run is refused while another is saving in its folder" with scenarios {
 
 test "wherever one run is paused, another by any path leaves the folder on one scale"
     with scenarios {
-  path = each("out", "/here/out/", "link")
+  path = each("out", "/here/out/", "out/.", "link")
   with_tool(() => {
     if path == "link" {
       write_file("out/a", "")
@@ -924,6 +923,32 @@ test "wherever one run is paused, another by any path leaves the folder on one s
     scenarios.check_concurrent("in -o out --zoom 1", "in -o {path} --zoom 1 --peak 999", busy: [
       in_use,
     ])
+  })
+}
+
+test "a folder that can't be locked is saved in as usual" with scenarios {
+  obstacle = each("no locks", "unreadable")
+  with_tool(() => {
+    usual = run_command("in -o usual --zoom 1")
+    write_file("out/frame-0001.png", "old")
+    scenarios.main_host().edit_disk(disk => {
+      if obstacle == "no locks" {
+        disk.has_flock = false
+      } else {
+        with Fs, Disk, FileInfo, FileControl = edit disk { file_details.chmod("out", 0o300) }
+      }
+    })
+
+    ran = run_command("in -o out --zoom 1")
+    expect ran.exit_code == 0 and ran.stdout == usual.stdout
+    expect ran.stderr
+      == if obstacle == "no locks" {
+        ""
+      } else {
+        "wavecolor: warning: can't look for an earlier run's pictures: \"out\": access is denied\n"
+      }
+
+    expect saved_files("out", 2) == saved_files("usual", 2)
   })
 }
 
