@@ -952,6 +952,27 @@ test "a folder that can't be locked is saved in as usual" with scenarios {
   })
 }
 
+fn mv(_name: Str) -> u8 {
+  [from, to] = Env.args() else return 2
+  io.rename("{from}", "{to}") catch _ { return 1 }
+  0
+}
+
+test "a run whose folder is replaced stops, and leaves the new one to the run that's there"
+    with scenarios {
+  scenarios.run(main, autostart: false, files: [("in", two_frames)], other_programs: mv, () => {
+    first = start_held_run()
+    expect run_command("out moved", program: "mv").exit_code == 0
+    expect run_command("in -o out --zoom 1 --peak 999").exit_code == 0
+    second = saved_files("out", 2)
+    first.signal(:cont)
+    expect first.wait_for_exit(10s) == 3
+    expect first.stderr() == "wavecolor: the folder was replaced while this run was saving\n"
+    expect first.stdout() == "frame-0001.png: {one_vortex}\n"
+    expect saved_files("out", 2) == second
+  })
+}
+
 expect picture_name(0, 9999) == "frame-0001.png"
 expect picture_name(0, 10_000) == "frame-00001.png"
 
