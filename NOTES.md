@@ -28,6 +28,7 @@
 - A cell that winds isn't marked if rounding to integers can explain it: each pair of its corners is less than half a unit, in each part, from a line through zero. That's what the nodes of a stationary state look like.
 - A picture replaces any file of its name, whole or not at all, unless the power fails. Nothing is ever removed, so if an earlier run's pictures are still in the folder once all are saved, the command warns about them. It warns too if it can't list the folder.
 - A run asks for the folder only once its input is accepted. So one that's still reading keeps nobody out, and a mistake in the input is reported even if the folder is in use.
+- If another folder takes the place of the one that a run is saving in, that run stops before its next save, with exit code 3.
 - A failed save gives exit code 3 even if the pipe is closed. Otherwise a closed pipe ends the command with SIGPIPE, once all is saved.
 - Marks aren't moved apart, so close ones can cover each other. Each is still counted.
 - A core's line is yellow with a black edge, and passes under marks. A clear side between two cells of one core isn't part of its border.

@@ -99,6 +99,7 @@ The limits are:
 - A cell has four corners, so it can show only one turn. A double or higher vortex gets several marks or none, and one of them may have the wrong sign. `--cores` measures it.
 - A finer grid has smaller samples beside each zero, so the default noise floor can hide real vortices, with no warning. The `beams` example has 42 at 128 samples, 26 at 1024 and 10 at 3000. With `--floor 0` it has 42 at each, and at 1024 `--cores` shows the other 16 as cores.
 - Where the file system can't tell that a folder is in use, runs save there without a warning, and two at once can mix their scales. That's so if it has no locks, or if you may not read the folder or name it as `/dev/fd/N`. On NFS and SMB, it may only tell of runs on the same machine.
+- A run stops with exit code 3 if its folder is replaced while it's saving. One picture can still reach the new folder, if that happens just as its save begins.
 - A kill or a power cut may leave a folder with pictures from two runs, on two scales, or with damaged ones. Nothing is ever removed.
 - An input that's cut short is accepted if what's left is still valid, as when the first frame loses whole rows.
 
@@ -153,7 +154,7 @@ The proofs cover which vortices and cores are *listed* for a frame, the plot's r
 - Every line of the input reaches the parser, and a mistake's message names the right line, problem and sample.
 - The first comment between two rows of one frame gets a warning, unless the input has a mistake. No other comment gets one.
 - The other options, the file names and the exit codes are as described above, and an earlier run's leftover pictures get a warning.
-- Two runs don't interleave their saves, wherever one is paused, and by whichever path the other names the folder. A run that's killed or waits for its reader keeps nobody out, and a folder that can't be locked is still saved in.
+- Two runs don't interleave their saves, wherever one is paused, and by whichever path the other names the folder. A run that's killed or waits for its reader keeps nobody out, a folder that can't be locked is still saved in, and a run stops if its folder is replaced.
 - With a closed or a full pipe, the same pictures are saved and the same messages arrive. After a failed save, every earlier picture gets its line.
 - The PNG files are read back by a separate decoder, and by Python's zlib.
 

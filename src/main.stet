@@ -1,5 +1,6 @@
 // The command itself. Only this module touches files and streams.
 import cli
+import file_details
 import io
 import system
 import ./contour
@@ -126,16 +127,32 @@ spec fn line_of(series: Series, index: Int) -> [u8] {
   "{picture_name(index, series.frames.size)}: {describe(found)}".bytes
 }
 
-data FolderInUse {}
+table FolderProblem | message: Str {
+  in_use            | "the folder is in use by another run"
+  replaced          | "the folder was replaced while this run was saving"
+}
 
 // Keeps other runs out until the result is dropped, or this one ends. It's none if the folder can't
 // be locked, which is no reason not to save there.
 fn lock_folder(folder: Path) -> io.Lock? {
   // `io.lock` would need a slash after the path, and then fails for one such as `out/.`.
   io.Folder.open_to_edit(folder).lock(0s) catch error {
-    if error.reason is :busy { fail FolderInUse {} }
+    if error.reason is :busy { fail FolderProblem.in_use }
     return none
   }
+}
+
+// A save goes by the path, so if that now leads to another folder, the lock doesn't cover it. If it
+// leads nowhere, the save says why.
+fn is_replaced(folder: Path, lock: io.Lock) -> Bool {
+  locked = file_details.metadata_of(lock.file) catch _ { return false }
+  found = file_details.metadata(folder, follow: true) catch _ { return false }
+  found is some(other) and not other.is_same_file(locked)
+}
+
+// No save follows one that has failed.
+spec fn saved_count() -> Int {
+  io.save.calls.size - if io.save failed _ { 1 } else { 0 }
 }
 
 // Adds a line for each picture that it saves, even if a later one fails.
@@ -144,7 +161,7 @@ fn save_pictures(series: Series, folder: Path, edit lines: List<Text>) {
   claim if succeeds {
     lines.size == series.frames.size == io.save.calls.size and io.save never failed
   } else {
-    lines.size == max(io.save.calls.size - 1, 0)
+    lines.size == saved_count()
   }
 
   claim every index, line in lines {
@@ -160,12 +177,13 @@ fn save_pictures(series: Series, folder: Path, edit lines: List<Text>) {
 
   count = series.frames.size
   io.make_folders(folder)
-  _lock = lock_folder(folder)
+  lock = lock_folder(folder)
   for index in 0..count {
     invariant lines.size == index, io.save.calls.size == index, io.save never failed
 
     name = picture_name(index, count)
     picture = series.picture(index)
+    if lock is some(held) and is_replaced(folder, held) { fail FolderProblem.replaced }
     io.save("{folder}/{name}", picture.png_file, durable: false)  // It can be painted again.
     lines.push("{name}: {describe(picture.findings)}")
   }
@@ -205,7 +223,7 @@ fn save_and_print(series: Series, folder: Path) -> u8 {
   }
 
   claim before io.write_stdout(data) {
-    io.write_stdout.calls.size < io.save.calls.size - 1
+    io.write_stdout.calls.size < saved_count()
       and io.write_stdout.calls.size < series.frames.size
       and data == line_of(series, io.write_stdout.calls.size) + "\n".bytes
   }
@@ -215,7 +233,7 @@ fn save_and_print(series: Series, folder: Path) -> u8 {
   var lines = List<Text>()
   save_pictures(series, folder, edit lines) catch e {
     exit_code = match e {
-      FolderInUse(_) => report(cannot_save, "the folder is in use by another run")
+      FolderProblem(problem) => report(cannot_save, problem.message)
       io.Error(error) => report(cannot_save, "{error}")
     }
 

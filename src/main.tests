@@ -1,6 +1,5 @@
 // These tests run the real main on a simulated machine.
 import crc { crc32 }
-import file_details
 import server/scenarios {
   CommandResult, HostProcess, read_file_bytes, run_command, start_command, write_file,
 }
