@@ -972,6 +972,15 @@ test "a run whose folder is replaced stops, and leaves the new one to the run th
   })
 }
 
+test "a plot of more than a billion pixels is refused, and no folder is made" with scenarios {
+  input = "{"0,0 ".repeat(31)}0,0\n".repeat(32)
+  with_tool(() => {
+    expect run_command("-o out --zoom 1024", input: input)
+      == refusal(2, "a plot would be 31745 by 31745 pixels, which is more than 1000000000")
+    expect not scenarios.main_host().edit_disk(disk => disk.is_folder("out"))
+  })
+}
+
 expect picture_name(0, 9999) == "frame-0001.png"
 expect picture_name(0, 10_000) == "frame-00001.png"
 
