@@ -49,6 +49,8 @@ pub type Series {
   claim if @peak is some(size) { @scale.peak == size * size } else { @scale == Scale.of(@frames) }
   // The layout is worked out from the first frame.
   claim wave.have_one_size(@frames)
+  // No run has a huge plot to paint.
+  claim every frame in @frames { pixel_count(frame, @zoom) <= 1_000_000_000 }
   // The legend describes the settings that the plots and marks are made with.
   claim @legend_panel
     == legend.paint(@scale, @contours, @floor, @wants_cores, Scale.of(@frames).peak > @scale.peak)
@@ -59,6 +61,7 @@ pub fn Series.new(frames: [Frame], choices: Choices) -> Series {
   require not frames.is_empty()
   require frames.all(frame => frame.columns == frames[0].columns and frame.rows == frames[0].rows)
   proved require frames.size > 0, wave.have_one_size(frames)
+  claim fails == (pixel_count(frames[0], choices.zoom else default_zoom(frames[0])) > 1_000_000_000)
 
   input_scale = Scale.of(frames)
   scale = choices.peak.map(size => Scale.with_peak_size(size)) else input_scale
@@ -75,6 +78,10 @@ pub fn Series.new(frames: [Frame], choices: Choices) -> Series {
   height = png.Side.of(max(plot.height(), legend_panel.bottom) + caption_height + 2 * margin)
     else fail TooLarge {}
   Series { frames, peak, scale, zoom, floor, contours, wants_cores, legend_panel, width, height }
+}
+
+spec fn pixel_count(frame: Frame, zoom: Zoom) -> Int {
+  interpolation.span(frame.columns, zoom) * interpolation.span(frame.rows, zoom)
 }
 
 fn default_zoom(frame: Frame) -> Zoom {
