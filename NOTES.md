@@ -34,7 +34,6 @@
 - A core's line is yellow with a black edge, and passes under marks. A clear side between two cells of one core isn't part of its border.
 - A core's label is on a black plate. It goes above the core, below it, to its right or to its left, wherever it covers the least of the marks, the lines and the earlier labels. It's on top of what it does cover, which is still counted.
 - With `--cores`, a plot that's only a few pixels wide gets a wider gap before the legend, if its longest possible label needs that.
-- The zoom stops at 1024, and a picture that would be wider or taller than PNG allows is refused with exit code 2.
 - If every sample is zero, the plots are black and the legend gives a peak size of 1, or the one that `--peak` sets.
 - If any sample of the run is larger than `--peak`, full brightness stands for the peak or more, so every legend's bar ends in `PEAK+` in place of `PEAK`. There's no warning.
 - File names have four digits, or more if there are over 9999 frames, so they always sort in order.

@@ -282,8 +282,8 @@ fn run(options: Options) -> u8 {
     wants_cores: options.cores,
   }
 
-  pictures = Series(frames, choices) catch series.TooLarge(_) {
-    return report(cannot_start, "at this zoom, a picture is too large for PNG")
+  pictures = Series(frames, choices) catch too_large {
+    return report(cannot_start, too_large.message())
   }
 
   save_and_print(pictures, options.out.path())

@@ -19,6 +19,7 @@ const margin = 24          // It has room for a mark at the plot's edge, or a la
 const label_clearance = 8  // from the legend and the caption
 const caption_height = 12 + font.height
 const default_plot_side = 640
+const max_plot_pixels = 1_000_000_000
 
 // What's none is chosen to suit the frames.
 pub data Choices {
@@ -29,8 +30,12 @@ pub data Choices {
   wants_cores: Bool = false,
 }
 
-// The pictures would be wider or taller than a PNG file can be.
-pub data TooLarge {}
+// A plot would have too many pixels. Its size leaves out the margins and the legend.
+pub data TooLarge { width: Size, height: Size }
+
+pub fn TooLarge.message(self) -> Text {
+  "a plot would be {@width} by {@height} pixels, which is more than {max_plot_pixels}"
+}
 
 pub type Series {
   pub readonly frames: [Frame],
@@ -72,11 +77,13 @@ pub fn Series.new(frames: [Frame], choices: Choices) -> Series {
   legend_panel = legend.paint(scale, contours, floor, wants_cores, input_scale.peak > scale.peak)
 
   plot = Plot { frame: frames[0], scale, zoom }
+  if i128(plot.width()) * plot.height() > max_plot_pixels {
+    fail TooLarge { width: plot.width(), height: plot.height() }
+  }
+
   label_room = if wants_cores { label.greatest_width(frames[0]) + label_clearance } else { 0 }
-  width = png.Side.of(max(plot.width() + 2 * margin, label_room) + legend.width + margin)
-    else fail TooLarge {}
-  height = png.Side.of(max(plot.height(), legend_panel.bottom) + caption_height + 2 * margin)
-    else fail TooLarge {}
+  width = max(plot.width() + 2 * margin, label_room) + legend.width + margin
+  height = max(plot.height(), legend_panel.bottom) + caption_height + 2 * margin
   Series { frames, peak, scale, zoom, floor, contours, wants_cores, legend_panel, width, height }
 }
 

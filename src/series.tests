@@ -44,7 +44,26 @@ test "the default zoom fits the longer side into 640 pixels, if it can" {
 test "a picture that's too large for PNG is refused" {
   samples = List.filled(2_100_000, wave.Sample { re: 0, im: 0 })
   frame = Frame { columns: samples.size, rows: 1, samples }
-  expect Series([frame], Choices { zoom: 1024 }) fails TooLarge {}
+  expect Series([frame], Choices { zoom: 1024 }) fails TooLarge {
+    width: 2_150_398_977,
+    height: 512,
+  }
+}
+
+test "a plot may have a billion pixels and no more, whatever its margins and legend add" {
+  // These make plots of 1953125 by 512, which is exactly a billion, and of 31621 by 31621.
+  // The last two numbers are the size with one more sample each way.
+  (columns, rows, zoom, width, height) = each(
+    (2357, 1, 829, 1_953_954, 512),
+    (1, 2357, 829, 512, 1_953_954),
+    (1_953_125, 1, 1, 1_953_126, 512),
+    (32, 32, 1020, 32_641, 32_641),
+  )
+
+  choices = Choices { zoom, wants_cores: each(false, true) }
+  expect Series([frame_by(columns, rows, (_, _) => (0, 0))], choices).zoom == zoom
+  larger = frame_by(columns + Int(columns > 1), rows + Int(rows > 1), (_, _) => (0, 0))
+  expect Series([larger], choices) fails TooLarge { width, height }
 }
 
 test "a plus or a minus is drawn at the zero" {

@@ -33,8 +33,18 @@ test ! -e refused
 # At this zoom the plot would be over 2^31 pixels high.
 yes 0,0 | head -n 2100000 > tall
 expect_exit 2 "$PROGRAM" tall -o refused --zoom 1024
-expect_text err 'too large for PNG'
+expect_text err '512 by 2150398977 pixels'
 test ! -e refused
+
+yes 0,0 | head -n 6000000 | tr '\n' ' ' > wide
+expect_exit 2 "$PROGRAM" wide -o refused
+expect_text err '6000000 by 512 pixels'
+test ! -e refused
+
+# This plot is the largest: 512 by 1953125 is exactly a billion pixels.
+yes 0,0 | head -n 2357 > largest
+expect_exit 0 "$PROGRAM" largest -o pictures --zoom 829
+diff expected out
 
 expect_exit 0 "$PROGRAM" --help
 expect_text out usage
