@@ -23,6 +23,10 @@ echo 'frame-0001.png: no vortices' > expected
 expect_exit 0 "$PROGRAM" in -o pictures
 diff expected out
 
+expect_exit 4 sh -c '"$PROGRAM" in -o unprinted > /dev/full'
+expect_text err "the lines couldn't be written"
+cmp pictures/frame-0001.png unprinted/frame-0001.png
+
 expect_exit 2 "$PROGRAM" missing -o pictures
 expect_text err 'no such file or folder'
 
