@@ -29,6 +29,7 @@ Options is cli.Cli { file as "FILE", out as "-o --out FOLDER" }
 const bad_input: u8 = 1
 const cannot_start: u8 = 2
 const cannot_save: u8 = 3
+const cannot_print: u8 = 4
 
 // A print can wait forever for its reader, or end the command if there's none. So no picture,
 // warning or error comes after one.
@@ -229,6 +230,11 @@ fn save_and_print(series: Series, folder: Path) -> u8 {
   }
 
   claim if io.save failed _ { result == cannot_save }
+
+  // Prints are buffered, so only a flush after the last one shows that the lines were written.
+  claim before Console.print(_) { not Stdout.flush called }
+  claim (result == 0) == (Stdout.flush returned :done)
+  claim if save_pictures returned _ { result == 0 or result == cannot_print }
 
   var lines = List<Text>()
   save_pictures(series, folder, edit lines) catch e {
