@@ -23,9 +23,9 @@ For twelve frames of three orbiting vortices, run this. The script also has `dou
 | `--floor N` | the noise floor, as a size in the input's units | a thousandth of the input's largest size, rounded down |
 | `--cores` | outline each dark core, and measure the charge around it | off |
 
-It exits with 1 for a mistake in the input, 2 for a wrong option, an input that can't be read or a plot that's too large, and 3 if the folder is in use or a picture can't be saved. The pictures saved before that one still get their lines.
+It exits with 1 for a mistake in the input, 2 for a wrong option, an input that can't be read or a plot that's too large, 3 if the folder is in use or a picture can't be saved, and 4 if every picture was saved but the lines can't be written. If a save fails, the pictures before it still get their lines.
 
-The lines are printed once the saving is over, after any warning or error. So `| head` may end the command, but it loses no picture and no message.
+The lines are printed once the saving is over, after any warning or error about the input or the pictures. So `| head` may end the command, but it loses no picture and no message.
 
 While one run is saving in a folder, another that would save there, by any path, is refused without waiting. It saves nothing and prints no lines. A run that was killed, or has finished saving, keeps nobody out. The lock is on the folder itself, so there's no lock file.
 
@@ -126,6 +126,7 @@ The proofs cover which vortices and cores are *listed* for a frame, the plot's r
 - A run that succeeds prints one line for each frame, in order, once all the pictures are saved. The line counts the listed vortices of each sign.
 - With `--cores`, the net charge is the sum of those marks and the shown cores' charges. How the cores and the charges are written, with their signs, is only tested.
 - If a save fails, the exit code is 3, and only the pictures before it can get lines.
+- Once the pictures are saved, the exit code is 0 only if standard output has taken all the lines, and otherwise it's 4. A closed pipe ends the command before that.
 
 **Colors**
 - Every plot of a run has the same peak size. It's the one that `--peak` gives, or else the largest size in all the frames, or 1 if all are zero.
@@ -158,6 +159,7 @@ The proofs cover which vortices and cores are *listed* for a frame, the plot's r
 - The other options, the file names and the exit codes are as described above, and an earlier run's leftover pictures get a warning.
 - Two runs don't interleave their saves, wherever one is paused, and by whichever path the other names the folder. A run that's killed or waits for its reader keeps nobody out, a folder that can't be locked is still saved in, and a run stops if its folder is replaced.
 - With a closed or a full pipe, the same pictures are saved and the same messages arrive. After a failed save, every earlier picture gets its line.
+- Lines that are lost to a full disk, or to an output that isn't open for writing, get a message.
 - The PNG files are read back by a separate decoder, and by Python's zlib.
 
 ## What's checked at run time

@@ -32,10 +32,14 @@ const cannot_save: u8 = 3
 const cannot_print: u8 = 4
 
 // A print can wait forever for its reader, or end the command if there's none. So no picture,
-// warning or error comes after one.
+// warning or error comes after one, except to say that the lines were lost.
 claim before io.save(_, _, _) { not Console.print called and not io.write_stdout called }
-claim before Log.line(_) { not Console.print called and not io.write_stdout called }
-claim never uses Stdout except [Console.print, io.write_stdout, cli.read, cli.report]
+
+claim before Log.line(_) {
+  (not Console.print called and not io.write_stdout called) or Stdout.flush returned :failed(_)
+}
+
+claim never uses Stdout except [Console.print, Stdout.flush, io.write_stdout, cli.read, cli.report]
 
 // A run asks for the folder's lock before it saves, and saves nothing if another run has it.
 claim before io.save(_, _, _) {
@@ -255,7 +259,13 @@ fn save_and_print(series: Series, folder: Path) -> u8 {
 
   warn_of_leftovers(folder, series.frames.size)
   for line in lines { Console.print(line) }
-  0
+
+  // A closed pipe ends the command here, if it hasn't yet.
+  match Stdout.flush() {
+    :done => 0
+    :failed(reason) =>
+      report(cannot_print, "the pictures were saved, but the lines couldn't be written: {reason}")
+  }
 }
 
 fn run(options: Options) -> u8 {
