@@ -1,7 +1,7 @@
 # Notes
 
 ## Open questions
-- **What color should a size above `--peak N` have?** The ticket's "its hue's own, times its size over N" soon passes 255 there. Cutting off each channel would change the hue (rule 1). Brightening each hue as far as it can go would make one probability brighter at some phases than at others (rule 4), in colors that the wheel doesn't have (rule 5). So such a pixel gets its hue's own color, as at N, and the legend says so. Would you like those pixels flagged in the plot too?
+None.
 
 ## Rules that always hold
 1. The hue that I see is the angle of the interpolated value, so there's no false stripe where the phase wraps around.
@@ -27,7 +27,7 @@
 - The warning about a comment inside a frame comes as soon as the input has been read without a mistake, so a run that's then refused or fails still gives it.
 - A pixel on the plot's right or bottom edge has no cell beyond it, so for contours it belongs to the cell whose side it's on.
 - A cell that winds isn't marked if rounding to integers can explain it: each pair of its corners is less than half a unit, in each part, from a line through zero. That's what the nodes of a stationary state look like.
-- A picture replaces any file of its name, whole or not at all, unless the power fails. Nothing is ever removed, so if an earlier run's pictures are still in the folder once all are saved, the command warns about them. It warns too if it can't list the folder.
+- A picture replaces any file of its name, whole or not at all, unless the power fails. A symbolic link of that name may stop the run with exit code 3. Nothing is ever removed, so if an earlier run's pictures are still in the folder once all are saved, the command warns about them. It warns too if it can't list the folder.
 - A run asks for the folder only once its input is accepted. So one that's still reading keeps nobody out, and a mistake in the input is reported even if the folder is in use.
 - If another folder takes the place of the one that a run is saving in, that run stops before its next save, with exit code 3.
 - A failed save gives exit code 3 even if the pipe is closed or the lines can't be written, and then has only its own message. Otherwise a closed pipe ends the command with SIGPIPE, once all is saved.
@@ -36,5 +36,5 @@
 - A core's label is on a black plate. It goes above the core, below it, to its right or to its left, wherever it covers the least of the marks, the lines and the earlier labels. It's on top of what it does cover, which is still counted.
 - With `--cores`, a plot that's only a few pixels wide gets a wider gap before the legend, if its longest possible label needs that.
 - If every sample is zero, the plots are black and the legend gives a peak size of 1, or the one that `--peak` sets.
-- If any sample of the run is larger than `--peak`, full brightness stands for the peak or more, so every legend's bar ends in `PEAK+` in place of `PEAK`. There's no warning.
+- If any sample of the run is larger than `--peak`, full brightness stands for the peak or more, so every legend's bar ends in `PEAK+` in place of `PEAK`. There's no warning, and the plot flags nothing.
 - File names have four digits, or more if there are over 9999 frames, so they always sort in order.

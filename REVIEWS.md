@@ -50,3 +50,6 @@ Items 1 to 7 above still stand. These follow README.md, and aren't counted as bu
 9. **Should the command say what size of frame it read?** Frames that are parted only by comments, or files joined by `cat` with no blank line, become one tall frame, and the seams can get marks. `# t=0`, `-5,5 5,5`, `-5,-5 5,-5` and then the same three lines again print "3 vortices (2 counterclockwise, 1 clockwise)" for one picture.
 10. **Should the command say when a label is covered?** In 119 of my 2400 pictures, all at `--zoom` 3 or less, crowding left a charge that couldn't be read whole. The printed line was right. I painted 118 of them again at `--zoom 13`, and could read every label. README.md names this limit, but any grid over 161 samples wide gets such a zoom by default.
 11. **Should a picture replace a symbolic link of its name?** NOTES.md says that it replaces any file. A link stops the run with a clear message and exit code 3, and what it points to is untouched.
+
+## 2027-01-09, the owner's answers
+Items 5 to 9 are mended. The rest are settled, and stay as README.md and NOTES.md give them.
