@@ -99,9 +99,9 @@ The limits are:
 - A plot may have at most 1000000000 pixels, not counting the margins and the legend. A strip is 512 pixels across. A run with a larger plot is refused, with its width and height, and writes nothing.
 - A cell has four corners, so it can show only one turn. A double or higher vortex gets several marks or none, and one of them may have the wrong sign. `--cores` measures it.
 - A finer grid has smaller samples beside each zero, so the default noise floor can hide real vortices, with no warning. The `beams` example has 42 at 128 samples, 26 at 1024 and 10 at 3000. With `--floor 0` it has 42 at each, and at 1024 `--cores` shows the other 16 as cores.
-- Where the file system can't tell that a folder is in use, runs save there without a warning, and two at once can mix their scales. That's so if it has no locks, or if you may not read the folder or name it as `/dev/fd/N`. On NFS and SMB, it may only tell of runs on the same machine.
+- Where the file system can't tell that a folder is in use, runs save there without a warning, and two at once can mix their scales. That's so if it has no locks, if you may not read the folder, or if you name it as `/dev/fd/N`. On NFS and SMB, it may only tell of runs on the same machine.
 - A run stops with exit code 3 if its folder is replaced while it's saving. One picture can still reach the new folder, if that happens just as its save begins.
-- A kill or a power cut may leave a folder with pictures from two runs, on two scales, or with damaged ones. Nothing is ever removed.
+- A kill or a power cut may leave a folder with pictures from two runs, on two scales, or with damaged ones. A hidden, half-saved file may stay until that picture is saved again. No picture is ever removed.
 - An input that's cut short is accepted if what's left is still valid, as when the first frame loses whole rows.
 
 ## What's proved
@@ -139,10 +139,10 @@ The proofs cover which vortices and cores are *listed* for a frame, the plot's r
 **Input and files**
 - A row is accepted exactly when each of its words is two 32-bit integers with a comma between them, and it's as wide as the first row. Its samples are kept as written and in order. A comment adds nothing, and a blank line ends a frame.
 - An accepted input has at least one frame, and all its frames have one size. A mistake is blamed on its own line, or on the first line of a frame that has the wrong height.
-- A run is refused as too large exactly when its plot would have more than 1000000000 pixels, so no picture has a larger one. The message and the exit code are only tested.
+- A run is refused as too large exactly when its plot would have more than 1000000000 pixels, so no picture has a larger one. Working out the plot's width and height, the message and the exit code are only tested.
 - No picture is saved until the input has been read without an error. The command changes files only by making folders, locking the one that it saves in, and saving.
 - No picture is saved before the run has tried to lock the folder, or after it has found the lock taken. Holding it until the last save is only tested.
-- No frame's line is printed before a save, or before a warning or an error about the input or the pictures.
+- No frame's line is printed before a save. No warning or error follows a line, unless the lines couldn't be written.
 
 ## What's only tested
 - Each picture shows its own frame. The rows, the marks and the legend reach the right places in it, and no band or row is left out. The printed counts are also compared with the marks in a saved picture.

@@ -271,7 +271,13 @@ fn save_and_print(series: Series, folder: Path) -> u8 {
 fn run(options: Options) -> u8 {
   // No picture is written unless the whole input was read without a mistake.
   claim before io.save(_, _, _) { read_frames returned _ }
-  claim never uses files except [files.read, io.save, io.make_folders, lock_folder]
+  claim never uses files except [
+    files.read,
+    io.save,
+    io.make_folders,
+    io.Folder.open_to_edit,
+    io.Folder.lock,
+  ]
 
   // Every picture comes from one series, which has all the frames and the noise floor for them.
   // That floor owes nothing to the chosen peak size, so neither do the marks, cores and lines.
