@@ -977,7 +977,98 @@ test "a plot of more than a billion pixels is refused, and no folder is made" wi
   with_tool(() => {
     expect run_command("-o out --zoom 1024", input: input)
       == refusal(2, "a plot would be 31745 by 31745 pixels, which is more than 1000000000")
-    expect not scenarios.main_host().edit_disk(disk => disk.is_folder("out"))
+    expect not has_folder("out")
+  })
+}
+
+// A CRC-32 for each picture in a folder, up to the first that's missing.
+fn checksums(folder: Str) -> List<u32> {
+  var sums = List<u32>()
+  while read_file_bytes("{folder}/frame-{(sums.size + 1).zero_pad(4)}.png") is some(file) {
+    sums.push(crc32(0, file))
+  }
+
+  sums
+}
+
+fn has_folder(path: Str) -> Bool {
+  scenarios.main_host().edit_disk(disk => disk.is_folder(path))
+}
+
+const other_vortex = "1 vortex (0 counterclockwise, 1 clockwise)"
+
+test "a file may have CR LF, tabs, plus signs and the ends of the 32-bit range" with scenarios {
+  text = "  # t=0\r\n-2147483648,+2147483647\t2147483647,2147483647\r\n"
+    + "-2147483648,-2147483648 \t 2147483647,-2147483648\r\n \r\n\r\n"
+    + "-9000000,-9000000 9000000,-9000000\r\n-9000000,9000000 9000000,9000000"
+  with_tool(() => {
+    write_file("waves.txt", text)
+    expect run_command("waves.txt -o out/deep")
+      == CommandResult { stdout: "frame-0001.png: {one_vortex}\nframe-0002.png: {other_vortex}\n" }
+    expect checksums("out/deep") == [0x4132_3847, 0x91a9_579a]
+  })
+}
+
+test "a cell that rounding can explain gets no mark, and one that it just can't does"
+    with scenarios {
+  input = "-100,0 100,1\n-100,-1 100,0\n\n-100,0 100,1\n-100,-1 101,0\n"
+  with_tool(() => {
+    expect_lines("", input, ["no vortices", one_vortex])
+    expect checksums("out") == [0xfa59_bc7e, 0xb11c_1dc6]
+  })
+}
+
+test "a column whose phase turns past a zero has no core" with scenarios {
+  with_tool(() => {
+    expect_lines("--cores", "9,0\n0,9\n0,0\n-9,0\n0,-9\n", ["no vortices, net charge 0"])
+    expect checksums("out") == [0x733e_866d]
+  })
+}
+
+test "a leftover picture is left as it was" with scenarios {
+  with_tool(() => {
+    write_file("out/frame-0003.png", "old")
+    expect run_command("-o out", input: "{top_row}{bottom_row}") == CommandResult {
+      stdout: "frame-0001.png: {one_vortex}\n",
+      stderr: "wavecolor: warning: frame-0003.png and any after it are left from an earlier run\n",
+    }
+
+    expect checksums("out") == [0x2a70_fda8]
+    expect read_file_bytes("out/frame-0003.png") == "old".bytes
+  })
+}
+
+test "a failed save stops the run, and the picture before it gets its line" with scenarios {
+  with_tool(() => {
+    write_file("out/frame-0002.png/inside", "x")
+    expect run_command("-o out", input: "{top_row}{bottom_row}\n".repeat(3)) == CommandResult {
+      ..refusal(3, "\"out/frame-0002.png\": it's a folder"),
+      stdout: "frame-0001.png: {one_vortex}\n",
+    }
+
+    expect checksums("out") == [0xd0cf_2684]
+    expect read_file_bytes("out/frame-0003.png") is none
+  })
+}
+
+test "no folder is made for an input that's wrong or missing" with scenarios {
+  (file, input, expected) = each(
+    (
+      "",
+      "1,1 1,1\n1,1 1,2147483648\n",
+      refusal(1, "line 2: sample 2 has a part that won't fit in 32 bits"),
+    ),
+    (
+      "",
+      "-5,5 5,5\n-5,-5 5,-5\n\n# t=1\n-5,5 5,5\n-5,-5 5,-5\n5,5 5,5\n",
+      refusal(1, "line 5: this frame has 3 rows, but the first has 2"),
+    ),
+    ("missing.txt", "", refusal(2, "\"missing.txt\": no such file or folder")),
+  )
+
+  with_tool(() => {
+    expect run_command("{file} -o out", input: input) == expected
+    expect not has_folder("out")
   })
 }
 
