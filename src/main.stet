@@ -4,13 +4,14 @@ import file_details
 import io
 import system
 import ./contour
-import ./core { Core }
-import ./findings { Findings, signed }
+import ./findings { Findings }
 import ./input
 import ./interpolation { Zoom }
+import ./naming { is_leftover, picture_name }
 import ./scale { PeakSize, Scale }
 import ./series { Choices, Series }
-import ./vortex { NoiseFloor, Vortex }
+import ./summary
+import ./vortex { NoiseFloor }
 import ./wave { Frame }
 
 // Paints wave functions, with phase as hue and probability as brightness.
@@ -65,71 +66,12 @@ fn read_frames(path: Path?) -> List<Frame> {
   frames
 }
 
-const min_digits = 4
-
-// Numbers are padded to one width, so that the names sort in order.
-fn picture_name(index: Int, count: Int) -> Text {
-  "frame-{(index + 1).zero_pad(max("{count}".size, min_digits))}.png"
-}
-
-// Whether some run could give a picture this name, but not one with `count` frames.
-fn is_leftover(name: Str, count: Int) -> Bool {
-  digits = name.strip_prefix("frame-")?.strip_suffix(".png") else return false
-  number = digits.parse_digits(10) else return false
-  if digits.size < min_digits or number == 0 { return false }
-  number > count or name != picture_name(number - 1, count)
-}
-
-fn summary(vortices: [Vortex]) -> Text {
-  spec pluses = vortices.count(found => found.spin == :counterclockwise)
-  spec minuses = vortices.count(found => found.spin == :clockwise)
-  claim result == match pluses + minuses {
-    0 => "no vortices"
-    1 => "1 vortex ({pluses} counterclockwise, {minuses} clockwise)"
-    else => "{pluses + minuses} vortices ({pluses} counterclockwise, {minuses} clockwise)"
-  }
-
-  if vortices.is_empty() { return "no vortices" }
-
-  clockwise = vortices.count(found => found.spin is :clockwise)
-  noun = if vortices.size == 1 { "vortex" } else { "vortices" }
-  "{vortices.size} {noun} ({vortices.size - clockwise} counterclockwise, {clockwise} clockwise)"
-}
-
-fn core_summary(cores: [Core]) -> Text {
-  noun = if cores.size == 1 { "core" } else { "cores" }
-  "{cores.size} {noun} ({cores.map(shown => signed(shown.charge)).join(", ")})"
-}
-
-fn describe(found: Findings) -> Text {
-  spec pluses = found.vortices.count(mark => mark.spin == :counterclockwise)
-  spec minuses = found.vortices.count(mark => mark.spin == :clockwise)
-  claim if found.cores is none { result == summary(found.vortices) }
-  claim if found.cores is some(shown) {
-    total = signed(pluses - minuses + shown.sum(one => one.charge))
-    result == match (pluses + minuses, shown.size) {
-      (0, 0) => "no vortices, net charge {total}"
-      (0, _) => "{core_summary(shown)}, net charge {total}"
-      (_, 0) => "{summary(found.vortices)}, net charge {total}"
-      else => "{summary(found.vortices)}, {core_summary(shown)}, net charge {total}"
-    }
-  }
-
-  marks = summary(found.vortices)
-  cores = found.cores else return marks
-
-  net = signed(found.vortices.sum(mark => mark.charge()) + cores.sum(shown => shown.charge))
-  if cores.is_empty() { return "{marks}, net charge {net}" }
-  if found.vortices.is_empty() { return "{core_summary(cores)}, net charge {net}" }
-  "{marks}, {core_summary(cores)}, net charge {net}"
-}
-
 // A frame's line tells the marks and cores that its picture shows.
 spec fn line_of(series: Series, index: Int) -> [u8] {
   require 0 <= index < series.frames.size
 
   found = Findings.of(series.frames[index], series.floor, series.wants_cores)
-  "{picture_name(index, series.frames.size)}: {describe(found)}".bytes
+  "{picture_name(index, series.frames.size)}: {summary.describe(found)}".bytes
 }
 
 table FolderProblem | message: Str {
@@ -190,7 +132,7 @@ fn save_pictures(series: Series, folder: Path, edit lines: List<Text>) {
     picture = series.picture(index)
     if lock is some(held) and is_replaced(folder, held) { fail FolderProblem.replaced }
     io.save("{folder}/{name}", picture.png_file, durable: false)  // It can be painted again.
-    lines.push("{name}: {describe(picture.findings)}")
+    lines.push("{name}: {summary.describe(picture.findings)}")
   }
 }
 
