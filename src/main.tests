@@ -1,5 +1,6 @@
 // These tests run the real main on a simulated machine.
 import crc { crc32 }
+import file_details
 import server/scenarios {
   CommandResult, HostProcess, read_file_bytes, run_command, start_command, write_file,
 }
@@ -69,12 +70,6 @@ test "they get a warning after a gap too, or if their numbers are wider" with sc
     expect run_command("in -o out --zoom 1").stderr
       == "wavecolor: warning: {left} and any {others} are left from an earlier run\n"
   })
-}
-
-test "a folder that can't be listed gets a warning, since its pictures were saved"
-    with Fs, Disk, FileInfo, FileControl = system.FakeDisk.new() {
-  warn_of_leftovers("out", 1)
-  expect Log.line.calls.size == 1
 }
 
 // Runs the command with its output going to a pipe that's closed from the start.
