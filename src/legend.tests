@@ -1,4 +1,5 @@
 import ./helpers { frame_of }
+import ./layout { bar_labels_top, border_key_top, charge_key_top, wheel_y }
 
 test "a value has the same color in the wheel as in a plot" {
   (re, im) = each((60, 0), (0, 30), (-48, 20), (-9, -70), (41, -41))
@@ -9,7 +10,7 @@ test "a value has the same color in the wheel as in a plot" {
   panel = paint(scale, 0, 0)
   var plotted = black
   Plot { frame, scale, zoom: 1 }.paint(0, 1, (_, colors) => { plotted = colors[0] })
-  expect panel.row(124 - im)[width / 2 + re] == plotted
+  expect panel.row(wheel_y - im)[width / 2 + re] == plotted
 }
 
 test "the wheel's contours are at even steps of its radius" {
@@ -18,7 +19,7 @@ test "the wheel's contours are at even steps of its radius" {
   (bare, ringed) = (paint(scale, 0, 0), paint(scale, u8(contours), 0))
   for right in 0..=wheel_radius {
     x = width / 2 + right
-    expect (ringed.row(124)[x] != bare.row(124)[x])
+    expect (ringed.row(wheel_y)[x] != bare.row(wheel_y)[x])
       == (0 < right < wheel_radius and right % step == 0)
   }
 }
@@ -29,7 +30,7 @@ fn wheel_colors(scale: Scale, contours: contour.Count) -> List<Color> {
   var colors = List<Color>()
   for down in -wheel_radius..=wheel_radius {
     reach = (wheel_radius * wheel_radius - down * down).isqrt()
-    colors.extend(panel.row(124 + down)[width / 2 - reach..=width / 2 + reach])
+    colors.extend(panel.row(wheel_y + down)[width / 2 - reach..=width / 2 + reach])
   }
 
   colors
@@ -49,7 +50,7 @@ fn has_label(panel: Band, text: Str, left: Int, top: Int) -> Bool {
   var alone = Band(width, top, top + font.height)
   alone.fill(background)
   font.draw(edit alone, text, left, top, label_color)
-  end = min(left + 12 * text.char_count(), width)
+  end = min(left + layout.letter_advance * text.char_count(), width)
   for y in top..alone.bottom {
     if panel.row(y)[left..end] != alone.row(y)[left..end] { return false }
   }
@@ -63,7 +64,10 @@ test "the wheel's angles rise counterclockwise from the right" {
 }
 
 test "the key has a plus beside counterclockwise, and a minus beside clockwise" {
-  (text, top, is_plus) = each(("COUNTERCLOCKWISE", 438, true), ("CLOCKWISE", 462, false))
+  (text, top, is_plus) = each(
+    ("COUNTERCLOCKWISE", layout.plus_key_top, true),
+    ("CLOCKWISE", layout.minus_key_top, false),
+  )
   panel = paint(Scale.of([]), 0, 0)
   expect has_label(panel, text, 30, top)
   expect panel.row(top + 7)[13] == band.white
@@ -73,14 +77,15 @@ test "the key has a plus beside counterclockwise, and a minus beside clockwise" 
 test "the key to cores goes below the rest, which stays as it is" {
   (bare, keyed) = (paint(Scale.of([]), 4, 0), paint(Scale.of([]), 4, 0, has_cores: true))
   for y in 0..bare.bottom { expect keyed.row(y) == bare.row(y) }
-  expect has_label(keyed, "BORDER", 40, 562) and keyed.row(562)[4..18] == [outline.color; 14]
-  expect has_label(keyed, "CHARGE IN TURNS", 40, 586)
-    and keyed.row(592)[2..12] == [outline.color; 10]
+  expect has_label(keyed, "BORDER", 40, border_key_top)
+  expect keyed.row(border_key_top)[4..18] == [outline.color; 14]
+  expect has_label(keyed, "CHARGE IN TURNS", 40, charge_key_top)
+  expect keyed.row(charge_key_top + 6)[2..12] == [outline.color; 10]
 }
 
 test "the bar's light rises evenly, as the probability does" {
   bar = paint(Scale.of([frame_of(1, [(9, 0)])]), 0, 0)
-  for x, color in bar.row(280) {
+  for x, color in bar.row(layout.bar_top) {
     light = F64(x) / F64(width - 1)
     for channel in band.channels(color) { expect F64(channel).is_near(164.0 * light.sqrt(), 1.0) }
   }
@@ -88,9 +93,11 @@ test "the bar's light rises evenly, as the probability does" {
 
 test "the bar ends in PEAK, or in PEAK+ if that's exceeded, and the rest stays as it is" {
   (usual, exceeded) = (paint(Scale.of([]), 4, 0), paint(Scale.of([]), 4, 0, is_peak_exceeded: true))
-  expect has_label(usual, " PEAK", 222, 304) and has_label(exceeded, "PEAK+", 222, 304)
+  left = 222
+  expect has_label(usual, " PEAK", left, bar_labels_top)
+  expect has_label(exceeded, "PEAK+", left, bar_labels_top)
   for y in 0..usual.bottom {
-    end = if 304 <= y < 304 + font.height { 222 } else { width }
+    end = if bar_labels_top <= y < bar_labels_top + font.height { left } else { width }
     expect exceeded.row(y)[..end] == usual.row(y)[..end]
   }
 }

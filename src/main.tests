@@ -4,10 +4,14 @@ import file_details
 import server/scenarios {
   CommandResult, HostProcess, read_file_bytes, run_command, start_command, write_file,
 }
-import ./band { Color, black, channels, white }
-import ./decoding { decode_png }
+import ./band { Color, black, channels }
 import ./helpers { random_frame, vortices_of_each_cell }
+import ./layout { core_color, margin }
 import ./lettering { read_charges, read_label }
+import ./runs/pictures {
+  checksums, legend_numbers, mark_at, marks_in_plot, name_of, plot_width, read_legend, saved_file,
+  saved_files, saved_pixels, saved_plot,
+}
 
 // A vortex, and then a flat frame.
 const two_frames = "-90,90 90,90\n-90,-90 90,-90\n\n40,0 40,0\n40,0 40,0\n"
@@ -20,18 +24,13 @@ fn refusal(exit_code: u8, message: Str) -> CommandResult {
   CommandResult { exit_code, stderr: "wavecolor: {message}\n" }
 }
 
-fn saved_pixels(number: Int) -> List<List<Color>> {
-  file = read_file_bytes("out/frame-{number.zero_pad(4)}.png") else panic("no picture was saved")
-  decode_png(file)
-}
-
 test "each frame of a file or of standard input gets a picture" with scenarios {
   source = each("in", "-", "")
   with_tool(() => {
     stdout = "frame-0001.png: 1 vortex (1 counterclockwise, 0 clockwise)\n"
       + "frame-0002.png: no vortices\n"
     expect run_command("{source} -o a/b --zoom 8", input: two_frames) == CommandResult { stdout }
-    expect read_file_bytes("a/b/frame-0002.png") is some(file) and file[1..4] == "PNG".bytes
+    expect saved_file(2, "a/b") is some(file) and file[1..4] == "PNG".bytes
   })
 }
 
@@ -39,7 +38,7 @@ test "a mistake in the input is reported with its line, and nothing is written" 
   with_tool(() => {
     expect run_command("-o out", input: "{two_frames}\n1,1 oops\n")
       == refusal(1, "line 7: sample 2 isn't two integers, as in 12,-7")
-    expect read_file_bytes("out/frame-0001.png") is none
+    expect saved_file(1) is none
   })
 }
 
@@ -58,7 +57,7 @@ test "pictures that a longer run left are kept, with a warning" with scenarios {
       stderr: "wavecolor: warning: frame-0002.png and any after it are left from an earlier run\n",
     }
 
-    expect read_file_bytes("out/frame-0002.png") is not none
+    expect saved_file(2) is not none
   })
 }
 
@@ -80,10 +79,6 @@ fn run_unread(arguments: Str, input: Str) -> CommandResult {
   tool.close_input()
   exit_code = tool.wait_for_exit(10s) else panic("the command didn't end")
   CommandResult { exit_code, stdout: tool.stdout(), stderr: tool.stderr() }
-}
-
-fn saved_files(folder: Str, count: Int) -> List<List<u8>?> {
-  List.filled_by(count, index => read_file_bytes("{folder}/frame-000{index + 1}.png"))
 }
 
 test "the same pictures are saved if nobody reads the printed lines" with scenarios {
@@ -111,7 +106,7 @@ test "a run saves and reports the same, whether or not its lines are read" (
   // A folder with a picture's name makes that save fail.
   saved = min(count, (blocked else count + 1) - 1)
   stderr = if saved < count {
-    "wavecolor: \"out/frame-000{saved + 1}.png\": it's a folder\n"
+    "wavecolor: \"out/{name_of(saved + 1)}\": it's a folder\n"
   } else if has_leftover {
     "wavecolor: warning: frame-0009.png and any after it are left from an earlier run\n"
   } else {
@@ -123,7 +118,7 @@ test "a run saves and reports the same, whether or not its lines are read" (
   is_read = each(true, false)
   with_tool(() => {
     expect run_command("-o whole --zoom 1", input: input).exit_code == 0
-    if saved < count { write_file("out/frame-000{saved + 1}.png/inside", "") }
+    if saved < count { write_file("out/{name_of(saved + 1)}/inside", "") }
     if has_leftover { write_file("out/frame-0009.png", "old") }
 
     if is_read {
@@ -188,15 +183,10 @@ test "the default noise floor is a thousandth of the peak size of all the frames
   with_tool(() => {
     printed = run_command("-o out --zoom 32 {options}", input: frames.join("\n")).stdout
     counts = if is_marked { "1 vortex (1 counterclockwise, 0 clockwise)" } else { "no vortices" }
-    expect printed.lines()[faint_index] == "frame-000{faint_index + 1}.png: {counts}"
-    expect (mark_at(saved_pixels(faint_index + 1), 24 + 16, 24 + 16) is not none) == is_marked
+    expect printed.lines()[faint_index] == "{name_of(faint_index + 1)}: {counts}"
+    expect (mark_at(saved_pixels(faint_index + 1), margin + 16, margin + 16) is not none)
+      == is_marked
   })
-}
-
-// The peak size, the contour step and the noise floor. Each ends at the picture's right margin.
-fn legend_numbers(rows: [List<Color>]) -> List<Text> {
-  left = rows[0].size - 24 + 2 - 11 * 12
-  [338, 362, 496].map(top => "{read_label(rows, left, 24 + top, 11).trim()}")
 }
 
 test "every legend gives the run's peak size, contour step and noise floor" with scenarios {
@@ -213,7 +203,8 @@ test "every legend gives the run's peak size, contour step and noise floor" with
     for number in 1..=2 {
       rows = saved_pixels(number)
       expect legend_numbers(rows) == [size, step, floor]
-      expect read_label(rows, 24, rows.size - 24 - 14, 12) == "????? {number} ?? 2"  // FRAME 1 OF 2
+      caption = read_label(rows, margin, rows.size - margin - layout.letter_height, count: 12)
+      expect caption == "????? {number} ?? 2"  // FRAME 1 OF 2
     }
   })
 }
@@ -231,11 +222,12 @@ test "the plot's contours are at multiples of the legend's step, in every frame"
   input = "0,0 {peak / 2},0\n\n0,0 0,{peak}\n"
   with_tool(() => {
     expect run_command("-o out --zoom 60 --contours 0", input: input).exit_code == 0
-    bare = saved_pixels(1)[24]
+    bare = saved_pixels(1)[margin]
     expect run_command("-o out --zoom 60 {options}", input: input).exit_code == 0
     rows = saved_pixels(1)
     expect legend_numbers(rows)[1] == step
-    expect List.filled_by(61, x => x).filter(x => rows[24][24 + x] != bare[24 + x]) == lines
+    expect List.filled_by(61, x => x).filter(x => rows[margin][margin + x] != bare[margin + x])
+      == lines
   })
 }
 
@@ -245,9 +237,9 @@ test "a plane wave that's a fifth of the peak size gets no contours" with scenar
   zoom = each(1, 8)
   with_tool(() => {
     expect run_command("-o out --zoom {zoom} --contours 0", input: input).exit_code == 0
-    bare = saved_pixels(2)[24]
+    bare = saved_plot(2, 4 * zoom + 1)[0]
     expect run_command("-o out --zoom {zoom}", input: input).exit_code == 0
-    expect saved_pixels(2)[24][24..25 + 4 * zoom] == bare[24..25 + 4 * zoom]
+    expect saved_plot(2, 4 * zoom + 1)[0] == bare
   })
 }
 
@@ -261,8 +253,8 @@ fn contour_columns(input: Str, frame_count: Int) -> List<List<Int>> {
   List.filled_by(frame_count, index => {
     var columns = Set<Int>()
     for y, row in saved_pixels(index + 1) {
-      for x in 0..row.size - 3 * 24 - 280 {
-        if row[24 + x] != bare[index][y][24 + x] { columns.add(x) }
+      for x in 0..plot_width(bare[index]) {
+        if row[margin + x] != bare[index][y][margin + x] { columns.add(x) }
       }
     }
 
@@ -313,7 +305,7 @@ test "a vortex in a single cell keeps its picture, with its rings" with scenario
   with_tool(() => {
     cell = "-5000,5000 5000,5000\n-5000,-5000 5000,-5000\n"
     expect_summary("--zoom 64", cell, "1 vortex (1 counterclockwise, 0 clockwise)")
-    expect read_file_bytes("out/frame-0001.png") is some(file) and crc32(0, file) == 0x5889_0466
+    expect checksums("out") == [0x5889_0466]
   })
 }
 
@@ -377,26 +369,12 @@ test "a chain that winds one way keeps its marks, whatever other frames hold" wi
   })
 }
 
-// The sign of the mark whose center is at this pixel, if there is one.
-fn mark_at(rows: [List<Color>], x: Int, y: Int) -> vortex.Spin? {
-  bar_and_ring = [(0, 0), (-3, 0), (3, 0), (-7, 0), (7, 0), (0, -7), (0, 7)]
-  if bar_and_ring.any(((right, down)) => rows[y + down][x + right] != white) { return none }
-  if rows[y - 3][x] == white { :counterclockwise } else { :clockwise }
-}
-
 test "the printed counts are those of the marks in the picture" with scenarios {
   frame = random_frame(9, 9, 1000, each(0..3))
   input = frame.samples.chunks(9).map(row => row.map(z => "{z.re},{z.im}").join(" ")).join("\n")
   with_tool(() => {
     printed = run_command("-o out --zoom 64", input: input).stdout
-    rows = saved_pixels(1)
-    var marks = List<vortex.Spin>()
-    for y in 24..=24 + 8 * 64 {
-      for x in 24..=24 + 8 * 64 {
-        if mark_at(rows, x, y) is some(spin) { marks.push(spin) }
-      }
-    }
-
+    marks = marks_in_plot(1)
     minuses = marks.count(spin => spin is :clockwise)
     spins = "{marks.size - minuses} counterclockwise, {minuses} clockwise"
     expect printed == "frame-0001.png: {marks.size.with_noun("vortex", "vortices")} ({spins})\n"
@@ -417,26 +395,14 @@ fn expect_lines(options: Str, input: Str, lines: [Str]) {
   }
 }
 
-fn marks_in_plot(number: Int) -> List<vortex.Spin> {
-  rows = saved_pixels(number)
-  var marks = List<vortex.Spin>()
-  for y in 24..rows.size - 24 {
-    for x in 24..rows[0].size - 2 * 24 - 280 {
-      if mark_at(rows, x, y) is some(spin) { marks.push(spin) }
-    }
-  }
-
-  marks
-}
-
 // The cells of a saved picture that are inside an odd number of outlines, as rows of # and dots.
 fn outlined_cells(number: Int, columns: Int, rows: Int) -> Text {
-  (pixels, zoom) = (saved_pixels(number), 640 / max(columns, rows))
+  (pixels, zoom) = (saved_pixels(number), (layout.default_plot_side - 1) / max(columns, rows))
   var map = List<Text>()
   for row in 0..rows {
     var line = "", is_inside = false
     for column in 0..columns {
-      if pixels[24 + row * zoom + zoom / 4][24 + column * zoom] == 0xff_ee_00 {
+      if pixels[margin + row * zoom + zoom / 4][margin + column * zoom] == core_color {
         is_inside = not is_inside
       }
 
@@ -481,7 +447,7 @@ test "without it, that zero gets nothing" with scenarios {
       "no vortices",
       "no vortices",
     ])
-    expect not saved_pixels(1).any(row => row.has(0xff_ee_00))
+    expect not saved_pixels(1).any(row => row.has(core_color))
   })
 }
 
@@ -662,20 +628,15 @@ test "--cores takes no value, so a file can follow it" with scenarios {
   })
 }
 
-// The plot of a saved picture, which is `side` pixels each way.
-fn saved_plot(number: Int, side: Int) -> List<List<Color>> {
-  saved_pixels(number)[24..24 + side].map(row => copy row[24..24 + side])
-}
-
 const one_vortex = "1 vortex (1 counterclockwise, 0 clockwise)"
 
 test "a --peak of twice the size halves the red, green and blue" with scenarios {
   input = "15000,0 15000,0\n15000,0 15000,0\n"
   with_tool(() => {
     expect_summary("", input, "no vortices")
-    full = saved_plot(1, 641).flatten()
+    full = saved_plot(1).flatten()
     expect_summary("--peak 30000", input, "no vortices")
-    expect saved_plot(1, 641).flatten().map(color => channels(color).list())
+    expect saved_plot(1).flatten().map(color => channels(color).list())
       == full.map(color => channels(color).map(value => value.ceil_div(2)))
     expect legend_numbers(saved_pixels(1)) == ["30000", "6000", "15"]
   })
@@ -729,7 +690,7 @@ test "the largest --peak is in the legend, and hides no core" with scenarios {
 test "the legend gives --peak even if every sample is zero" with scenarios {
   with_tool(() => {
     expect_summary("--peak 1000", "0,0 0,0\n0,0 0,0\n", "no vortices")
-    expect saved_plot(1, 641).flatten().all(color => color == black)
+    expect saved_plot(1).flatten().all(color => color == black)
     expect legend_numbers(saved_pixels(1)) == ["1000", "200", "0"]
   })
 }
@@ -747,8 +708,8 @@ test "every legend has a plus after PEAK if any sample of the run is above it" w
     input = "0,0 0,0\n\n0,0 {sample}"
     expect run_command("-o out --zoom 1 {options}", input: input).exit_code == 0
     for number in 1..=2 {
-      rows = saved_pixels(number)
-      expect (read_label(rows, rows[0].size - 24 - 10, 24 + 304, 1) == "+") == is_exceeded
+      last = read_legend(saved_pixels(number), layout.bar_labels_top, places: 1)
+      expect (last == "+") == is_exceeded
     }
   })
 }
@@ -758,7 +719,7 @@ test "a --peak that isn't a whole number from 1 to 4294967295 is refused" with s
   with_tool(() => {
     ran = run_command("-o out --peak {value}", input: "0,0 0,0\n0,0 0,0\n")
     expect ran.exit_code == 2 and ran.stdout == "" and ran.stderr.contains("--peak")
-    expect read_file_bytes("out/frame-0001.png") is none
+    expect saved_file(1) is none
   })
 }
 
@@ -855,8 +816,9 @@ test "comments change no picture or line, and the first that's inside a frame is
 // The square around the wheel in a saved picture's legend.
 fn saved_wheel(number: Int) -> List<List<Color>> {
   rows = saved_pixels(number)
-  center = rows[0].size - 24 - 140
-  rows[24 + 124 - 84..=24 + 124 + 84].map(row => copy row[center - 84..=center + 84])
+  (x, y) = (layout.legend_left(rows) + layout.wheel_x, margin + layout.wheel_y)
+  radius = layout.wheel_radius
+  rows[y - radius..=y + radius].map(row => copy row[x - radius..=x + radius])
 }
 
 test "21 contours leave the wheel bare and stay in the plot, and 20 keep their rings"
@@ -868,22 +830,22 @@ test "21 contours leave the wheel bare and stay in the plot, and 20 keep their r
 
     // Both checksums are from the time when every wheel had its rings.
     expect_summary("--contours 21", input, one_vortex)
-    plot = saved_plot(1, 641).flatten().flat_map(color => channels(color).list())
+    plot = saved_plot(1).flatten().flat_map(color => channels(color).list())
     expect crc32(0, plot) == 0xde6f_5d19
     expect legend_numbers(saved_pixels(1)) == ["42426", "1928", "42"]
     expect saved_wheel(1) == bare
 
     expect_summary("--contours 20", input, one_vortex)
-    expect read_file_bytes("out/frame-0001.png") is some(file) and crc32(0, file) == 0x5fc5_b715
+    expect checksums("out") == [0x5fc5_b715]
   })
 }
 
 // Starts a run of two frames, and stops it between its saves.
 fn start_held_run() -> HostProcess {
   run = start_command("in -o out --zoom 1")
-  while read_file_bytes("out/frame-0001.png") is none { scenarios.wait(1ms) }
+  while saved_file(1) is none { scenarios.wait(1ms) }
   run.signal(:stop)
-  expect read_file_bytes("out/frame-0002.png") is none
+  expect saved_file(2) is none
   run
 }
 
@@ -976,16 +938,6 @@ test "a plot of more than a billion pixels is refused, and no folder is made" wi
   })
 }
 
-// A CRC-32 for each picture in a folder, up to the first that's missing.
-fn checksums(folder: Str) -> List<u32> {
-  var sums = List<u32>()
-  while read_file_bytes("{folder}/frame-{(sums.size + 1).zero_pad(4)}.png") is some(file) {
-    sums.push(crc32(0, file))
-  }
-
-  sums
-}
-
 fn has_folder(path: Str) -> Bool {
   scenarios.main_host().edit_disk(disk => disk.is_folder(path))
 }
@@ -1029,7 +981,7 @@ test "a leftover picture is left as it was" with scenarios {
     }
 
     expect checksums("out") == [0x2a70_fda8]
-    expect read_file_bytes("out/frame-0003.png") == "old".bytes
+    expect saved_file(3) == "old".bytes
   })
 }
 
@@ -1042,7 +994,7 @@ test "a failed save stops the run, and the picture before it gets its line" with
     }
 
     expect checksums("out") == [0xd0cf_2684]
-    expect read_file_bytes("out/frame-0003.png") is none
+    expect saved_file(3) is none
   })
 }
 

@@ -2,6 +2,7 @@ import ./band { Color, channels, white }
 import ./core { Core }
 import ./decoding { decode_png }
 import ./helpers { color_of, frame_by, pitted_frame, random_frame, vortices_of_each_cell }
+import ./layout
 import ./lettering { Charge, read_charges }
 
 fn flat(re: Int) -> Frame { frame_by(2, 2, (_, _) => (re, 0)) }
@@ -167,7 +168,7 @@ test "a picture with cores is its plot with their borders, the staying marks and
     }
   }
 
-  for (x, y) in border { plain.row(margin + y)[margin + x] = 0xff_ee_00 }
+  for (x, y) in border { plain.row(margin + y)[margin + x] = layout.core_color }
   series.paint_marks(edit plain, frames[0], picture.findings.vortices)
   lines = outline.lines_around(frames[0], picture.findings.cores else [], margin, zoom)
   for one in series.place_labels(frames[0], picture.findings, lines) { label.draw(edit plain, one) }
@@ -213,7 +214,7 @@ test "a long label on a narrow plot is whole, and clear of the legend" {
   series = Series(frames, Choices { zoom, wants_cores: true })
   expect read_charges(pixels(series, 0)[..40]) is [Charge { text, left, .. }]
     and text == "+{turns}"
-    and left + 12 * text.size <= series.width - margin - legend.width - 8
+    and left + layout.letter_advance * text.size <= series.width - margin - legend.width - 8
 }
 
 test "a label moves to a free side, so that it hides no mark and no other core" {
