@@ -8,6 +8,9 @@ import ./band { Color, black, channels }
 import ./helpers { random_frame, vortices_of_each_cell }
 import ./layout { core_color, margin }
 import ./lettering { read_charges, read_label }
+import ./runs/commands {
+  expect_lines, has_folder, leftover_warning, no_vortices, one_minus, one_plus, printed, refusal,
+}
 import ./runs/pictures {
   checksums, legend_numbers, mark_at, marks_in_plot, name_of, plot_width, read_legend, saved_file,
   saved_files, saved_pixels, saved_plot,
@@ -20,15 +23,10 @@ fn with_tool(scene: fn()) {
   scenarios.run(main, autostart: false, files: [("in", two_frames)], scene)
 }
 
-fn refusal(exit_code: u8, message: Str) -> CommandResult {
-  CommandResult { exit_code, stderr: "wavecolor: {message}\n" }
-}
-
 test "each frame of a file or of standard input gets a picture" with scenarios {
   source = each("in", "-", "")
   with_tool(() => {
-    stdout = "frame-0001.png: 1 vortex (1 counterclockwise, 0 clockwise)\n"
-      + "frame-0002.png: no vortices\n"
+    stdout = printed([one_plus, no_vortices])
     expect run_command("{source} -o a/b --zoom 8", input: two_frames) == CommandResult { stdout }
     expect saved_file(2, "a/b") is some(file) and file[1..4] == "PNG".bytes
   })
@@ -53,8 +51,8 @@ test "pictures that a longer run left are kept, with a warning" with scenarios {
   with_tool(() => {
     for _ in 0..2 { expect run_command("in -o out --zoom 8").stderr == "" }
     expect run_command("-o out", input: "1,1") == CommandResult {
-      stdout: "frame-0001.png: no vortices\n",
-      stderr: "wavecolor: warning: frame-0002.png and any after it are left from an earlier run\n",
+      stdout: printed([no_vortices]),
+      stderr: leftover_warning("frame-0002.png"),
     }
 
     expect saved_file(2) is not none
@@ -66,8 +64,7 @@ test "they get a warning after a gap too, or if their numbers are wider" with sc
   with_tool(() => {
     expect run_command("in -o out --zoom 1").stderr == ""
     write_file("out/{left}", "")
-    expect run_command("in -o out --zoom 1").stderr
-      == "wavecolor: warning: {left} and any {others} are left from an earlier run\n"
+    expect run_command("in -o out --zoom 1").stderr == leftover_warning(left, others)
   })
 }
 
@@ -83,9 +80,7 @@ fn run_unread(arguments: Str, input: Str) -> CommandResult {
 
 test "the same pictures are saved if nobody reads the printed lines" with scenarios {
   input = "-5,5 5,5\n-5,-5 5,-5\n\n3,0 3,1\n3,-1 4,0\n\n-5,-5 5,-5\n-5,5 5,5\n"
-  stdout = "frame-0001.png: 1 vortex (1 counterclockwise, 0 clockwise)\n"
-    + "frame-0002.png: no vortices\n"
-    + "frame-0003.png: 1 vortex (0 counterclockwise, 1 clockwise)\n"
+  stdout = printed([one_plus, no_vortices, one_minus])
   with_tool(() => {
     expect run_command("-o read", input: input) == CommandResult { stdout }
     expect run_unread("-o unread", input) == CommandResult { exit_code: 141 }
@@ -108,13 +103,13 @@ test "a run saves and reports the same, whether or not its lines are read" (
   stderr = if saved < count {
     "wavecolor: \"out/{name_of(saved + 1)}\": it's a folder\n"
   } else if has_leftover {
-    "wavecolor: warning: frame-0009.png and any after it are left from an earlier run\n"
+    leftover_warning("frame-0009.png")
   } else {
     ""
   }
 
   input = "1,1 1,1\n1,1 1,1\n\n".repeat(count)
-  stdout = List.filled_by(saved, index => "frame-000{index + 1}.png: no vortices\n").join("")
+  stdout = printed(List.filled(saved, no_vortices))
   is_read = each(true, false)
   with_tool(() => {
     expect run_command("-o whole --zoom 1", input: input).exit_code == 0
@@ -166,7 +161,7 @@ test "--floor sets the noise floor" with scenarios {
   with_tool(() => {
     // The vortex's corners have a size of 127.3.
     expect run_command("in -o out --zoom 8 --floor 127").stdout.contains("1 vortex")
-    expect run_command("in -o out --zoom 8 --floor 128").stdout.count("no vortices") == 2
+    expect run_command("in -o out --zoom 8 --floor 128").stdout.count(no_vortices) == 2
   })
 }
 
@@ -181,9 +176,9 @@ test "the default noise floor is a thousandth of the peak size of all the frames
   var frames: List<Text> = ["0,0 0,0\n0,0 0,0\n", "0,0 0,0\n0,0 {peak}\n"]
   frames.insert(faint_index, faint_vortex)
   with_tool(() => {
-    printed = run_command("-o out --zoom 32 {options}", input: frames.join("\n")).stdout
-    counts = if is_marked { "1 vortex (1 counterclockwise, 0 clockwise)" } else { "no vortices" }
-    expect printed.lines()[faint_index] == "{name_of(faint_index + 1)}: {counts}"
+    stdout = run_command("-o out --zoom 32 {options}", input: frames.join("\n")).stdout
+    counts = if is_marked { one_plus } else { no_vortices }
+    expect stdout.lines()[faint_index] == "{name_of(faint_index + 1)}: {counts}"
     expect (mark_at(saved_pixels(faint_index + 1), margin + 16, margin + 16) is not none)
       == is_marked
   })
@@ -247,7 +242,7 @@ test "a plane wave that's a fifth of the peak size gets no contours" with scenar
 fn contour_columns(input: Str, frame_count: Int) -> List<List<Int>> {
   expect run_command("-o out --zoom 64 --contours 0", input: input).exit_code == 0
   bare = List.filled_by(frame_count, index => saved_pixels(index + 1))
-  stdout = List.filled_by(frame_count, index => "frame-000{index + 1}.png: no vortices\n").join("")
+  stdout = printed(List.filled(frame_count, no_vortices))
   expect run_command("-o out --zoom 64", input: input) == CommandResult { stdout }
 
   List.filled_by(frame_count, index => {
@@ -304,7 +299,7 @@ test "a node between two samples keeps its eight contours" with scenarios {
 test "a vortex in a single cell keeps its picture, with its rings" with scenarios {
   with_tool(() => {
     cell = "-5000,5000 5000,5000\n-5000,-5000 5000,-5000\n"
-    expect_summary("--zoom 64", cell, "1 vortex (1 counterclockwise, 0 clockwise)")
+    expect_lines("--zoom 64", cell, [one_plus])
     expect checksums("out") == [0x5889_0466]
   })
 }
@@ -323,16 +318,11 @@ const coarse_3p = """
   220,220 277,357 262,472 177,530 60,541 -60,541 -177,530 -262,472 -277,357 -220,220
   """
 
-fn expect_summary(options: Str, frame: Str, expected: Str) {
-  expect run_command("-o out {options}", input: frame)
-    == CommandResult { stdout: "frame-0001.png: {expected}\n" }
-}
-
 test "a nodal line adds nothing to the count" with scenarios {
   straight_node = "1000,0 866,500 500,866 0,1000\n-1000,30 -851,-526 -526,-851 30,-1000\n"
   with_tool(() => {
-    expect_summary("", coarse_3p, "1 vortex (1 counterclockwise, 0 clockwise)")
-    expect_summary("", straight_node, "no vortices")
+    expect_lines("", coarse_3p, [one_plus])
+    expect_lines("", straight_node, [no_vortices])
   })
 }
 
@@ -340,22 +330,22 @@ const one_of_each = "2 vortices (1 counterclockwise, 1 clockwise)"
 
 test "a side flips above 135 degrees, and not at exactly 135" with scenarios {
   with_tool(() => {
-    expect_summary("", "-100,-100 100,0 -100,-100\n-100,0 -100,100 -100,0\n", one_of_each)
-    expect_summary("", "-100,-100 100,0 -100,-100\n-100,0 -100,99 -100,0\n", "no vortices")
+    expect_lines("", "-100,-100 100,0 -100,-100\n-100,0 -100,100 -100,0\n", [one_of_each])
+    expect_lines("", "-100,-100 100,0 -100,-100\n-100,0 -100,99 -100,0\n", [no_vortices])
   })
 }
 
 test "a cell below the noise floor takes part in its chain" with scenarios {
   with_tool(() => {
-    expect_summary("--floor 20", "-100,-100 100,0 -10,-10\n-100,0 -100,99 -10,0\n", "no vortices")
+    expect_lines("--floor 20", "-100,-100 100,0 -10,-10\n-100,0 -100,99 -10,0\n", [no_vortices])
   })
 }
 
 test "a zero sample links the cells around it" with scenarios {
   top = "-100,100 20,100 100,100 20,100 -100,100\n"
   with_tool(() => {
-    expect_summary("", "{top}-100,-100 20,-100 0,0 20,-100 -100,-100\n", "no vortices")
-    expect_summary("", "{top}-100,-100 20,-100 100,-100 20,-100 -100,-100\n", one_of_each)
+    expect_lines("", "{top}-100,-100 20,-100 0,0 20,-100 -100,-100\n", [no_vortices])
+    expect_lines("", "{top}-100,-100 20,-100 100,-100 20,-100 -100,-100\n", [one_of_each])
   })
 }
 
@@ -363,9 +353,7 @@ test "a chain that winds one way keeps its marks, whatever other frames hold" wi
   frames = "-100,100 20,100 100,100\n-100,-100 20,-100 100,-100\n\n"
     + "70,-10 -80,20 -30,10\n-70,0 90,10 -70,-50\n"
   with_tool(() => {
-    stdout = "frame-0001.png: 1 vortex (1 counterclockwise, 0 clockwise)\n"
-      + "frame-0002.png: 2 vortices (0 counterclockwise, 2 clockwise)\n"
-    expect run_command("-o out", input: frames) == CommandResult { stdout }
+    expect_lines("", frames, [one_plus, "2 vortices (0 counterclockwise, 2 clockwise)"])
   })
 }
 
@@ -373,26 +361,13 @@ test "the printed counts are those of the marks in the picture" with scenarios {
   frame = random_frame(9, 9, 1000, each(0..3))
   input = frame.samples.chunks(9).map(row => row.map(z => "{z.re},{z.im}").join(" ")).join("\n")
   with_tool(() => {
-    printed = run_command("-o out --zoom 64", input: input).stdout
+    stdout = run_command("-o out --zoom 64", input: input).stdout
     marks = marks_in_plot(1)
     minuses = marks.count(spin => spin is :clockwise)
     spins = "{marks.size - minuses} counterclockwise, {minuses} clockwise"
-    expect printed == "frame-0001.png: {marks.size.with_noun("vortex", "vortices")} ({spins})\n"
+    expect stdout == printed(["{marks.size.with_noun("vortex", "vortices")} ({spins})"])
     expect marks.size < vortices_of_each_cell(frame).size
   })
-}
-
-// Checks the lines, and that each picture has a label for just the cores that its line lists.
-fn expect_lines(options: Str, input: Str, lines: [Str]) {
-  stdout = List.filled_by(lines.size, at => "frame-000{at + 1}.png: {lines[at]}\n").join("")
-  expect run_command("-o out {options}", input: input) == CommandResult { stdout }
-  for at, line in lines {
-    listed = line.words()
-      .filter(word => word.ends_with(",") or word.ends_with(")"))
-      .map(word => "{word.trim_chars(ascii_set("(),"))}")
-      .filter(word => word.starts_with("+") or word.starts_with("-"))
-    expect read_charges(saved_pixels(at + 1)).map(label => label.text).sorted() == listed.sorted()
-  }
 }
 
 // The cells of a saved picture that are inside an odd number of outlines, as rows of # and dots.
@@ -442,11 +417,7 @@ test "with --cores, a zero on a sample gets its charge" with scenarios {
 
 test "without it, that zero gets nothing" with scenarios {
   with_tool(() => {
-    expect_lines("", zero_on_a_sample, [
-      "no vortices",
-      "no vortices",
-      "no vortices",
-    ])
+    expect_lines("", zero_on_a_sample, [no_vortices; 3])
     expect not saved_pixels(1).any(row => row.has(core_color))
   })
 }
@@ -628,14 +599,12 @@ test "--cores takes no value, so a file can follow it" with scenarios {
   })
 }
 
-const one_vortex = "1 vortex (1 counterclockwise, 0 clockwise)"
-
 test "a --peak of twice the size halves the red, green and blue" with scenarios {
   input = "15000,0 15000,0\n15000,0 15000,0\n"
   with_tool(() => {
-    expect_summary("", input, "no vortices")
+    expect_lines("", input, [no_vortices])
     full = saved_plot(1).flatten()
-    expect_summary("--peak 30000", input, "no vortices")
+    expect_lines("--peak 30000", input, [no_vortices])
     expect saved_plot(1).flatten().map(color => channels(color).list())
       == full.map(color => channels(color).map(value => value.ceil_div(2)))
     expect legend_numbers(saved_pixels(1)) == ["30000", "6000", "15"]
@@ -645,7 +614,7 @@ test "a --peak of twice the size halves the red, green and blue" with scenarios 
 test "a --peak that's the input's largest size changes nothing" with scenarios {
   input = "18000,24000 18000,24000\n18000,24000 18000,24000\n\n"
     + "-5000,5000 5000,5000\n-5000,-5000 5000,-5000\n"
-  stdout = "frame-0001.png: no vortices\nframe-0002.png: {one_vortex}\n"
+  stdout = printed([no_vortices, one_plus])
   with_tool(() => {
     expect run_command("-o out --peak 30000", input: input) == CommandResult { stdout }
     expect run_command("-o usual", input: input) == CommandResult { stdout }
@@ -659,9 +628,9 @@ test "contours are evenly spaced up to --peak, and raised to suit it" with scena
   (peak, lines) =
     each((60_000, [30, 31, 60, 61].list()), (12_000, [6, 7, 12, 13, 18, 19, 24, 25, 30, 31]))
   with_tool(() => {
-    expect_summary("--peak {peak} --contours 0 --zoom 90", "0,0 30000,0\n", "no vortices")
+    expect_lines("--peak {peak} --contours 0 --zoom 90", "0,0 30000,0\n", [no_vortices])
     bare = saved_plot(1, 91)[0]
-    expect_summary("--peak {peak} --contours 5 --zoom 90", "0,0 30000,0\n", "no vortices")
+    expect_lines("--peak {peak} --contours 5 --zoom 90", "0,0 30000,0\n", [no_vortices])
     lined = saved_plot(1, 91)[0]
     expect List.filled_by(91, x => x).filter(x => lined[x] != bare[x]) == lines
   })
@@ -672,9 +641,7 @@ test "the default noise floor goes by the input, and not by --peak" with scenari
     + "-21,21 21,21\n-21,-21 21,-21\n"
   (peak, step) = each(("60000", "12000"), ("50", "10"))
   with_tool(() => {
-    stdout = "frame-0001.png: no vortices\nframe-0002.png: {one_vortex}\n"
-      + "frame-0003.png: no vortices\n"
-    expect run_command("-o out --peak {peak}", input: input) == CommandResult { stdout }
+    expect_lines("--peak {peak}", input, [no_vortices, one_plus, no_vortices])
     expect legend_numbers(saved_pixels(3)) == [peak, step, "30"]
   })
 }
@@ -689,7 +656,7 @@ test "the largest --peak is in the legend, and hides no core" with scenarios {
 
 test "the legend gives --peak even if every sample is zero" with scenarios {
   with_tool(() => {
-    expect_summary("--peak 1000", "0,0 0,0\n0,0 0,0\n", "no vortices")
+    expect_lines("--peak 1000", "0,0 0,0\n0,0 0,0\n", [no_vortices])
     expect saved_plot(1).flatten().all(color => color == black)
     expect legend_numbers(saved_pixels(1)) == ["1000", "200", "0"]
   })
@@ -747,7 +714,7 @@ test "frames that only a comment parts are joined, with a warning" with scenario
   with_tool(() => {
     expect run_command("-o out", input: "# t=0\n{top_row}{bottom_row}# t=1\n{top_row}{bottom_row}")
       == CommandResult {
-        stdout: "frame-0001.png: 3 vortices (2 counterclockwise, 1 clockwise)\n",
+        stdout: printed(["3 vortices (2 counterclockwise, 1 clockwise)"]),
         stderr: comment_warning(4),
       }
   })
@@ -755,12 +722,12 @@ test "frames that only a comment parts are joined, with a warning" with scenario
 
 test "a comment before or after a frame gets no warning" with scenarios {
   input = "# t=0\n{top_row}{bottom_row}# end\n\n# t=1\n{top_row}{bottom_row}# end\n"
-  with_tool(() => { expect_lines("", input, [one_vortex, one_vortex]) })
+  with_tool(() => { expect_lines("", input, [one_plus, one_plus]) })
 }
 
 test "only the run's first comment between rows is warned of" with scenarios {
   input = ["", "# a\n# b\n", "# c\n"].map(between => "{top_row}{between}{bottom_row}").join("\n")
-  stdout = List.filled_by(3, index => "frame-000{index + 1}.png: {one_vortex}\n").join("")
+  stdout = printed([one_plus; 3])
   with_tool(() => {
     expect run_command("-o out", input: input)
       == CommandResult { stdout, stderr: comment_warning(5) }
@@ -825,17 +792,17 @@ test "21 contours leave the wheel bare and stay in the plot, and 20 keep their r
     with scenarios {
   input = "-30000,30000 30000,30000\n-30000,-30000 30000,-30000\n"
   with_tool(() => {
-    expect_summary("--contours 0", input, one_vortex)
+    expect_lines("--contours 0", input, [one_plus])
     bare = saved_wheel(1)
 
     // Both checksums are from the time when every wheel had its rings.
-    expect_summary("--contours 21", input, one_vortex)
+    expect_lines("--contours 21", input, [one_plus])
     plot = saved_plot(1).flatten().flat_map(color => channels(color).list())
     expect crc32(0, plot) == 0xde6f_5d19
     expect legend_numbers(saved_pixels(1)) == ["42426", "1928", "42"]
     expect saved_wheel(1) == bare
 
-    expect_summary("--contours 20", input, one_vortex)
+    expect_lines("--contours 20", input, [one_plus])
     expect checksums("out") == [0x5fc5_b715]
   })
 }
@@ -924,7 +891,7 @@ test "a run whose folder is replaced stops, and leaves the new one to the run th
     first.signal(:cont)
     expect first.wait_for_exit(10s) == 3
     expect first.stderr() == "wavecolor: the folder was replaced while this run was saving\n"
-    expect first.stdout() == "frame-0001.png: {one_vortex}\n"
+    expect first.stdout() == printed([one_plus])
     expect saved_files("out", 2) == second
   })
 }
@@ -938,12 +905,6 @@ test "a plot of more than a billion pixels is refused, and no folder is made" wi
   })
 }
 
-fn has_folder(path: Str) -> Bool {
-  scenarios.main_host().edit_disk(disk => disk.is_folder(path))
-}
-
-const other_vortex = "1 vortex (0 counterclockwise, 1 clockwise)"
-
 test "a file may have CR LF, tabs, plus signs and the ends of the 32-bit range" with scenarios {
   text = "  # t=0\r\n-2147483648,+2147483647\t2147483647,2147483647\r\n"
     + "-2147483648,-2147483648 \t 2147483647,-2147483648\r\n \r\n\r\n"
@@ -951,7 +912,7 @@ test "a file may have CR LF, tabs, plus signs and the ends of the 32-bit range" 
   with_tool(() => {
     write_file("waves.txt", text)
     expect run_command("waves.txt -o out/deep")
-      == CommandResult { stdout: "frame-0001.png: {one_vortex}\nframe-0002.png: {other_vortex}\n" }
+      == CommandResult { stdout: printed([one_plus, one_minus]) }
     expect checksums("out/deep") == [0x4132_3847, 0x91a9_579a]
   })
 }
@@ -960,7 +921,7 @@ test "a cell that rounding can explain gets no mark, and one that it just can't 
     with scenarios {
   input = "-100,0 100,1\n-100,-1 100,0\n\n-100,0 100,1\n-100,-1 101,0\n"
   with_tool(() => {
-    expect_lines("", input, ["no vortices", one_vortex])
+    expect_lines("", input, [no_vortices, one_plus])
     expect checksums("out") == [0xfa59_bc7e, 0xb11c_1dc6]
   })
 }
@@ -975,10 +936,8 @@ test "a column whose phase turns past a zero has no core" with scenarios {
 test "a leftover picture is left as it was" with scenarios {
   with_tool(() => {
     write_file("out/frame-0003.png", "old")
-    expect run_command("-o out", input: "{top_row}{bottom_row}") == CommandResult {
-      stdout: "frame-0001.png: {one_vortex}\n",
-      stderr: "wavecolor: warning: frame-0003.png and any after it are left from an earlier run\n",
-    }
+    expect run_command("-o out", input: "{top_row}{bottom_row}")
+      == CommandResult { stdout: printed([one_plus]), stderr: leftover_warning("frame-0003.png") }
 
     expect checksums("out") == [0x2a70_fda8]
     expect saved_file(3) == "old".bytes
@@ -990,7 +949,7 @@ test "a failed save stops the run, and the picture before it gets its line" with
     write_file("out/frame-0002.png/inside", "x")
     expect run_command("-o out", input: "{top_row}{bottom_row}\n".repeat(3)) == CommandResult {
       ..refusal(3, "\"out/frame-0002.png\": it's a folder"),
-      stdout: "frame-0001.png: {one_vortex}\n",
+      stdout: printed([one_plus]),
     }
 
     expect checksums("out") == [0xd0cf_2684]
