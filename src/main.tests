@@ -1,26 +1,31 @@
 // These tests run the real main on a simulated machine.
 import crc { crc32 }
-import file_details
-import server/scenarios {
-  CommandResult, HostProcess, read_file_bytes, run_command, start_command, write_file,
-}
+import server/scenarios { CommandResult, run_command, write_file }
 import ./band { Color, black, channels }
 import ./helpers { random_frame, vortices_of_each_cell }
 import ./layout { core_color, margin }
 import ./lettering { read_charges, read_label }
 import ./runs/commands {
-  expect_lines, has_folder, leftover_warning, no_vortices, one_minus, one_plus, printed, refusal,
+  expect_lines, has_folder, no_vortices, one_minus, one_plus, printed, refusal,
 }
+import ./runs/frames { FrameCount, bottom_row, top_row }
 import ./runs/pictures {
   checksums, legend_numbers, mark_at, marks_in_plot, name_of, plot_width, read_legend, saved_file,
   saved_files, saved_pixels, saved_plot,
 }
 
 // A vortex, and then a flat frame.
-const two_frames = "-90,90 90,90\n-90,-90 90,-90\n\n40,0 40,0\n40,0 40,0\n"
+pub const two_frames = "-90,90 90,90\n-90,-90 90,-90\n\n40,0 40,0\n40,0 40,0\n"
 
-fn with_tool(scene: fn()) {
-  scenarios.run(main, autostart: false, files: [("in", two_frames)], scene)
+// Runs a scene on a machine that has the tool, the program mv, and `two_frames` in the file in.
+pub fn with_tool(scene: fn()) {
+  scenarios.run(main, autostart: false, files: [("in", two_frames)], other_programs: mv, scene)
+}
+
+fn mv(_name: Str) -> u8 {
+  [from, to] = Env.args() else return 2
+  io.rename("{from}", "{to}") catch _ { return 1 }
+  0
 }
 
 test "each frame of a file or of standard input gets a picture" with scenarios {
@@ -44,111 +49,6 @@ test "a file that can't be read or written is reported" with scenarios {
   with_tool(() => {
     expect run_command("x -o out") == refusal(2, "\"x\": no such file or folder")
     expect run_command("in -o in") == refusal(3, "\"in\": it isn't a folder")
-  })
-}
-
-test "pictures that a longer run left are kept, with a warning" with scenarios {
-  with_tool(() => {
-    for _ in 0..2 { expect run_command("in -o out --zoom 8").stderr == "" }
-    expect run_command("-o out", input: "1,1") == CommandResult {
-      stdout: printed([no_vortices]),
-      stderr: leftover_warning("frame-0002.png"),
-    }
-
-    expect saved_file(2) is not none
-  })
-}
-
-test "they get a warning after a gap too, or if their numbers are wider" with scenarios {
-  (left, others) = each(("frame-0004.png", "after it"), ("frame-00001.png", "with as many digits"))
-  with_tool(() => {
-    expect run_command("in -o out --zoom 1").stderr == ""
-    write_file("out/{left}", "")
-    expect run_command("in -o out --zoom 1").stderr == leftover_warning(left, others)
-  })
-}
-
-// Runs the command with its output going to a pipe that's closed from the start.
-fn run_unread(arguments: Str, input: Str) -> CommandResult {
-  tool = start_command(arguments)
-  tool.close_output()
-  tool.type_text(input)
-  tool.close_input()
-  exit_code = tool.wait_for_exit(10s) else panic("the command didn't end")
-  CommandResult { exit_code, stdout: tool.stdout(), stderr: tool.stderr() }
-}
-
-test "the same pictures are saved if nobody reads the printed lines" with scenarios {
-  input = "-5,5 5,5\n-5,-5 5,-5\n\n3,0 3,1\n3,-1 4,0\n\n-5,-5 5,-5\n-5,5 5,5\n"
-  stdout = printed([one_plus, no_vortices, one_minus])
-  with_tool(() => {
-    expect run_command("-o read", input: input) == CommandResult { stdout }
-    expect run_unread("-o unread", input) == CommandResult { exit_code: 141 }
-    expect saved_files("unread", 3).count(file => file is not none) == 3
-    expect saved_files("unread", 3) == saved_files("read", 3)
-  })
-}
-
-type Digits = Int where 4 <= it <= 6
-type Number = Int where 1 <= it <= 12
-type FrameCount = Int where 1 <= it <= 3
-
-test "a run saves and reports the same, whether or not its lines are read" (
-  count: FrameCount,
-  blocked: FrameCount?,
-  has_leftover: Bool,
-) with scenarios {
-  // A folder with a picture's name makes that save fail.
-  saved = min(count, (blocked else count + 1) - 1)
-  stderr = if saved < count {
-    "wavecolor: \"out/{name_of(saved + 1)}\": it's a folder\n"
-  } else if has_leftover {
-    leftover_warning("frame-0009.png")
-  } else {
-    ""
-  }
-
-  input = "1,1 1,1\n1,1 1,1\n\n".repeat(count)
-  stdout = printed(List.filled(saved, no_vortices))
-  is_read = each(true, false)
-  with_tool(() => {
-    expect run_command("-o whole --zoom 1", input: input).exit_code == 0
-    if saved < count { write_file("out/{name_of(saved + 1)}/inside", "") }
-    if has_leftover { write_file("out/frame-0009.png", "old") }
-
-    if is_read {
-      expect run_command("-o out --zoom 1", input: input)
-        == CommandResult { exit_code: if saved < count { 3 } else { 0 }, stdout, stderr }
-    } else {
-      expect run_unread("-o out --zoom 1", input)
-        == CommandResult { exit_code: if saved < count { 3 } else { 141 }, stderr }
-    }
-
-    expect saved_files("out", count)
-      == saved_files("whole", saved) + List.filled(count - saved, none)
-  })
-}
-
-const other_files = ["frame-7.png", "frame-0009.png.bak", "frame-last.png", "frame-0000.png", "a"]
-
-test "each leftover picture is warned of, and nothing else" (
-  earlier: List<(Digits, Number)>,
-  count: FrameCount,
-) with scenarios {
-  names = earlier.map(((digits, number)) => "frame-{number.zero_pad(digits)}.png")
-  with_tool(() => {
-    expect run_command("-o out --zoom 1", input: "0,0 0,0\n0,0 0,0").stderr == ""
-    for name in names { write_file("out/{name}", "old") }
-    for name in other_files { write_file("out/{name}", "old") }
-
-    ran = run_command("-o out --zoom 1", input: "1,1 1,1\n1,1 1,1\n\n".repeat(count))
-    expect ran.exit_code == 0
-
-    // A warning names a leftover, and stands for the later ones whose names are as long.
-    left = names.filter(name => read_file_bytes("out/{name}") == "old".bytes)
-    firsts = left.filter(name => not left.any(other => other.size == name.size and other < name))
-    named = ran.stderr.lines().map(line => "{line.words().get(2) else ""}")
-    expect named.sorted() == Set.of(firsts).keys().sorted()
   })
 }
 
@@ -707,9 +607,6 @@ fn comment_warning(line: Int) -> Text {
     + "this comment is inside a frame; only a blank line ends a frame\n"
 }
 
-const top_row = "-5,5 5,5\n"
-const bottom_row = "-5,-5 5,-5\n"
-
 test "frames that only a comment parts are joined, with a warning" with scenarios {
   with_tool(() => {
     expect run_command("-o out", input: "# t=0\n{top_row}{bottom_row}# t=1\n{top_row}{bottom_row}")
@@ -746,6 +643,7 @@ test "an input with a comment between rows and a mistake gets only its error" wi
 }
 
 type RowCount = Int where 1 <= it <= 3
+
 type Aside = comment | indented_comment | gap
 
 test "comments change no picture or line, and the first that's inside a frame is warned of" (
@@ -807,95 +705,6 @@ test "21 contours leave the wheel bare and stay in the plot, and 20 keep their r
   })
 }
 
-// Starts a run of two frames, and stops it between its saves.
-fn start_held_run() -> HostProcess {
-  run = start_command("in -o out --zoom 1")
-  while saved_file(1) is none { scenarios.wait(1ms) }
-  run.signal(:stop)
-  expect saved_file(2) is none
-  run
-}
-
-const in_use = "the folder is in use by another run"
-
-test "a run is refused while another is saving in its folder" with scenarios {
-  with_tool(() => {
-    expect run_command("in -o alone --zoom 1").exit_code == 0
-    first = start_held_run()
-    expect run_command("-o out --zoom 1 --peak 999", input: "40,0") == refusal(3, in_use)
-
-    first.signal(:cont)
-    expect first.wait_for_exit(10s) == 0
-    expect saved_files("out", 2) == saved_files("alone", 2)
-  })
-}
-
-test "wherever one run is paused, another by any path leaves the folder on one scale"
-    with scenarios {
-  path = each("out", "/here/out/", "out/.", "link")
-  with_tool(() => {
-    if path == "link" {
-      write_file("out/a", "")
-      scenarios.main_host().edit_disk(disk => {
-        with Fs, Disk, FileInfo, FileControl = edit disk {
-          file_details.make_symlink("out", "link")
-        }
-      })
-    }
-
-    scenarios.check_concurrent("in -o out --zoom 1", "in -o {path} --zoom 1 --peak 999", busy: [
-      in_use,
-    ])
-  })
-}
-
-test "a folder that can't be locked is saved in as usual" with scenarios {
-  obstacle = each("no locks", "unreadable")
-  with_tool(() => {
-    usual = run_command("in -o usual --zoom 1")
-    write_file("out/frame-0001.png", "old")
-    scenarios.main_host().edit_disk(disk => {
-      if obstacle == "no locks" {
-        disk.has_flock = false
-      } else {
-        with Fs, Disk, FileInfo, FileControl = edit disk { file_details.chmod("out", 0o300) }
-      }
-    })
-
-    ran = run_command("in -o out --zoom 1")
-    expect ran.exit_code == 0 and ran.stdout == usual.stdout
-    expect ran.stderr
-      == if obstacle == "no locks" {
-        ""
-      } else {
-        "wavecolor: warning: can't look for an earlier run's pictures: \"out\": access is denied\n"
-      }
-
-    expect saved_files("out", 2) == saved_files("usual", 2)
-  })
-}
-
-fn mv(_name: Str) -> u8 {
-  [from, to] = Env.args() else return 2
-  io.rename("{from}", "{to}") catch _ { return 1 }
-  0
-}
-
-test "a run whose folder is replaced stops, and leaves the new one to the run that's there"
-    with scenarios {
-  scenarios.run(main, autostart: false, files: [("in", two_frames)], other_programs: mv, () => {
-    first = start_held_run()
-    expect run_command("out moved", program: "mv").exit_code == 0
-    expect run_command("in -o out --zoom 1 --peak 999").exit_code == 0
-    second = saved_files("out", 2)
-    first.signal(:cont)
-    expect first.wait_for_exit(10s) == 3
-    expect first.stderr() == "wavecolor: the folder was replaced while this run was saving\n"
-    expect first.stdout() == printed([one_plus])
-    expect saved_files("out", 2) == second
-  })
-}
-
 test "a plot of more than a billion pixels is refused, and no folder is made" with scenarios {
   input = "{"0,0 ".repeat(31)}0,0\n".repeat(32)
   with_tool(() => {
@@ -930,30 +739,6 @@ test "a column whose phase turns past a zero has no core" with scenarios {
   with_tool(() => {
     expect_lines("--cores", "9,0\n0,9\n0,0\n-9,0\n0,-9\n", ["no vortices, net charge 0"])
     expect checksums("out") == [0x733e_866d]
-  })
-}
-
-test "a leftover picture is left as it was" with scenarios {
-  with_tool(() => {
-    write_file("out/frame-0003.png", "old")
-    expect run_command("-o out", input: "{top_row}{bottom_row}")
-      == CommandResult { stdout: printed([one_plus]), stderr: leftover_warning("frame-0003.png") }
-
-    expect checksums("out") == [0x2a70_fda8]
-    expect saved_file(3) == "old".bytes
-  })
-}
-
-test "a failed save stops the run, and the picture before it gets its line" with scenarios {
-  with_tool(() => {
-    write_file("out/frame-0002.png/inside", "x")
-    expect run_command("-o out", input: "{top_row}{bottom_row}\n".repeat(3)) == CommandResult {
-      ..refusal(3, "\"out/frame-0002.png\": it's a folder"),
-      stdout: printed([one_plus]),
-    }
-
-    expect checksums("out") == [0xd0cf_2684]
-    expect saved_file(3) is none
   })
 }
 
