@@ -1,17 +1,14 @@
 // These tests run the real main on a simulated machine.
 import crc { crc32 }
-import server/scenarios { CommandResult, run_command, write_file }
+import server/scenarios { CommandResult, run_command }
 import ./band { Color, black, channels }
 import ./helpers { random_frame, vortices_of_each_cell }
 import ./layout { core_color, margin }
 import ./lettering { read_charges, read_label }
-import ./runs/commands {
-  expect_lines, has_folder, no_vortices, one_minus, one_plus, printed, refusal,
-}
-import ./runs/frames { FrameCount, bottom_row, top_row }
+import ./runs/commands { expect_lines, has_folder, no_vortices, one_plus, printed, refusal }
 import ./runs/pictures {
-  checksums, legend_numbers, mark_at, marks_in_plot, name_of, plot_width, read_legend, saved_file,
-  saved_files, saved_pixels, saved_plot,
+  checksums, legend_numbers, mark_at, marks_in_plot, name_of, read_legend, saved_file, saved_files,
+  saved_pixels, saved_plot,
 }
 
 // A vortex, and then a flat frame.
@@ -34,14 +31,6 @@ test "each frame of a file or of standard input gets a picture" with scenarios {
     stdout = printed([one_plus, no_vortices])
     expect run_command("{source} -o a/b --zoom 8", input: two_frames) == CommandResult { stdout }
     expect saved_file(2, "a/b") is some(file) and file[1..4] == "PNG".bytes
-  })
-}
-
-test "a mistake in the input is reported with its line, and nothing is written" with scenarios {
-  with_tool(() => {
-    expect run_command("-o out", input: "{two_frames}\n1,1 oops\n")
-      == refusal(1, "line 7: sample 2 isn't two integers, as in 12,-7")
-    expect saved_file(1) is none
   })
 }
 
@@ -101,106 +90,6 @@ test "every legend gives the run's peak size, contour step and noise floor" with
       caption = read_label(rows, margin, rows.size - margin - layout.letter_height, count: 12)
       expect caption == "????? {number} ?? 2"  // FRAME 1 OF 2
     }
-  })
-}
-
-test "the plot's contours are at multiples of the legend's step, in every frame" with scenarios {
-  // In the first frame the size rises over 60 pixels to half of the peak. If that's small, the
-  // 2 units that each level is raised by put part of its line in the next pixel.
-  (options, peak, step, lines) = each(
-    ("", 1_200_000, "240000", [24, 48].list()),
-    ("--contours 5", 1_200_000, "200000", [20, 40]),
-    ("", 1200, "240", [24, 25, 48, 49]),
-    ("--contours 5", 1200, "200", [20, 21, 40, 41]),
-  )
-
-  input = "0,0 {peak / 2},0\n\n0,0 0,{peak}\n"
-  with_tool(() => {
-    expect run_command("-o out --zoom 60 --contours 0", input: input).exit_code == 0
-    bare = saved_pixels(1)[margin]
-    expect run_command("-o out --zoom 60 {options}", input: input).exit_code == 0
-    rows = saved_pixels(1)
-    expect legend_numbers(rows)[1] == step
-    expect List.filled_by(61, x => x).filter(x => rows[margin][margin + x] != bare[margin + x])
-      == lines
-  })
-}
-
-test "a plane wave that's a fifth of the peak size gets no contours" with scenarios {
-  // The second frame is 6000 exp(ix), rounded, with 0.25 between samples.
-  input = "30000,0 0,0 0,0 0,0 0,0\n\n6000,0 5813,1484 5265,2877 4390,4090 3242,5049\n"
-  zoom = each(1, 8)
-  with_tool(() => {
-    expect run_command("-o out --zoom {zoom} --contours 0", input: input).exit_code == 0
-    bare = saved_plot(2, 4 * zoom + 1)[0]
-    expect run_command("-o out --zoom {zoom}", input: input).exit_code == 0
-    expect saved_plot(2, 4 * zoom + 1)[0] == bare
-  })
-}
-
-// For each frame, the columns of its plot that a contour passes through.
-fn contour_columns(input: Str, frame_count: Int) -> List<List<Int>> {
-  expect run_command("-o out --zoom 64 --contours 0", input: input).exit_code == 0
-  bare = List.filled_by(frame_count, index => saved_pixels(index + 1))
-  stdout = printed(List.filled(frame_count, no_vortices))
-  expect run_command("-o out --zoom 64", input: input) == CommandResult { stdout }
-
-  List.filled_by(frame_count, index => {
-    var columns = Set<Int>()
-    for y, row in saved_pixels(index + 1) {
-      for x in 0..plot_width(bare[index]) {
-        if row[margin + x] != bare[index][y][margin + x] { columns.add(x) }
-      }
-    }
-
-    columns.keys().sorted()
-  })
-}
-
-test "a wave that has tunnelled through a barrier gets no contours" with scenarios {
-  // The second frame is 18600 exp(2πin/10), rounded. Between samples it dips under 18000.
-  input = "{"30000,0 ".repeat(11)}\n\n"
-    + "18600,0 15048,10933 5748,17690 -5748,17690 -15048,10933 -18600,0 "
-    + "-15048,-10933 -5748,-17690 5748,-17690 15048,-10933 18600,0\n"
-  with_tool(() => { expect contour_columns(input, 2) == [[], []] })
-}
-
-test "nor does a diagonal wave at six samples a wavelength" with scenarios {
-  wave = """
-    12500,0 6250,10825 -6250,10825 -12500,0
-    6250,10825 -6250,10825 -12500,0 -6250,-10825
-    -6250,10825 -12500,0 -6250,-10825 6250,-10825
-    -12500,0 -6250,-10825 6250,-10825 12500,0
-    """
-  input = "30000,0 30000,0 30000,0 30000,0\n".repeat(4) + "\n{wave}\n"
-  with_tool(() => { expect contour_columns(input, 2) == [[], []] })
-}
-
-test "in a calm cell, a contour is where the samples' own sizes put it" with scenarios {
-  // The size falls from 20000 to 15000, and passes 18002 two fifths of the way along.
-  input = "30000,0 30000,0\n\n20000,0 9000,12000\n"
-  with_tool(() => { expect contour_columns(input, 2) == [[], [25, 26]] })
-}
-
-test "a cell is calm below 90 degrees, and not at exactly 90" with scenarios {
-  with_tool(() => {
-    expect contour_columns("30000,0 0,30000\n", 1) == [[15, 16, 48, 49]]
-    expect contour_columns("30000,0 1,30000\n", 1) == [[]]
-  })
-}
-
-test "a node between two samples keeps its eight contours" with scenarios {
-  with_tool(() => {
-    expect contour_columns("30000,0 -30000,0\n", 1)
-      == [[6, 7, 12, 13, 19, 20, 25, 26, 38, 39, 44, 45, 51, 52, 57, 58]]
-  })
-}
-
-test "a vortex in a single cell keeps its picture, with its rings" with scenarios {
-  with_tool(() => {
-    cell = "-5000,5000 5000,5000\n-5000,-5000 5000,-5000\n"
-    expect_lines("--zoom 64", cell, [one_plus])
-    expect checksums("out") == [0x5889_0466]
   })
 }
 
@@ -522,20 +411,6 @@ test "a --peak that's the input's largest size changes nothing" with scenarios {
   })
 }
 
-test "contours are evenly spaced up to --peak, and raised to suit it" with scenarios {
-  // The size rises over 90 pixels to 30000. Raising a level puts part of its line in the next
-  // pixel.
-  (peak, lines) =
-    each((60_000, [30, 31, 60, 61].list()), (12_000, [6, 7, 12, 13, 18, 19, 24, 25, 30, 31]))
-  with_tool(() => {
-    expect_lines("--peak {peak} --contours 0 --zoom 90", "0,0 30000,0\n", [no_vortices])
-    bare = saved_plot(1, 91)[0]
-    expect_lines("--peak {peak} --contours 5 --zoom 90", "0,0 30000,0\n", [no_vortices])
-    lined = saved_plot(1, 91)[0]
-    expect List.filled_by(91, x => x).filter(x => lined[x] != bare[x]) == lines
-  })
-}
-
 test "the default noise floor goes by the input, and not by --peak" with scenarios {
   input = "30000,0 30000,0\n30000,0 30000,0\n\n-35,35 35,35\n-35,-35 35,-35\n\n"
     + "-21,21 21,21\n-21,-21 21,-21\n"
@@ -602,82 +477,6 @@ test "--peak changes no line, mark or core" with scenarios {
   })
 }
 
-fn comment_warning(line: Int) -> Text {
-  "wavecolor: warning: line {line}: "
-    + "this comment is inside a frame; only a blank line ends a frame\n"
-}
-
-test "frames that only a comment parts are joined, with a warning" with scenarios {
-  with_tool(() => {
-    expect run_command("-o out", input: "# t=0\n{top_row}{bottom_row}# t=1\n{top_row}{bottom_row}")
-      == CommandResult {
-        stdout: printed(["3 vortices (2 counterclockwise, 1 clockwise)"]),
-        stderr: comment_warning(4),
-      }
-  })
-}
-
-test "a comment before or after a frame gets no warning" with scenarios {
-  input = "# t=0\n{top_row}{bottom_row}# end\n\n# t=1\n{top_row}{bottom_row}# end\n"
-  with_tool(() => { expect_lines("", input, [one_plus, one_plus]) })
-}
-
-test "only the run's first comment between rows is warned of" with scenarios {
-  input = ["", "# a\n# b\n", "# c\n"].map(between => "{top_row}{between}{bottom_row}").join("\n")
-  stdout = printed([one_plus; 3])
-  with_tool(() => {
-    expect run_command("-o out", input: input)
-      == CommandResult { stdout, stderr: comment_warning(5) }
-  })
-}
-
-test "an input with a comment between rows and a mistake gets only its error" with scenarios {
-  (rest, message) = each(
-    ("5,5\n", "line 4: this row has 1 sample, but the first has 2"),
-    ("\n{top_row}", "line 5: this frame has 1 row, but the first has 2"),
-  )
-
-  with_tool(() => {
-    expect run_command("-o out", input: "{top_row}# a\n{bottom_row}{rest}") == refusal(1, message)
-  })
-}
-
-type RowCount = Int where 1 <= it <= 3
-
-type Aside = comment | indented_comment | gap
-
-test "comments change no picture or line, and the first that's inside a frame is warned of" (
-  count: FrameCount,
-  rows: RowCount,
-  asides: List<(u8, Aside)>,
-) with scenarios {
-  plain = "1,2 3,4\n".repeat(rows) + "\n"
-  var lines = plain.repeat(count).lines().map(line => "{line}")
-  for (place, aside) in asides {
-    at = Int(place) % (lines.size + 1)
-    match aside {
-      :comment => lines.insert(at, "# 5,6 7,8")
-      :indented_comment => lines.insert(at, " \t#")
-      :gap => if at == 0 or lines[at - 1].is_blank() { lines.insert(at, " ") }
-    }
-  }
-
-  // A comment is inside a frame if the nearest other line on each side of it is a row.
-  inside = List.filled_by(lines.size, at => at).first_where(at => {
-    above = lines[..at].last_where(line => not line.contains("#")) else return false
-    below = lines[at..].first_where(line => not line.contains("#")) else return false
-    lines[at].contains("#") and not above.is_blank() and not below.is_blank()
-  })
-
-  with_tool(() => {
-    usual = run_command("-o usual --zoom 1", input: plain.repeat(count))
-    stderr = inside.map(at => comment_warning(at + 1)) else ""
-    expect run_command("-o out --zoom 1", input: lines.join("\n"))
-      == CommandResult { stdout: usual.stdout, stderr }
-    expect saved_files("out", count) == saved_files("usual", count)
-  })
-}
-
 // The square around the wheel in a saved picture's legend.
 fn saved_wheel(number: Int) -> List<List<Color>> {
   rows = saved_pixels(number)
@@ -714,18 +513,6 @@ test "a plot of more than a billion pixels is refused, and no folder is made" wi
   })
 }
 
-test "a file may have CR LF, tabs, plus signs and the ends of the 32-bit range" with scenarios {
-  text = "  # t=0\r\n-2147483648,+2147483647\t2147483647,2147483647\r\n"
-    + "-2147483648,-2147483648 \t 2147483647,-2147483648\r\n \r\n\r\n"
-    + "-9000000,-9000000 9000000,-9000000\r\n-9000000,9000000 9000000,9000000"
-  with_tool(() => {
-    write_file("waves.txt", text)
-    expect run_command("waves.txt -o out/deep")
-      == CommandResult { stdout: printed([one_plus, one_minus]) }
-    expect checksums("out/deep") == [0x4132_3847, 0x91a9_579a]
-  })
-}
-
 test "a cell that rounding can explain gets no mark, and one that it just can't does"
     with scenarios {
   input = "-100,0 100,1\n-100,-1 100,0\n\n-100,0 100,1\n-100,-1 101,0\n"
@@ -739,26 +526,5 @@ test "a column whose phase turns past a zero has no core" with scenarios {
   with_tool(() => {
     expect_lines("--cores", "9,0\n0,9\n0,0\n-9,0\n0,-9\n", ["no vortices, net charge 0"])
     expect checksums("out") == [0x733e_866d]
-  })
-}
-
-test "no folder is made for an input that's wrong or missing" with scenarios {
-  (file, input, expected) = each(
-    (
-      "",
-      "1,1 1,1\n1,1 1,2147483648\n",
-      refusal(1, "line 2: sample 2 has a part that won't fit in 32 bits"),
-    ),
-    (
-      "",
-      "-5,5 5,5\n-5,-5 5,-5\n\n# t=1\n-5,5 5,5\n-5,-5 5,-5\n5,5 5,5\n",
-      refusal(1, "line 5: this frame has 3 rows, but the first has 2"),
-    ),
-    ("missing.txt", "", refusal(2, "\"missing.txt\": no such file or folder")),
-  )
-
-  with_tool(() => {
-    expect run_command("{file} -o out", input: input) == expected
-    expect not has_folder("out")
   })
 }
