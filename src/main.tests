@@ -3,9 +3,10 @@ import crc { crc32 }
 import server/scenarios { CommandResult, run_command }
 import ./band { Color, black, channels }
 import ./helpers { random_frame, vortices_of_each_cell }
-import ./layout { core_color, margin }
+import ./layout { margin }
 import ./lettering { read_charges, read_label }
 import ./runs/commands { expect_lines, has_folder, no_vortices, one_plus, printed, refusal }
+import ./runs/frames { coarse_3p, mark_and_two_cores, multiple_vortices }
 import ./runs/pictures {
   checksums, legend_numbers, mark_at, marks_in_plot, name_of, read_legend, saved_file, saved_files,
   saved_pixels, saved_plot,
@@ -93,20 +94,6 @@ test "every legend gives the run's peak size, contour step and noise floor" with
   })
 }
 
-// Hydrogen's 3p state has a vortex at its center, and a ring-shaped node around that.
-const coarse_3p = """
-  220,-220 277,-357 262,-472 177,-530 60,-541 -60,-541 -177,-530 -262,-472 -277,-357 -220,-220
-  357,-277 393,-393 296,-414 138,-321 30,-212 -30,-212 -138,-321 -296,-414 -393,-393 -357,-277
-  472,-262 414,-296 152,-152 -92,154 -84,419 84,419 92,154 -152,-152 -414,-296 -472,-262
-  530,-177 321,-138 -154,92 -475,475 -261,784 261,784 475,475 154,92 -321,-138 -530,-177
-  541,-60 212,-30 -419,84 -784,261 -402,402 402,402 784,261 419,84 -212,-30 -541,-60
-  541,60 212,30 -419,-84 -784,-261 -402,-402 402,-402 784,-261 419,-84 -212,30 -541,60
-  530,177 321,138 -154,-92 -475,-475 -261,-784 261,-784 475,-475 154,-92 -321,138 -530,177
-  472,262 414,296 152,152 -92,-154 -84,-419 84,-419 92,-154 -152,152 -414,296 -472,262
-  357,277 393,393 296,414 138,321 30,212 -30,212 -138,321 -296,414 -393,393 -357,277
-  220,220 277,357 262,472 177,530 60,541 -60,541 -177,530 -262,472 -277,357 -220,220
-  """
-
 test "a nodal line adds nothing to the count" with scenarios {
   straight_node = "1000,0 866,500 500,866 0,1000\n-1000,30 -851,-526 -526,-851 30,-1000\n"
   with_tool(() => {
@@ -156,235 +143,6 @@ test "the printed counts are those of the marks in the picture" with scenarios {
     spins = "{marks.size - minuses} counterclockwise, {minuses} clockwise"
     expect stdout == printed(["{marks.size.with_noun("vortex", "vortices")} ({spins})"])
     expect marks.size < vortices_of_each_cell(frame).size
-  })
-}
-
-// The cells of a saved picture that are inside an odd number of outlines, as rows of # and dots.
-fn outlined_cells(number: Int, columns: Int, rows: Int) -> Text {
-  (pixels, zoom) = (saved_pixels(number), (layout.default_plot_side - 1) / max(columns, rows))
-  var map = List<Text>()
-  for row in 0..rows {
-    var line = "", is_inside = false
-    for column in 0..columns {
-      if pixels[margin + row * zoom + zoom / 4][margin + column * zoom] == core_color {
-        is_inside = not is_inside
-      }
-
-      line.add(if is_inside { "#" } else { "." })
-    }
-
-    map.push(line)
-  }
-
-  map.join(" ")
-}
-
-const zero_on_a_sample = """
-  -100,100 0,100 100,100
-  -100,0 0,0 100,0
-  -100,-100 0,-100 100,-100
-
-  -100,-100 0,-100 100,-100
-  -100,0 0,0 100,0
-  -100,100 0,100 100,100
-
-  100,0 100,0 100,0
-  100,0 100,0 100,0
-  100,0 100,0 100,0
-  """
-
-test "with --cores, a zero on a sample gets its charge" with scenarios {
-  with_tool(() => {
-    expect_lines("--cores", zero_on_a_sample, [
-      "1 core (+1), net charge +1",
-      "1 core (-1), net charge -1",
-      "no vortices, net charge 0",
-    ])
-    for at, cells in ["## ##", "## ##", ".. .."] { expect outlined_cells(at + 1, 2, 2) == cells }
-  })
-}
-
-test "without it, that zero gets nothing" with scenarios {
-  with_tool(() => {
-    expect_lines("", zero_on_a_sample, [no_vortices; 3])
-    expect not saved_pixels(1).any(row => row.has(core_color))
-  })
-}
-
-const multiple_vortices = """
-  0,-50 -16,-30 -24,-10 -24,10 -16,30 0,50
-  16,-30 0,-18 -8,-6 -8,6 0,18 16,30
-  24,-10 8,-6 0,-2 0,2 8,6 24,10
-  24,10 8,6 0,2 0,-2 8,-6 24,-10
-  16,30 0,18 -8,6 -8,-6 0,-18 16,-30
-  0,50 -16,30 -24,10 -24,-10 -16,-30 0,-50
-
-  250,250 198,10 74,-110 -74,-110 -198,10 -250,250
-  10,198 54,54 26,-18 -26,-18 -54,54 -10,198
-  -110,74 -18,26 2,2 -2,2 18,26 110,74
-  -110,-74 -18,-26 2,-2 -2,-2 18,-26 110,-74
-  10,-198 54,-54 26,18 -26,18 -54,-54 -10,-198
-  250,-250 198,-10 74,110 -74,110 -198,-10 -250,-250
-
-  82,-517 -98,-329 -198,-141 -218,47 -158,235 -18,423
-  230,-297 50,-189 -50,-81 -70,27 -10,135 130,243
-  298,-77 118,-49 18,-21 -2,7 58,35 198,63
-  286,143 106,91 6,39 -14,-13 46,-65 186,-117
-  194,363 14,231 -86,99 -106,-33 -46,-165 94,-297
-  22,583 -158,371 -258,159 -278,-53 -218,-265 -78,-477
-
-  -5,5 -3,5 -1,5 1,5 3,5 5,5
-  -5,3 -3,3 -1,3 1,3 3,3 5,3
-  -5,1 -3,1 -1,1 1,1 3,1 5,1
-  -5,-1 -3,-1 -1,-1 1,-1 3,-1 5,-1
-  -5,-3 -3,-3 -1,-3 1,-3 3,-3 5,-3
-  -5,-5 -3,-5 -1,-5 1,-5 3,-5 5,-5
-  """
-
-test "a double or triple vortex is one core, and a single one keeps its mark" with scenarios {
-  with_tool(() => {
-    expect_lines("--cores", multiple_vortices, [
-      "1 core (+2), net charge +2",
-      "1 core (+3), net charge +3",
-      "1 core (+2), net charge +2",
-      "1 vortex (1 counterclockwise, 0 clockwise), net charge +1",
-    ])
-    expect outlined_cells(2, 5, 5) == "..#.. ..#.. ##### ..#.. ..#.."
-    expect marks_in_plot(2).is_empty() and marks_in_plot(4) == [:counterclockwise]
-  })
-}
-
-const right_angle_on_the_edge = """
-  -100,100 0,100 0,100
-  -100,0 0,0 100,0
-  -100,-100 0,-100 100,-100
-
-  -100,100 0,100 1,100
-  -100,0 0,0 100,0
-  -100,-100 0,-100 100,-100
-  """
-
-test "a side of exactly 90 degrees on the edge leaves a core open" with scenarios {
-  with_tool(() => {
-    expect_lines("--cores", right_angle_on_the_edge, [
-      "no vortices, net charge 0",
-      "1 core (+1), net charge +1",
-    ])
-  })
-}
-
-const near_the_floor = """
-  -100,100 0,100 100,100
-  -100,0 3,4 100,0
-  -100,-100 0,-100 100,-100
-
-  -100,100 0,100 100,100
-  -100,0 3,5 100,0
-  -100,-100 0,-100 100,-100
-
-  -100,100 0,100 100,100
-  -100,0 3,4 5,0
-  -100,-100 0,-100 100,-100
-  """
-
-test "a sample at the noise floor has no clear side" with scenarios {
-  with_tool(() => {
-    expect_lines("--cores --floor 5", near_the_floor, [
-      "1 core (+1), net charge +1",
-      "1 vortex (1 counterclockwise, 0 clockwise), net charge +1",
-      "no vortices, net charge 0",
-    ])
-  })
-}
-
-const ring_nodes = """
-  11000,-11000 6150,-8200 3100,-6200 1250,-5000 0,-4600 -1250,-5000 -3100,-6200 -6150,-8200 -11000,-11000
-  8200,-6150 4050,-4050 1700,-2550 550,-1650 0,-1350 -550,-1650 -1700,-2550 -4050,-4050 -8200,-6150
-  6200,-3100 2550,-1700 700,-700 50,-100 0,100 -50,-100 -700,-700 -2550,-1700 -6200,-3100
-  5000,-1250 1650,-550 100,-50 -250,250 0,350 250,250 -100,-50 -1650,-550 -5000,-1250
-  4600,0 1350,0 -100,0 -350,0 0,0 350,0 100,0 -1350,0 -4600,0
-  5000,1250 1650,550 100,50 -250,-250 0,-350 250,-250 -100,50 -1650,550 -5000,1250
-  6200,3100 2550,1700 700,700 50,100 0,-100 -50,100 -700,700 -2550,1700 -6200,3100
-  8200,6150 4050,4050 1700,2550 550,1650 0,1350 -550,1650 -1700,2550 -4050,4050 -8200,6150
-  11000,11000 6150,8200 3100,6200 1250,5000 0,4600 -1250,5000 -3100,6200 -6150,8200 -11000,11000
-
-  -8250,-11000 -6150,-8200 -4650,-6200 -3750,-5000 -3450,-4600 -3750,-5000 -4650,-6200 -6150,-8200 -8250,-11000
-  -6150,-8200 -4050,-5400 -2550,-3400 -1650,-2200 -1350,-1800 -1650,-2200 -2550,-3400 -4050,-5400 -6150,-8200
-  -4650,-6200 -2550,-3400 -1050,-1400 -150,-200 150,200 -150,-200 -1050,-1400 -2550,-3400 -4650,-6200
-  -3750,-5000 -1650,-2200 -150,-200 750,1000 1050,1400 750,1000 -150,-200 -1650,-2200 -3750,-5000
-  -3450,-4600 -1350,-1800 150,200 1050,1400 1350,1800 1050,1400 150,200 -1350,-1800 -3450,-4600
-  -3750,-5000 -1650,-2200 -150,-200 750,1000 1050,1400 750,1000 -150,-200 -1650,-2200 -3750,-5000
-  -4650,-6200 -2550,-3400 -1050,-1400 -150,-200 150,200 -150,-200 -1050,-1400 -2550,-3400 -4650,-6200
-  -6150,-8200 -4050,-5400 -2550,-3400 -1650,-2200 -1350,-1800 -1650,-2200 -2550,-3400 -4050,-5400 -6150,-8200
-  -8250,-11000 -6150,-8200 -4650,-6200 -3750,-5000 -3450,-4600 -3750,-5000 -4650,-6200 -6150,-8200 -8250,-11000
-  """
-
-test "a ring-shaped node isn't shown, whatever it surrounds" with scenarios {
-  with_tool(() => {
-    expect_lines("--cores", ring_nodes, ["1 core (+1), net charge +1", "no vortices, net charge 0"])
-    (none_in_row, middle) = ("........ ".repeat(3), "...##... ...##... ")
-    expect "{outlined_cells(1, 8, 8)} " == none_in_row + middle + none_in_row
-    expect not outlined_cells(2, 8, 8).contains("#")
-  })
-}
-
-const marks_that_stay = """
-  780,-387 390,-357 200,-327 210,-297 420,-267 830,-237
-  550,-197 160,-167 -30,-137 -20,-107 190,-77 600,-47
-  520,-7 130,23 -60,53 -50,83 160,113 570,143
-  690,183 300,213 110,243 120,273 330,303 740,333
-
-  640,-320 280,-260 120,-200 160,-140 400,-80 840,-20
-  480,-180 120,-120 -40,-60 0,0 240,60 680,120
-  520,-40 160,20 0,80 40,140 280,200 720,260
-  760,100 400,160 240,220 280,280 520,340 960,400
-
-  -20,-160 80,-160 180,-160 280,-160 380,-160 480,-160
-  -20,-60 80,-60 180,-60 280,-60 380,-60 480,-60
-  -20,40 80,40 180,40 280,40 380,40 480,40
-  -20,140 80,140 180,140 280,140 380,140 480,140
-  """
-
-test "marks stay if they add up to a charge of 0, or their core is open" with scenarios {
-  with_tool(() => {
-    expect_lines("--cores", marks_that_stay, [
-      "2 vortices (1 counterclockwise, 1 clockwise), net charge 0",
-      "no vortices, net charge 0",
-      "1 vortex (0 counterclockwise, 1 clockwise), net charge -1",
-    ])
-  })
-}
-
-const mark_and_two_cores = """
-  -85,-38 -92,8 -72,56 -28,87 23,88 63,66 85,32 90,-1 84,-22 76,-20 66,18 53,59
-  -70,-57 -88,-7 -69,53 -12,86 47,75 82,35 88,-13 71,-52 42,-73 13,-66 0,0 18,66
-  -39,-77 -75,-31 -62,46 9,79 68,49 85,-4 66,-54 20,-82 -29,-78 -65,-40 -60,30 -12,77
-  18,-79 -30,-57 -41,26 40,49 77,5 69,-40 26,-72 -38,-68 -78,-27 -80,23 -51,67 -7,87
-  73,-28 44,-19 0,0 40,-25 58,-45 48,-56 7,-52 -53,0 -62,48 -43,75 -13,88 19,89
-  66,47 21,61 -45,17 -23,-59 19,-74 41,-63 47,-25 28,46 15,78 21,85 35,84 51,78
-  20,84 -32,74 -75,18 -60,-52 -13,-82 32,-76 66,-43 79,8 74,43 71,56 72,58 77,54
-  """
-
-test "the line has the marks, the cores in order and the net charge" with scenarios {
-  with_tool(() => {
-    expect_lines("--cores", mark_and_two_cores, [
-      "1 vortex (1 counterclockwise, 0 clockwise), 2 cores (-1, +2), net charge +2",
-    ])
-    expect marks_in_plot(1) == [:counterclockwise]
-  })
-}
-
-test "with --cores, a strip or a single sample has nothing to count" with scenarios {
-  input = each("9,0 0,0 -9,0", "9,0\n0,0\n-9,0", "0,0")
-  with_tool(() => {
-    expect_lines("--cores", input, ["no vortices, net charge 0"])
-  })
-}
-
-test "--cores takes no value, so a file can follow it" with scenarios {
-  with_tool(() => {
-    expect run_command("-o out --zoom 8 --cores in").stdout.contains("net charge +1")
-    expect run_command("in -o out --cores=2").exit_code == 2
   })
 }
 
@@ -519,12 +277,5 @@ test "a cell that rounding can explain gets no mark, and one that it just can't 
   with_tool(() => {
     expect_lines("", input, [no_vortices, one_plus])
     expect checksums("out") == [0xfa59_bc7e, 0xb11c_1dc6]
-  })
-}
-
-test "a column whose phase turns past a zero has no core" with scenarios {
-  with_tool(() => {
-    expect_lines("--cores", "9,0\n0,9\n0,0\n-9,0\n0,-9\n", ["no vortices, net charge 0"])
-    expect checksums("out") == [0x733e_866d]
   })
 }
