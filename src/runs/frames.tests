@@ -20,7 +20,7 @@ pub const coarse_3p = """
   220,220 277,357 262,472 177,530 60,541 -60,541 -177,530 -262,472 -277,357 -220,220
   """
 
-// A double vortex, a triple one, a double one that's off the center, and a single one.
+// The middles of these frames have charges of +2, +3, +2 and +1.
 pub const multiple_vortices = """
   0,-50 -16,-30 -24,-10 -24,10 -16,30 0,50
   16,-30 0,-18 -8,-6 -8,6 0,18 16,30
