@@ -63,7 +63,7 @@ pub proof fn brightness_follows_the_scale(plot: Plot, x: Size, y: Size, channel:
   spec (re, im) = (value.0, value.1)
   spec probability = F64(re) * F64(re) + F64(im) * F64(im)
   spec share = F64(share_of_peak(re, im, plot.scale))
-  claim (share * share * plot.scale.peak_as_float() - probability).abs()
+  claim (share * share * plot.scale.peak_probability_as_float() - probability).abs()
     <= 1e-5 * probability + 1e-9
 
   spec full = F64(channels(hue.phase_color(re, im))[channel])
@@ -79,9 +79,10 @@ proof fn a_share_is_accurate(re: F32, im: F32, scale: Scale) {
   spec probability = F64(re) * F64(re) + F64(im) * F64(im)
   spec share = F64(share_of_peak(re, im, scale))
   claim 0.0 <= share_of_peak(re, im, scale) <= 1e12
-  claim (share * share * scale.peak_as_float() - probability).abs() <= 1e-5 * probability + 1e-9
+  claim (share * share * scale.peak_probability_as_float() - probability).abs()
+    <= 1e-5 * probability + 1e-9
 
-  spec peak = scale.peak_as_float()
+  spec peak = scale.peak_probability_as_float()
   spec size = F64((re * re + im * im).sqrt())
   spec gain = F64(F32(1.0 / peak.sqrt()))
   prove 1.0 <= peak <= 2e19

@@ -3,6 +3,11 @@
 // zero.
 part of interpolation
 
+// Most runs have no sample above the peak, and spend no time on looking for one.
+fn needs_fine_blend(samples: [Sample], scale: Scale) -> Bool {
+  scale.is_exceeded() and samples.any(sample => scale.is_above_peak(sample.probability()))
+}
+
 // Works out the pixel row that's `share` of the way from one row of samples to the next.
 simd fn blend_finely(
   upper: [Sample],
@@ -57,8 +62,8 @@ fn finely_between(from: F64, to: F64, share: F64) -> F64 {
 spec fn is_fine_row(frame: Frame, scale: Scale, row: Int) -> Bool {
   require row >= 0
 
-  scale.is_exceeded_by(frame.row(min(row, frame.rows - 1)))
-    or scale.is_exceeded_by(frame.row(min(row + 1, frame.rows - 1)))
+  needs_fine_blend(frame.row(min(row, frame.rows - 1)), scale)
+    or needs_fine_blend(frame.row(min(row + 1, frame.rows - 1)), scale)
 }
 
 spec fn fine_value(upper: [Sample], lower: [Sample], zoom: Zoom, x: Int, down: F64) -> (F32, F32) {

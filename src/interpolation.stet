@@ -88,7 +88,7 @@ pub fn Interpolator.fill(edit self, y: Size, edit out: PixelRow) {
     stretch(lower, @zoom, edit @lower.re, edit @lower.im)
     stretch_sizes(lower, @scale, @zoom, edit @lower.sizes)
     stretch_calm(@frame, @zoom, row, edit @is_calm)
-    @is_fine = @scale.is_exceeded_by(upper) or @scale.is_exceeded_by(lower)
+    @is_fine = needs_fine_blend(upper, @scale) or needs_fine_blend(lower, @scale)
     @upper_row = row
   }
 
@@ -264,7 +264,7 @@ pub proof fn a_sample_falls_on_its_pixel(
 }
 
 pub spec fn share_of_peak(re: F32, im: F32, scale: Scale) -> F32 {
-  (re * re + im * im).sqrt() * F32(1.0 / scale.peak_as_float().sqrt())
+  (re * re + im * im).sqrt() * F32(1.0 / scale.peak_probability_as_float().sqrt())
 }
 
 spec fn is_stretched(samples: [Sample], zoom: Zoom, re: [F32], im: [F32]) -> Bool {

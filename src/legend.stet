@@ -24,13 +24,11 @@ const max_rings = 20  // Any more would wash out the wheel's colors, so it then 
 const bar_height = 18
 const full_gray: Color = 0xa4_a4_a4  // It's as light as the hues are.
 
-// `is_peak_exceeded` says that some sample of the run is larger than the peak size.
 pub fn paint(
   scale: Scale,
   contours: contour.Count,
   floor: NoiseFloor,
   has_cores: Bool = false,
-  is_peak_exceeded: Bool = false,
 ) -> Band {
   var panel = Band(width, 0, if has_cores { height + core_key_height } else { height })
   panel.fill(background)
@@ -39,7 +37,7 @@ pub fn paint(
   paint_wheel(edit panel, width / 2, 124, if contours <= max_rings { contours } else { 0 })
 
   font.draw(edit panel, "PROBABILITY", 0, 256, heading_color)
-  paint_bar(edit panel, 280, is_peak_exceeded)
+  paint_bar(edit panel, 280, scale)
   paint_fact(edit panel, 338, "PEAK SIZE", size_text(scale.peak_size()))
   if contours > 0 {
     step = scale.peak_size() / (F64(contours) + 1.0)
@@ -59,9 +57,12 @@ fn paint_wheel(edit panel: Band, x: Int, y: Int, contours: contour.Count) {
   size: i32 = 1 << 20  // It's large, so that the contours' allowance for rounding doesn't show.
   corners = [(-size, size), (size, size), (-size, -size), (size, -size)]
   plane = Frame { columns: 2, rows: 2, samples: corners.map(((re, im)) => Sample { re, im }) }
-  scale = Scale.of([Frame { columns: 1, rows: 1, samples: [Sample { re: size, im: 0 }] }])
 
-  square = Plot { frame: plane, scale, zoom: 2 * wheel_radius, contours }
+  // The scale comes from a value on the rim. Choosing `size` as the plane's peak won't do, since
+  // its corners would exceed that, and interpolating them in 64 bits changes some rings' pixels.
+  rim = Frame { columns: 1, rows: 1, samples: [Sample { re: size, im: 0 }] }
+
+  square = Plot { frame: plane, scale: Scale.of([rim]), zoom: 2 * wheel_radius, contours }
   square.paint(0, square.height(), (row, colors) => {
     for column, color in colors {
       (right, down) = (column - wheel_radius, row - wheel_radius)
@@ -78,7 +79,7 @@ fn paint_wheel(edit panel: Band, x: Int, y: Int, contours: contour.Count) {
 }
 
 // Probability rises evenly along the bar, from zero to the peak. Any more is no brighter.
-fn paint_bar(edit panel: Band, top: Int, is_peak_exceeded: Bool) {
+fn paint_bar(edit panel: Band, top: Int, scale: Scale) {
   for y in top..top + bar_height {
     for x in 0..width {
       panel.row(y)[x] = mix(black, full_gray, (F32(x) / F32(width - 1)).sqrt())
@@ -88,7 +89,7 @@ fn paint_bar(edit panel: Band, top: Int, is_peak_exceeded: Bool) {
   below = top + bar_height + 6
   font.draw(edit panel, "0", 0, below, label_color)
   font.draw(edit panel, "50%", width / 2, below, label_color, :center)
-  end = if is_peak_exceeded { "PEAK+" } else { "PEAK" }
+  end = if scale.is_exceeded() { "PEAK+" } else { "PEAK" }
   font.draw(edit panel, end, width, below, label_color, :right)
 }
 

@@ -92,7 +92,8 @@ test "the bar's light rises evenly, as the probability does" {
 }
 
 test "the bar ends in PEAK, or in PEAK+ if that's exceeded, and the rest stays as it is" {
-  (usual, exceeded) = (paint(Scale.of([]), 4, 0), paint(Scale.of([]), 4, 0, is_peak_exceeded: true))
+  usual = paint(Scale.of([]), 4, 0)
+  exceeded = paint(Scale.of([frame_of(1, [(2, 0)])], chosen: 1), 4, 0)
   left = 222
   expect has_label(usual, " PEAK", left, bar_labels_top)
   expect has_label(exceeded, "PEAK+", left, bar_labels_top)

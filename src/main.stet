@@ -27,7 +27,7 @@ data Options {
 Options is cli.Cli { file as "FILE", out as "-o --out FOLDER" }
 
 fn Options.choices(self) -> Choices {
-  Choices { zoom: @zoom, peak: @peak, floor: @floor, contours: @contours, wants_cores: @cores }
+  Choices { zoom: @zoom, peak_size: @peak, floor: @floor, contours: @contours, wants_cores: @cores }
 }
 
 const bad_input: u8 = 1
@@ -67,13 +67,13 @@ fn run(options: Options) -> u8 {
     io.Folder.lock,
   ]
 
-  // Every picture comes from one series, which has all the frames and the noise floor for them.
+  // Every picture comes from one series, which has all the frames, their scale and their floor.
   // That floor owes nothing to the chosen peak size, so neither do the marks, cores and lines.
   claim before Series.picture(painted, _) {
     last read_frames returned frames
       and painted.frames == frames
       and painted.floor == (options.floor else vortex.default_floor(Scale.of(frames)))
-      and painted.peak == options.peak
+      and painted.scale == Scale.of(frames, options.peak)
       and painted.wants_cores == options.cores
   }
 

@@ -14,16 +14,12 @@ fn plain_channels(plot: Plot, x: Int, y: Int) -> List<F64> {
   across = min(F64(x) / F64(plot.zoom), F64(plot.frame.columns - 1))
   down = min(F64(y) / F64(plot.zoom), F64(plot.frame.rows - 1))
   (re, im) = value_at(plot.frame, across, down)
-  probability = min((re * re + im * im) / F64(plot.scale.peak), 1.0)
+  probability = min((re * re + im * im) / F64(plot.scale.peak_probability), 1.0)
   channels(hue.wheel_color(im.atan2(re))).map(full => (F64(full).powi(2) * probability).sqrt())
 }
 
-fn scale_for(frame: Frame, peak: scale.PeakSize?) -> Scale {
-  if peak is some(size) { Scale.with_peak_size(size) } else { Scale.of([frame]) }
-}
-
 fn expect_like_plain(frame: Frame, zoom: Zoom, peak: scale.PeakSize? = none) {
-  plot = Plot { frame, scale: scale_for(frame, peak), zoom }
+  plot = Plot { frame, scale: Scale.of([frame], peak), zoom }
   for y, row in pixels(plot) {
     for x, color in row {
       // The angle's step accounts for up to 2 levels of 255, and rounding the brightness for 1.
@@ -92,7 +88,7 @@ test "and where samples that are far above the peak size nearly cancel" {
 test "above the peak size, a value has its hue's own color, and no contour" {
   (re, im) = each((10, 0), (-10, 0), (6, 8), (-8, 6), (0, -10))
   frame = frame_of(4, [1, 2, 5, 200_000_000].map(times => (times * re, times * im)))
-  plot = Plot { frame, scale: Scale.with_peak_size(each(1, 9, 10)), zoom: 8, contours: 4 }
+  plot = Plot { frame, scale: Scale.of([frame], each(1, 9, 10)), zoom: 8, contours: 4 }
   expect pixels(plot)[0] == List.filled(25, color_of(F32(re), F32(im)))
 }
 
@@ -206,7 +202,7 @@ fn plain_contour_size(plot: Plot, x: Int, y: Int) -> F32 {
 }
 
 fn expect_plain_contours(frame: Frame, zoom: Zoom, peak: scale.PeakSize? = none) {
-  bare = Plot { frame, scale: scale_for(frame, peak), zoom }
+  bare = Plot { frame, scale: Scale.of([frame], peak), zoom }
   sizes = List.filled_by(bare.height(), y => {
     List.filled_by(bare.width(), x => plain_contour_size(bare, x, y))
   })

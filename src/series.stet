@@ -24,7 +24,7 @@ const max_plot_pixels = 1_000_000_000
 // What's none is chosen to suit the frames.
 pub data Choices {
   zoom: Zoom? = none,
-  peak: PeakSize? = none,
+  peak_size: PeakSize? = none,
   floor: NoiseFloor? = none,
   contours: contour.Count = 0,
   wants_cores: Bool = false,
@@ -39,7 +39,6 @@ pub fn TooLarge.message(self) -> Text {
 
 pub type Series {
   pub readonly frames: [Frame],
-  pub readonly peak: PeakSize?,  // as it was chosen
   pub readonly scale: Scale,
   zoom: Zoom,
   pub readonly floor: NoiseFloor,
@@ -49,16 +48,14 @@ pub type Series {
   width: png.Side,
   height: png.Side,
 }
-  // The scale is the chosen one, or else comes from all of the frames. It never comes from just the
-  // one that's being painted.
-  claim if @peak is some(size) { @scale.peak == size * size } else { @scale == Scale.of(@frames) }
+  // The scale is for all of the frames, and never for just the one that's being painted.
+  claim @scale.greatest_probability == scale.greatest_probability_of(@frames)
   // The layout is worked out from the first frame.
   claim wave.have_one_size(@frames)
   // No run has a huge plot to paint.
   claim every frame in @frames { pixel_count(frame, @zoom) <= 1_000_000_000 }
   // The legend describes the settings that the plots and marks are made with.
-  claim @legend_panel
-    == legend.paint(@scale, @contours, @floor, @wants_cores, Scale.of(@frames).peak > @scale.peak)
+  claim @legend_panel == legend.paint(@scale, @contours, @floor, has_cores: @wants_cores)
 
 pub data Picture { png_file: List<u8>, findings: Findings }
 
@@ -67,14 +64,14 @@ pub fn Series.new(frames: [Frame], choices: Choices) -> Series {
   require frames.all(frame => frame.columns == frames[0].columns and frame.rows == frames[0].rows)
   proved require frames.size > 0, wave.have_one_size(frames)
   claim fails == (pixel_count(frames[0], choices.zoom else default_zoom(frames[0])) > 1_000_000_000)
+  claim if succeeds { result.scale == Scale.of(frames, choices.peak_size) }
 
-  input_scale = Scale.of(frames)
-  scale = choices.peak.map(size => Scale.with_peak_size(size)) else input_scale
+  scale = Scale.of(frames, choices.peak_size)
   zoom = choices.zoom else default_zoom(frames[0])
-  floor = choices.floor else vortex.default_floor(input_scale)
+  floor = choices.floor else vortex.default_floor(scale)
 
-  Choices { peak, contours, wants_cores, .. } = choices
-  legend_panel = legend.paint(scale, contours, floor, wants_cores, input_scale.peak > scale.peak)
+  Choices { contours, wants_cores, .. } = choices
+  legend_panel = legend.paint(scale, contours, floor, has_cores: wants_cores)
 
   plot = Plot { frame: frames[0], scale, zoom }
   if i128(plot.width()) * plot.height() > max_plot_pixels {
@@ -84,7 +81,7 @@ pub fn Series.new(frames: [Frame], choices: Choices) -> Series {
   label_room = if wants_cores { label.greatest_width(frames[0]) + label_clearance } else { 0 }
   width = max(plot.width() + 2 * margin, label_room) + legend.width + margin
   height = max(plot.height(), legend_panel.bottom) + caption_height + 2 * margin
-  Series { frames, peak, scale, zoom, floor, contours, wants_cores, legend_panel, width, height }
+  Series { frames, scale, zoom, floor, contours, wants_cores, legend_panel, width, height }
 }
 
 spec fn pixel_count(frame: Frame, zoom: Zoom) -> Int {

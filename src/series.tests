@@ -27,7 +27,7 @@ test "with a chosen peak size, a plot is the same whatever other frames are in t
   // No real part is negative, so there's no vortex. The other frame is dimmer or far brighter.
   frame = frame_by(4, 4, (column, row) => (300 * column, 200 * (row * column - 4)))
   other = random_frame(4, 4, each(0, 2000, 2_147_483_647), 1)
-  choices = Choices { zoom: 9, peak: each(1, 700, 5000, 4_294_967_295), contours: 4 }
+  choices = Choices { zoom: 9, peak_size: each(1, 700, 5000, 4_294_967_295), contours: 4 }
   alone = pixels(Series([frame], choices), 0)
   among = pixels(Series([other, frame], choices), 1)
   for y in margin..margin + 28 { expect among[y][..margin + 28] == alone[y][..margin + 28] }

@@ -22,11 +22,13 @@ pub fn Vortex.charge(self) -> Int {
   if @spin is :counterclockwise { 1 } else { -1 }
 }
 
-// A thousandth of the peak size, rounded down. On that scale, anything that small is painted black.
+// A thousandth of the input's largest size, rounded down. It ignores a chosen peak, so that the
+// marks do too. Without one, anything that small is painted black.
 pub fn default_floor(scale: Scale) -> NoiseFloor {
-  claim 1_000_000 * result * result <= scale.peak < 1_000_000 * (result + 1) * (result + 1)
+  spec greatest = scale.greatest_probability
+  claim 1_000_000 * result * result <= greatest < 1_000_000 * (result + 1) * (result + 1)
 
-  u32(scale.peak.isqrt() / 1000)
+  u32(scale.greatest_probability.isqrt() / 1000)
 }
 
 // Lists a frame's vortices, row by row.
