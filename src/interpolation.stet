@@ -74,36 +74,46 @@ pub fn Interpolator.fill(edit self, y: Size, edit out: PixelRow) {
       and identical(out.contour_sizes[x], contour_size(@frame, @scale, @zoom, x, y))
   }
 
-  last_row = @frame.rows - 1
-  row = min(y / @zoom, last_row)
-  (upper, lower) = (@frame.row(row), @frame.row(min(row + 1, last_row)))
-  if @upper_row != row {
-    if @upper_row == row - 1 {
-      swap(edit @upper, edit @lower)
-    } else {
-      stretch(upper, @zoom, edit @upper.re, edit @upper.im)
-      stretch_sizes(upper, @scale, @zoom, edit @upper.sizes)
-    }
+  row = min(y / @zoom, @frame.rows - 1)
+  if @upper_row != row { @move_to(row) }
 
-    stretch(lower, @zoom, edit @lower.re, edit @lower.im)
-    stretch_sizes(lower, @scale, @zoom, edit @lower.sizes)
-    stretch_calm(@frame, @zoom, row, edit @is_calm)
-    @is_fine = needs_fine_blend(upper, @scale) or needs_fine_blend(lower, @scale)
-    @upper_row = row
-  }
-
-  share = F32(y % @zoom) / F32(@zoom)
-  if @is_fine {
-    blend_finely(upper, lower, @zoom, F64(y % @zoom) / F64(@zoom), edit out.re, edit out.im)
-  } else {
-    blend(@upper.re, @lower.re, share, edit out.re)
-    blend(@upper.im, @lower.im, share, edit out.im)
-  }
-
+  @blend_values(row, y % @zoom, edit out.re, edit out.im)
   measure(out.re, out.im, @scale, edit out.sizes)
-  blend(@upper.sizes, @lower.sizes, share, edit out.contour_sizes)
+  blend(@upper.sizes, @lower.sizes, F32(y % @zoom) / F32(@zoom), edit out.contour_sizes)
   replace_unless(@is_calm, out.sizes, edit out.contour_sizes)
 }
+
+// Gets ready for the pixels between this row of samples and the next.
+fn Interpolator.move_to(edit self, row: Size) {
+  (upper, lower) = (@frame.row(row), row_below(@frame, row))
+  if @upper_row == row - 1 {
+    swap(edit @upper, edit @lower)
+  } else {
+    stretch(upper, @zoom, edit @upper.re, edit @upper.im)
+    stretch_sizes(upper, @scale, @zoom, edit @upper.sizes)
+  }
+
+  stretch(lower, @zoom, edit @lower.re, edit @lower.im)
+  stretch_sizes(lower, @scale, @zoom, edit @lower.sizes)
+  stretch_calm(@frame, @zoom, row, edit @is_calm)
+  @is_fine = needs_fine_blend(upper, @scale) or needs_fine_blend(lower, @scale)
+  @upper_row = row
+}
+
+// Works out the values that are `offset` pixels below a row of samples, in 64-bit or 32-bit floats.
+fn Interpolator.blend_values(self, row: Size, offset: Size, edit re: [F32], edit im: [F32]) {
+  if @is_fine {
+    share = F64(offset) / F64(@zoom)
+    blend_finely(@frame.row(row), row_below(@frame, row), @zoom, share, edit re, edit im)
+  } else {
+    share = F32(offset) / F32(@zoom)
+    blend(@upper.re, @lower.re, share, edit re)
+    blend(@upper.im, @lower.im, share, edit im)
+  }
+}
+
+// The last row stands in for the one below it.
+fn row_below(frame: Frame, row: Size) -> [Sample] { frame.row(min(row + 1, frame.rows - 1)) }
 
 simd fn stretch(samples: [Sample], zoom: Zoom, edit re: [F32], edit im: [F32]) {
   proved require samples.size > 0, re.size == im.size
