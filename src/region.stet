@@ -4,6 +4,7 @@ must only panic explicitly
 
 part region_lemmas
 
+import arrays
 import bitset { BitSet }
 import ./calm
 import ./wave { Frame, Sample, Side }
@@ -19,6 +20,10 @@ pub fn Position.beyond(self, side: Side) -> Position {
 
 // Sides that flip make chains, and sides that aren't clear make cores.
 pub type Rule = flipping | unclear(floor: u32)
+
+// This sets the order of a region's cells, which breaks ties in `label.beside`. So any other order
+// would move some labels.
+const search_order: [Side; 4] = [:left, :right, :top, :bottom]
 
 // Returns the cells of a region that hasn't been explored, and adds them to `explored`.
 pub fn explore(frame: Frame, rule: Rule, start: Position, edit explored: BitSet) -> List<Position> {
@@ -72,33 +77,19 @@ fn links_from(frame: Frame, rule: Rule, at: Position) -> [Position?; 4] {
   require is_cell(frame, at)
   claim every next: Position { result.has(next) == are_linked(frame, rule, at, next) }
 
-  Position { column, row } = at
-  cell = frame.cell(column, row)
-  [
-    link_to(frame, rule, column - 1, row, cell.top_left, cell.bottom_left),
-    link_to(frame, rule, column + 1, row, cell.top_right, cell.bottom_right),
-    link_to(frame, rule, column, row - 1, cell.top_left, cell.top_right),
-    link_to(frame, rule, column, row + 1, cell.bottom_left, cell.bottom_right),
-  ]
+  cell = frame.cell(at.column, at.row)
+  arrays.map(search_order, side => {
+    next = at.beyond(side)
+    (from, to) = cell.ends(side)
+    if is_cell(frame, next) and is_link(rule, from, to) { next } else { none }
+  })
 }
 
-inline fn link_to(
-  frame: Frame,
-  rule: Rule,
-  column: Int,
-  row: Int,
-  a: Sample,
-  b: Sample,
-) -> Position? {
-  next = Position { column, row }
-  if not is_cell(frame, next) { return none }
-
-  is_link = match rule {
+inline fn is_link(rule: Rule, a: Sample, b: Sample) -> Bool {
+  match rule {
     :flipping => flips(a, b)
     :unclear(floor) => not is_clear(a, b, floor)
   }
-
-  if is_link { next } else { none }
 }
 
 // Whether both ends of a side are above the noise floor, with phases less than 90 degrees apart.

@@ -23,3 +23,11 @@ test "each rule links cells by its own kind of side" {
   expect explore(frame, rule, Position { column: 0, row: 0 }, edit explored)
     == List.filled_by(size, column => Position { column, row: 0 })
 }
+
+test "a region's cells are listed left, right, up and then down, which labels depend on" {
+  zeros = frame_of(4, [(0, 0); 16])
+  var explored = BitSet()
+  cells = explore(zeros, :flipping, Position { column: 1, row: 1 }, edit explored)
+  expect cells.map(at => (at.column, at.row))
+    == [(1, 1), (0, 1), (2, 1), (1, 0), (1, 2), (0, 0), (0, 2), (2, 0), (2, 2)]
+}
