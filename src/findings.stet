@@ -27,7 +27,7 @@ pub fn Findings.of(frame: Frame, floor: NoiseFloor, wants_cores: Bool) -> Findin
   claim if result.cores is some(shown) {
     every found in shown {
       (every at in found.cells { is_cell(frame, at) })
-        and every mark in result.vortices { not found.cells.has(mark.position()) }
+        and every mark in result.vortices { not found.cells.has(mark.position) }
     }
   }
 
@@ -59,7 +59,7 @@ pub fn Findings.of(frame: Frame, floor: NoiseFloor, wants_cores: Bool) -> Findin
 
 // Sets each core's charge against the marks that stand in it.
 fn weigh(frame: Frame, marks: [Vortex], take cores: List<Core>) -> Findings {
-  proved require vortex.is_in_order(marks), every mark in marks { is_cell(frame, mark.position()) }
+  proved require vortex.is_in_order(marks), every mark in marks { is_cell(frame, mark.position) }
   proved require every found in cores {
     region.are_distinct(found.cells) and every at in found.cells { is_cell(frame, at) }
   }
@@ -97,9 +97,9 @@ fn weigh(frame: Frame, marks: [Vortex], take cores: List<Core>) -> Findings {
     region.add_cells(frame, found.cells, edit overruled)
   }
 
-  vortices = marks.filter(mark => not overruled.has(number_of(frame, mark.position())))
+  vortices = marks.filter(mark => not overruled.has(number_of(frame, mark.position)))
   prove every mark in marks {
-    holds(frame, overruled, mark.position()) != stays(mark, marks, old cores)
+    holds(frame, overruled, mark.position) != stays(mark, marks, old cores)
   }
 
   proof vortex.a_filter_keeps_the_order(marks, mark => stays(mark, marks, old cores))
@@ -113,11 +113,11 @@ pub fn signed(charge: Int) -> Text {
 }
 
 fn cells_marked(frame: Frame, vortices: [Vortex], spin: Spin) -> BitSet {
-  proved require every mark in vortices { is_cell(frame, mark.position()) }
+  proved require every mark in vortices { is_cell(frame, mark.position) }
   claim every at: Position { holds(frame, result, at) == is_marked(vortices, at, spin) }
 
   var set = BitSet()
-  cells = vortices.filter(mark => mark.spin == spin).map(mark => mark.position())
+  cells = vortices.filter(mark => mark.spin == spin).map(mark => mark.position)
   region.add_cells(frame, cells, edit set)
   set
 }
@@ -142,7 +142,7 @@ spec fn staying(marks: [Vortex], cores: [Core]) -> [Vortex] {
 }
 
 spec fn stays(mark: Vortex, marks: [Vortex], cores: [Core]) -> Bool {
-  not any found in cores { overrules(found, marks) and found.cells.has(mark.position()) }
+  not any found in cores { overrules(found, marks) and found.cells.has(mark.position) }
 }
 
 spec fn shown_of(marks: [Vortex], cores: [Core]) -> [Core] {
@@ -154,7 +154,7 @@ spec fn overrules(found: Core, marks: [Vortex]) -> Bool {
 }
 
 pub spec fn marks_in(marks: [Vortex], cells: [Position]) -> Int {
-  marks.sum(mark => if cells.has(mark.position()) { mark.charge() } else { 0 })
+  marks.sum(mark => if cells.has(mark.position) { mark.charge() } else { 0 })
 }
 
 pub spec fn charges_in(cores: [Core], area: [Position]) -> Int {
@@ -166,5 +166,5 @@ spec fn is_inside(found: Core, area: [Position]) -> Bool {
 }
 
 spec fn is_marked(marks: [Vortex], at: Position, spin: Spin) -> Bool {
-  any mark in marks { mark.position() == at and mark.spin == spin }
+  any mark in marks { mark.position == at and mark.spin == spin }
 }

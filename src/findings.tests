@@ -22,7 +22,7 @@ type Fate = marks_stay | shown | hidden
 
 fn plain_fate(found: Core, marks: [Vortex]) -> Fate {
   charge = found.charge
-  inside = marks.filter(mark => found.cells.has(Position { column: mark.column, row: mark.row }))
+  inside = marks.filter(mark => found.cells.has(mark.position))
   total = inside.size - 2 * inside.count(mark => mark.spin is :clockwise)
   if [-1, 0, 1].has(charge) and total == charge { return :marks_stay }
   if charge == 0 { :hidden } else { :shown }
@@ -36,8 +36,8 @@ test "each core keeps its marks, or is shown or hidden, as the plain version say
     var staying = copy marks, shown = List<Core>()
     for found in core.find_closed(frame, floor) {
       fate = plain_fate(found, marks)
-      if marks.any(mark => found.cells.has(mark.position())) { fates_of_marks.add(fate) }
-      if fate is :shown | :hidden { staying.retain(mark => not found.cells.has(mark.position())) }
+      if marks.any(mark => found.cells.has(mark.position)) { fates_of_marks.add(fate) }
+      if fate is :shown | :hidden { staying.retain(mark => not found.cells.has(mark.position)) }
       if fate is :shown { shown.push(found) }
     }
 
@@ -77,7 +77,7 @@ test "inside a loop of clear sides, the marks and the shown charges add up to it
       turns = turns_by_angles(frame, 0, area) else continue
       if turns != 0 { winding_loops += 1 }
       expect turns
-        == marks.filter(mark => area.has(mark.position())).sum(mark => mark.charge())
+        == marks.filter(mark => area.has(mark.position)).sum(mark => mark.charge())
           + shown.filter(one => area.has(one.cells[0])).sum(one => one.charge)
     }
   }

@@ -24,8 +24,8 @@ proof fn marks_can_be_counted_by_cell(
   sums.by_groups(
     marks,
     cells,
-    (mark, at) => mark.position() == at,
-    mark => if cells.has(mark.position()) { mark.charge() } else { 0 },
+    (mark, at) => mark.position == at,
+    mark => if cells.has(mark.position) { mark.charge() } else { 0 },
     at => marks_in(marks, [at]),
   )
 }
@@ -104,19 +104,19 @@ proof fn marks_are_those_of_the_cores(
 
   core.no_cell_is_in_two_cores(frame, floor, cores)
   prove every mark in marks {
-    if area.has(mark.position()) {
-      any found in cores { found.cells.has(mark.position()) }
+    if area.has(mark.position) {
+      any found in cores { found.cells.has(mark.position) }
     }
   } by {
-    if not core.is_in_a_core(frame, floor, mark.position()) {
-      core.only_a_core_winds(frame, floor, mark.position())
+    if not core.is_in_a_core(frame, floor, mark.position) {
+      core.only_a_core_winds(frame, floor, mark.position)
     }
 
-    core.no_core_inside_a_fence_is_open(frame, floor, cores, area, mark.position())
+    core.no_core_inside_a_fence_is_open(frame, floor, cores, area, mark.position)
   }
 
   prove every found in cores {
-    kept_charge(found, marks, area) == marks.sum(mark => if found.cells.has(mark.position()) {
+    kept_charge(found, marks, area) == marks.sum(mark => if found.cells.has(mark.position) {
       kept_mark(mark, marks, cores, area)
     } else {
       0
@@ -129,7 +129,7 @@ proof fn marks_are_those_of_the_cores(
   sums.by_groups(
     marks,
     cores,
-    (mark, found) => found.cells.has(mark.position()),
+    (mark, found) => found.cells.has(mark.position),
     mark => kept_mark(mark, marks, cores, area),
     found => kept_charge(found, marks, area),
   )
@@ -138,19 +138,19 @@ proof fn marks_are_those_of_the_cores(
 proof fn marks_of_one_core(marks: [Vortex], cores: [Core], found: Core, area: [Position]) {
   require core.are_apart(cores), cores.has(found)
   require is_inside(found, area) or every at in found.cells { not area.has(at) }
-  claim kept_charge(found, marks, area) == marks.sum(mark => if found.cells.has(mark.position()) {
+  claim kept_charge(found, marks, area) == marks.sum(mark => if found.cells.has(mark.position) {
     kept_mark(mark, marks, cores, area)
   } else {
     0
   })
 
   prove every mark in marks {
-    if found.cells.has(mark.position()) { stays(mark, marks, cores) != overrules(found, marks) }
+    if found.cells.has(mark.position) { stays(mark, marks, cores) != overrules(found, marks) }
   }
 }
 
 spec fn kept_mark(mark: Vortex, marks: [Vortex], cores: [Core], area: [Position]) -> Int {
-  if stays(mark, marks, cores) and area.has(mark.position()) { mark.charge() } else { 0 }
+  if stays(mark, marks, cores) and area.has(mark.position) { mark.charge() } else { 0 }
 }
 
 spec fn kept_charge(found: Core, marks: [Vortex], area: [Position]) -> Int {

@@ -35,7 +35,9 @@ pub fn vortices_of_each_cell(frame: Frame) -> List<Vortex> {
   for row in 0..frame.rows - 1 {
     for column in 0..frame.columns - 1 {
       alone = Frame { columns: 2, rows: 2, samples: frame.cell(column, row).corners().list() }
-      for found in vortex.find_all(alone, 0) { vortices.push(Vortex { ..found, column, row }) }
+      for found in vortex.find_all(alone, 0) {
+        vortices.push(Vortex { ..found, position: Position { column, row } })
+      }
     }
   }
 

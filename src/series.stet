@@ -195,9 +195,12 @@ fn Series.paint_marks(self, edit band: Band, frame: Frame, vortices: [Vortex]) {
   claim marker.draw.calls.size
     == vortices.count(found => @can_reach(found, old band.top, old band.bottom))
 
-  first =
-    vortices.partition_point(found => margin + (found.row + 1) * @zoom + marker.reach < band.top)
-  end = vortices.partition_point(found => margin + found.row * @zoom - marker.reach < band.bottom)
+  first = vortices.partition_point(
+    found => margin + (found.position.row + 1) * @zoom + marker.reach < band.top
+  )
+  end = vortices.partition_point(
+    found => margin + found.position.row * @zoom - marker.reach < band.bottom
+  )
   spec (top, bottom) = (band.top, band.bottom)
   prove every at, found in vortices { @can_reach(found, top, bottom) == (first <= at < end) }
   prove vortices.count(found => @can_reach(found, top, bottom)) == end - first
@@ -213,7 +216,7 @@ inline fn Series.center_of(self, found: Vortex, frame: Frame) -> (Int, Int) {
   claim @is_mark_of(found, result.0, result.1, found.spin)
 
   (right, down) = found.place_in_cell(frame)
-  (@pixel_at(found.column, right), @pixel_at(found.row, down))
+  (@pixel_at(found.position.column, right), @pixel_at(found.position.row, down))
 }
 
 // The picture's column or row that's a share of the way from one of the grid's to the next.
@@ -227,12 +230,12 @@ fn Series.pixel_at(self, start: Size, share: F64) -> Int {
 
 spec fn Series.is_mark_of(self, found: Vortex, x: Int, y: Int, spin: vortex.Spin) -> Bool {
   spin == found.spin
-    and found.column * @zoom <= x - margin <= (found.column + 1) * @zoom
-    and found.row * @zoom <= y - margin <= (found.row + 1) * @zoom
+    and found.position.column * @zoom <= x - margin <= (found.position.column + 1) * @zoom
+    and found.position.row * @zoom <= y - margin <= (found.position.row + 1) * @zoom
 }
 
 // Whether a mark anywhere in this vortex's cell could touch the picture's rows `top..bottom`.
 spec fn Series.can_reach(self, found: Vortex, top: Int, bottom: Int) -> Bool {
-  top <= margin + (found.row + 1) * @zoom + marker.reach
-    and margin + found.row * @zoom - marker.reach < bottom
+  top <= margin + (found.position.row + 1) * @zoom + marker.reach
+    and margin + found.position.row * @zoom - marker.reach < bottom
 }

@@ -112,8 +112,8 @@ test "a picture is its plot with the listed marks on top, and none is cut off at
 
   for found in picture.findings.vortices {
     (right, down) = found.place_in_cell(frames[index])
-    x = ((F64(found.column) + right) * F64(zoom)).round().to_int_clamped()
-    y = ((F64(found.row) + down) * F64(zoom)).round().to_int_clamped()
+    x = ((F64(found.position.column) + right) * F64(zoom)).round().to_int_clamped()
+    y = ((F64(found.position.row) + down) * F64(zoom)).round().to_int_clamped()
     marker.draw(edit plain, margin + x, margin + y, found.spin)
   }
 

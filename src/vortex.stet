@@ -2,7 +2,7 @@
 must only panic explicitly
 
 import ./chain { Chains }
-import ./region { Position }
+import ./region { Position, comes_before, is_cell }
 import ./rounding { is_rounded_node }
 import ./scale { Scale }
 import ./wave { Cell, Frame, Sample }
@@ -14,9 +14,7 @@ pub type NoiseFloor = u32
 // The way to walk around a vortex so that the phase rises.
 pub type Spin = counterclockwise | clockwise
 
-pub data Vortex { column: Size, row: Size, spin: Spin }
-
-pub fn Vortex.position(self) -> Position { Position { column: @column, row: @row } }
+pub data Vortex { position: Position, spin: Spin } where position.column >= 0 and position.row >= 0
 
 pub fn Vortex.charge(self) -> Int {
   if @spin is :counterclockwise { 1 } else { -1 }
@@ -44,22 +42,23 @@ pub fn find_all(frame: Frame, floor: NoiseFloor) -> List<Vortex> {
   for row in 0..frame.rows - 1 {
     // No vortex has been missed in the cells so far.
     invariant every vortex: Vortex {
-      if vortex.row < row and is_vortex_of(frame, floor, vortex) { found.has(vortex) }
+      if vortex.position.row < row and is_vortex_of(frame, floor, vortex) { found.has(vortex) }
     }
 
     // Those found so far are all in earlier rows, so adding to the end keeps the order.
-    invariant is_in_order(found), every vortex in found { vortex.row < row }
+    invariant is_in_order(found), every vortex in found { vortex.position.row < row }
 
     for column in 0..frame.columns - 1 {
       invariant every vortex: Vortex {
-        if comes_before(vortex, column, row) and is_vortex_of(frame, floor, vortex) {
+        if comes_before(vortex.position, column, row) and is_vortex_of(frame, floor, vortex) {
           found.has(vortex)
         }
       }
 
+      position = Position { column, row }
       if spin_of(frame.cell(column, row), floor) is some(spin)
-          and not chains.winds_both_ways(Position { column, row }) {
-        found.push(Vortex { column, row, spin })
+          and not chains.winds_both_ways(position) {
+        found.push(Vortex { position, spin })
       }
     }
   }
@@ -70,12 +69,9 @@ pub fn find_all(frame: Frame, floor: NoiseFloor) -> List<Vortex> {
 // Row by row, and from left to right in each. So no cell comes twice, even with another spin.
 pub spec fn is_in_order(vortices: [Vortex]) -> Bool {
   every later, vortex in vortices {
-    every earlier in 0..later { comes_before(vortices[earlier], vortex.column, vortex.row) }
+    at = vortex.position
+    every earlier in 0..later { comes_before(vortices[earlier].position, at.column, at.row) }
   }
-}
-
-spec fn comes_before(vortex: Vortex, column: Int, row: Int) -> Bool {
-  vortex.row < row or (vortex.row == row and vortex.column < column)
 }
 
 pub proof fn a_filter_keeps_the_order(vortices: [Vortex], keeps: fn(Vortex) -> Bool) {
@@ -88,10 +84,10 @@ pub proof fn a_filter_keeps_the_order(vortices: [Vortex], keeps: fn(Vortex) -> B
 }
 
 pub spec fn is_vortex_of(frame: Frame, floor: NoiseFloor, vortex: Vortex) -> Bool {
-  vortex.column + 1 < frame.columns
-    and vortex.row + 1 < frame.rows
-    and spin_of(frame.cell(vortex.column, vortex.row), floor) == vortex.spin
-    and not chain.is_in_two_way_chain(frame, Position { column: vortex.column, row: vortex.row })
+  at = vortex.position
+  is_cell(frame, at)
+    and spin_of(frame.cell(at.column, at.row), floor) == vortex.spin
+    and not chain.is_in_two_way_chain(frame, at)
 }
 
 // Judges a cell by itself. Returns none if it isn't to be marked, whatever its chain.
@@ -168,9 +164,9 @@ pub proof fn a_stationary_state_has_no_marks(
 
 // Where the interpolated value is zero, as shares of the way across the cell and down it.
 pub fn Vortex.place_in_cell(self, frame: Frame) -> (F64, F64) {
-  require @column + 1 < frame.columns, @row + 1 < frame.rows
+  require is_cell(frame, @position)
 
-  cell = frame.cell(@column, @row)
+  cell = frame.cell(@position.column, @position.row)
   turns = if @spin is :counterclockwise { 1.0 } else { -1.0 }
 
   // Swapping columns with rows is a reflection, so it reverses the spin.

@@ -2,6 +2,10 @@ import graph
 import random
 import ./helpers { frame_by, frame_of, random_frame, value_at, vortices_of_each_cell }
 
+fn vortex_at(column: Int, row: Int, spin: Spin) -> Vortex {
+  Vortex { position: Position { column, row }, spin }
+}
+
 test "a vortex and an antivortex are each found in their own cell" {
   // This is (z - a) times the conjugate of (z - b), with y pointing up.
   frame = frame_by(8, 6, (column, row) => {
@@ -10,10 +14,7 @@ test "a vortex and an antivortex are each found in their own cell" {
     (ax * bx + ay * by, ay * bx - ax * by)
   })
 
-  expect find_all(frame, 0) == [
-    Vortex { column: 1, row: 2, spin: :counterclockwise },
-    Vortex { column: 5, row: 3, spin: :clockwise },
-  ]
+  expect find_all(frame, 0) == [vortex_at(1, 2, :counterclockwise), vortex_at(5, 3, :clockwise)]
 }
 
 test "one corner that's exactly at the noise floor is enough to withhold a mark" {
@@ -49,8 +50,7 @@ test "hydrogen's 3p state has a vortex at its center, and none on its ring-shape
     (7500.0 * r * (6.0 - r) * (-r / 3.0).exp(), y.atan2(x))
   })
 
-  expect find_all(frame, default_floor(Scale.of([frame])))
-    == [Vortex { column: 63, row: 63, spin: :counterclockwise }]
+  expect find_all(frame, default_floor(Scale.of([frame]))) == [vortex_at(63, 63, :counterclockwise)]
 }
 
 test "straight nodes aren't marked, though the phase varies along them" {
@@ -90,7 +90,7 @@ fn plain_vortices(frame: Frame, floor: NoiseFloor) -> List<Vortex> {
   var vortices = List<Vortex>()
   for at, cell in cells {
     if spin_of(cell, floor) is some(spin) and not nodes.has(sets.find(at)) {
-      vortices.push(Vortex { column: at % width, row: at / width, spin })
+      vortices.push(vortex_at(at % width, at / width, spin))
     }
   }
 
@@ -119,7 +119,7 @@ test "a vortex inside a ring-shaped node is the only mark, wherever the ring is"
     (1000.0 * r * (radius - r), turns * up.atan2(across) + phase)
   })
 
-  expect find_all(frame, 0) == [Vortex { column: 64, row: 62, spin }]
+  expect find_all(frame, 0) == [vortex_at(64, 62, spin)]
 }
 
 test "a vortex is marked however small or flattened it is, if rounding can't explain it" {
@@ -145,7 +145,7 @@ expect default_floor(Scale.of([frame_of(1, [(999, 0)])])) == 0
 // Where a vortex is, as a column and a row with fractions.
 fn Vortex.center(self, frame: Frame) -> (F64, F64) {
   (right, down) = @place_in_cell(frame)
-  (F64(@column) + right, F64(@row) + down)
+  (F64(@position.column) + right, F64(@position.row) + down)
 }
 
 test "a center needn't be in the middle of its cell" {
@@ -160,7 +160,7 @@ test "the interpolated value is zero at every center" {
   expect vortices.size > 20
   for vortex in vortices {
     (x, y) = vortex.center(frame)
-    expect (x.floor(), y.floor()) == (F64(vortex.column), F64(vortex.row))
+    expect (x.floor(), y.floor()) == (F64(vortex.position.column), F64(vortex.position.row))
     (re, im) = value_at(frame, x, y)
     expect re.hypot(im) < 1e-9 * F64(limit)
   }
