@@ -7,8 +7,8 @@ part core_lemmas
 
 import bitset { BitSet }
 import ./border { circulation, is_beyond, is_clear_at, is_fenced }
+import ./noise { NoiseFloor }
 import ./region { Position, are_connected, are_linked, comes_before, holds, is_cell, number_of }
-import ./vortex { NoiseFloor }
 import ./wave { Frame, Side }
 import ./winding
 

@@ -6,9 +6,10 @@ part findings_lemmas
 import bitset { BitSet }
 import ./border { circulation, is_fenced, quarter_turns_along }
 import ./core { Core }
+import ./noise { NoiseFloor }
 import ./region { Position, holds, is_cell, number_of }
 import ./sums
-import ./vortex { NoiseFloor, Spin, Vortex }
+import ./vortex { Spin, Vortex }
 import ./wave { Frame }
 
 // The cores are those that are shown. They're none if they weren't asked for.

@@ -4,10 +4,11 @@ import ./contour
 import ./font
 import ./label
 import ./marker
+import ./noise { NoiseFloor }
 import ./outline
 import ./plot { Plot }
 import ./scale { Scale }
-import ./vortex { NoiseFloor, Spin }
+import ./vortex { Spin }
 import ./wave { Frame, Sample }
 
 pub const width = 280

@@ -7,10 +7,10 @@ import ./contour
 import ./folder_lock
 import ./input
 import ./interpolation { Zoom }
+import ./noise { NoiseFloor }
 import ./saving { line_of, save_pictures, saved_count, warn_of_leftovers }
 import ./scale { PeakSize, Scale }
 import ./series { Choices, Series }
-import ./vortex { NoiseFloor }
 import ./wave { Frame }
 
 // Paints wave functions, with phase as hue and probability as brightness.
@@ -72,7 +72,7 @@ fn run(options: Options) -> u8 {
   claim before Series.picture(painted, _) {
     last read_frames returned frames
       and painted.frames == frames
-      and painted.floor == (options.floor else vortex.default_floor(Scale.of(frames)))
+      and painted.floor == (options.floor else noise.default_floor(Scale.of(frames)))
       and painted.scale == Scale.of(frames, options.peak)
       and painted.wants_cores == options.cores
   }

@@ -7,6 +7,7 @@ part region_lemmas
 import arrays
 import bitset { BitSet }
 import ./calm
+import ./noise { NoiseFloor }
 import ./wave { Frame, Sample, Side }
 
 // Names a cell, by its top left corner.
@@ -19,7 +20,7 @@ pub fn Position.beyond(self, side: Side) -> Position {
 }
 
 // Sides that flip make chains, and sides that aren't clear make cores.
-pub type Rule = flipping | unclear(floor: u32)
+pub type Rule = flipping | unclear(floor: NoiseFloor)
 
 // This sets the order of a region's cells, which breaks ties in `label.beside`. So any other order
 // would move some labels.
@@ -93,7 +94,7 @@ inline fn is_link(rule: Rule, a: Sample, b: Sample) -> Bool {
 }
 
 // Whether both ends of a side are above the noise floor, with phases less than 90 degrees apart.
-pub fn is_clear(a: Sample, b: Sample, floor: u32) -> Bool {
+pub fn is_clear(a: Sample, b: Sample, floor: NoiseFloor) -> Bool {
   claim result == is_clear_side(a, b, floor)
 
   min(a.probability(), b.probability()) > u64(floor) * floor and calm.is_acute(a, b)
@@ -187,7 +188,7 @@ spec fn is_linking(rule: Rule, a: Sample, b: Sample) -> Bool {
 }
 
 // An angle is under 90 degrees if its cosine is positive.
-pub spec fn is_clear_side(a: Sample, b: Sample, floor: Int) -> Bool {
+pub spec fn is_clear_side(a: Sample, b: Sample, floor: NoiseFloor) -> Bool {
   opaque
   a.re * a.re + a.im * a.im > floor * floor
     and b.re * b.re + b.im * b.im > floor * floor

@@ -8,11 +8,12 @@ import ./interpolation { Zoom }
 import ./label { Label }
 import ./legend
 import ./marker
+import ./noise { NoiseFloor }
 import ./outline
 import ./plot { Plot }
 import ./png
 import ./scale { PeakSize, Scale }
-import ./vortex { NoiseFloor, Vortex }
+import ./vortex { Vortex }
 import ./wave { Frame }
 
 const margin = 24          // It has room for a mark at the plot's edge, or a label above it.
@@ -68,7 +69,7 @@ pub fn Series.new(frames: [Frame], choices: Choices) -> Series {
 
   scale = Scale.of(frames, choices.peak_size)
   zoom = choices.zoom else default_zoom(frames[0])
-  floor = choices.floor else vortex.default_floor(scale)
+  floor = choices.floor else noise.default_floor(scale)
 
   Choices { contours, wants_cores, .. } = choices
   legend_panel = legend.paint(scale, contours, floor, has_cores: wants_cores)

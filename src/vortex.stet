@@ -2,14 +2,11 @@
 must only panic explicitly
 
 import ./chain { Chains }
+import ./noise { NoiseFloor }
 import ./region { Position, comes_before, is_cell }
 import ./rounding { is_rounded_node }
-import ./scale { Scale }
 import ./wave { Cell, Frame, Sample }
 import ./winding
-
-// A size, in the input's units. Samples that are no larger are taken to be noise.
-pub type NoiseFloor = u32
 
 // The way to walk around a vortex so that the phase rises.
 pub type Spin = counterclockwise | clockwise
@@ -18,15 +15,6 @@ pub data Vortex { position: Position, spin: Spin } where position.column >= 0 an
 
 pub fn Vortex.charge(self) -> Int {
   if @spin is :counterclockwise { 1 } else { -1 }
-}
-
-// A thousandth of the input's largest size, rounded down. It ignores a chosen peak, so that the
-// marks do too. Without one, anything that small is painted black.
-pub fn default_floor(scale: Scale) -> NoiseFloor {
-  spec greatest = scale.greatest_probability
-  claim 1_000_000 * result * result <= greatest < 1_000_000 * (result + 1) * (result + 1)
-
-  u32(scale.greatest_probability.isqrt() / 1000)
 }
 
 // Lists a frame's vortices, row by row.
@@ -108,14 +96,14 @@ fn spin_of(cell: Cell, floor: NoiseFloor) -> Spin? {
   if turns > 0 { :counterclockwise } else { :clockwise }
 }
 
-spec fn has_loud_corners(cell: Cell, floor: Int) -> Bool {
+spec fn has_loud_corners(cell: Cell, floor: NoiseFloor) -> Bool {
   is_loud(cell.top_left, floor)
     and is_loud(cell.top_right, floor)
     and is_loud(cell.bottom_left, floor)
     and is_loud(cell.bottom_right, floor)
 }
 
-spec fn is_loud(sample: Sample, floor: Int) -> Bool {
+spec fn is_loud(sample: Sample, floor: NoiseFloor) -> Bool {
   sample.re * sample.re + sample.im * sample.im > floor * floor
 }
 

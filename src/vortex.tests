@@ -1,6 +1,8 @@
 import graph
 import random
 import ./helpers { frame_by, frame_of, random_frame, value_at, vortices_of_each_cell }
+import ./noise { default_floor }
+import ./scale { Scale }
 
 fn vortex_at(column: Int, row: Int, spin: Spin) -> Vortex {
   Vortex { position: Position { column, row }, spin }
@@ -138,9 +140,6 @@ test "a cell that winds is hidden if it's just flat enough for rounding to expla
 test "a single row or column has no cells" {
   expect find_all(frame_of(each(1, 4), [(9, 0), (0, 9), (-9, 0), (0, -9)]), 0).is_empty()
 }
-
-expect default_floor(Scale.of([frame_of(1, [(3000, -4000)])])) == 5
-expect default_floor(Scale.of([frame_of(1, [(999, 0)])])) == 0
 
 // Where a vortex is, as a column and a row with fractions.
 fn Vortex.center(self, frame: Frame) -> (F64, F64) {
