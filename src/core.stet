@@ -65,10 +65,10 @@ fn has_unclear_side(frame: Frame, floor: NoiseFloor, at: Position) -> Bool {
   require is_cell(frame, at)
   claim result == is_in_a_core(frame, floor, at)
 
-  Side.all.any(side => not is_clear(frame, floor, at, side))
+  Side.all.any(side => not is_clear_toward(frame, floor, at, side))
 }
 
-fn is_clear(frame: Frame, floor: NoiseFloor, at: Position, side: Side) -> Bool {
+fn is_clear_toward(frame: Frame, floor: NoiseFloor, at: Position, side: Side) -> Bool {
   require is_cell(frame, at)
   claim result == is_clear_at(frame, floor, at, side)
 
@@ -99,7 +99,9 @@ fn is_open(frame: Frame, floor: NoiseFloor, at: Position) -> Bool {
   require is_cell(frame, at)
   claim result == is_open_at(frame, floor, at)
 
-  Side.all.any(side => not is_cell(frame, at.beyond(side)) and not is_clear(frame, floor, at, side))
+  Side.all.any(
+    side => not is_cell(frame, at.beyond(side)) and not is_clear_toward(frame, floor, at, side)
+  )
 }
 
 fn clear_crossings(frame: Frame, floor: NoiseFloor, at: Position) -> Int {

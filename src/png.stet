@@ -6,7 +6,7 @@ import ./band { Band, Color }
 import ./deflate
 
 // PNG's own limit on a width or a height.
-pub type Side = Int where 1 <= it < 1 << 31
+pub type Dimension = Int where 1 <= it < 1 << 31
 
 const max_band_height = 48
 const band_pixels = 1 << 24  // A very wide picture gets thinner bands, to save memory.
@@ -23,7 +23,7 @@ const gamma: u32 = 50_000
 
 data Piece { compressed: List<u8>, checksum: Adler }
 
-pub fn encode(width: Side, height: Side, paint: pure fn(edit Band)) -> List<u8> {
+pub fn encode(width: Dimension, height: Dimension, paint: pure fn(edit Band)) -> List<u8> {
   band_height = (band_pixels / width).clamp(1, max_band_height)
   pieces = parallel.filled_by(height.ceil_div(band_height), index => {
     top = index * band_height
@@ -48,7 +48,7 @@ pub fn encode(width: Side, height: Side, paint: pure fn(edit Band)) -> List<u8> 
   file
 }
 
-fn header(width: Side, height: Side) -> List<u8> {
+fn header(width: Dimension, height: Dimension) -> List<u8> {
   var fields = List<u8>()
   fields.put_be32(u32(width))
   fields.put_be32(u32(height))

@@ -46,8 +46,8 @@ pub type Series {
   contours: contour.Count,
   pub readonly wants_cores: Bool,
   legend_panel: Band,
-  width: png.Side,
-  height: png.Side,
+  width: png.Dimension,
+  height: png.Dimension,
 }
   // The scale is for all of the frames, and never for just the one that's being painted.
   claim @scale.greatest_probability == scale.greatest_probability_of(@frames)
