@@ -12,6 +12,8 @@ pub const letter_advance = 12
 pub const core_color: Color = 0xff_ee_00
 
 pub const legend_width = 280
+pub const legend_height = 512
+pub const legend_height_with_cores = 600
 
 // The rest are counted from the legend's top left.
 pub const wheel_x = 140

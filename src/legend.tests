@@ -1,5 +1,5 @@
 import ./helpers { frame_of }
-import ./layout { bar_labels_top, border_key_top, charge_key_top, wheel_y }
+import ./layout
 
 test "a value has the same color in the wheel as in a plot" {
   (re, im) = each((60, 0), (0, 30), (-48, 20), (-9, -70), (41, -41))
@@ -10,7 +10,7 @@ test "a value has the same color in the wheel as in a plot" {
   panel = paint(scale, 0, 0)
   var plotted = black
   Plot { frame, scale, zoom: 1 }.paint(0, 1, (_, colors) => { plotted = colors[0] })
-  expect panel.row(wheel_y - im)[width / 2 + re] == plotted
+  expect panel.row(layout.wheel_y - im)[width / 2 + re] == plotted
 }
 
 test "the wheel's contours are at even steps of its radius" {
@@ -19,7 +19,7 @@ test "the wheel's contours are at even steps of its radius" {
   (bare, ringed) = (paint(scale, 0, 0), paint(scale, u8(contours), 0))
   for right in 0..=wheel_radius {
     x = width / 2 + right
-    expect (ringed.row(wheel_y)[x] != bare.row(wheel_y)[x])
+    expect (ringed.row(layout.wheel_y)[x] != bare.row(layout.wheel_y)[x])
       == (0 < right < wheel_radius and right % step == 0)
   }
 }
@@ -30,7 +30,7 @@ fn wheel_colors(scale: Scale, contours: contour.Count) -> List<Color> {
   var colors = List<Color>()
   for down in -wheel_radius..=wheel_radius {
     reach = (wheel_radius * wheel_radius - down * down).isqrt()
-    colors.extend(panel.row(wheel_y + down)[width / 2 - reach..=width / 2 + reach])
+    colors.extend(panel.row(layout.wheel_y + down)[width / 2 - reach..=width / 2 + reach])
   }
 
   colors
@@ -76,11 +76,12 @@ test "the key has a plus beside counterclockwise, and a minus beside clockwise" 
 
 test "the key to cores goes below the rest, which stays as it is" {
   (bare, keyed) = (paint(Scale.of([]), 4, 0), paint(Scale.of([]), 4, 0, has_cores: true))
+  expect (bare.bottom, keyed.bottom) == (layout.legend_height, layout.legend_height_with_cores)
   for y in 0..bare.bottom { expect keyed.row(y) == bare.row(y) }
-  expect has_label(keyed, "BORDER", 40, border_key_top)
-  expect keyed.row(border_key_top)[4..18] == [outline.color; 14]
-  expect has_label(keyed, "CHARGE IN TURNS", 40, charge_key_top)
-  expect keyed.row(charge_key_top + 6)[2..12] == [outline.color; 10]
+  expect has_label(keyed, "BORDER", 40, layout.border_key_top)
+  expect keyed.row(layout.border_key_top)[4..18] == [outline.color; 14]
+  expect has_label(keyed, "CHARGE IN TURNS", 40, layout.charge_key_top)
+  expect keyed.row(layout.charge_key_top + 6)[2..12] == [outline.color; 10]
 }
 
 test "the bar's light rises evenly, as the probability does" {
@@ -94,11 +95,11 @@ test "the bar's light rises evenly, as the probability does" {
 test "the bar ends in PEAK, or in PEAK+ if that's exceeded, and the rest stays as it is" {
   usual = paint(Scale.of([]), 4, 0)
   exceeded = paint(Scale.of([frame_of(1, [(2, 0)])], chosen: 1), 4, 0)
-  left = 222
-  expect has_label(usual, " PEAK", left, bar_labels_top)
-  expect has_label(exceeded, "PEAK+", left, bar_labels_top)
+  (left, top) = (222, layout.bar_labels_top)
+  expect has_label(usual, " PEAK", left, top)
+  expect has_label(exceeded, "PEAK+", left, top)
   for y in 0..usual.bottom {
-    end = if bar_labels_top <= y < bar_labels_top + font.height { left } else { width }
+    end = if top <= y < top + font.height { left } else { width }
     expect exceeded.row(y)[..end] == usual.row(y)[..end]
   }
 }

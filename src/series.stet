@@ -61,8 +61,6 @@ pub type Series {
 pub data Picture { png_file: List<u8>, findings: Findings }
 
 pub fn Series.new(frames: [Frame], choices: Choices) -> Series {
-  require not frames.is_empty()
-  require frames.all(frame => frame.columns == frames[0].columns and frame.rows == frames[0].rows)
   proved require frames.size > 0, wave.have_one_size(frames)
   claim fails == (pixel_count(frames[0], choices.zoom else default_zoom(frames[0])) > 1_000_000_000)
   claim if succeeds { result.scale == Scale.of(frames, choices.peak_size) }

@@ -127,7 +127,7 @@ test "every picture has the legend of the whole series" {
   expected = legend.paint(Scale.of(frames), 2, 9)
   rows = pixels(series, each(0, 1))
   left = margin + 5 + margin
-  for y in 0..legend.height {
+  for y in 0..expected.bottom {
     expect rows[margin + y][left..left + legend.width] == expected.row(y)
   }
 }
