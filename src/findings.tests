@@ -17,7 +17,7 @@ test "two marks in one core give way to its charge, though they add up to it" {
   expect shown_cores(frame, 0).map(shown => shown.charge) == [2]
 }
 
-// What the ticket says becomes of a core that isn't open.
+// What README.md says becomes of a core that isn't open.
 type Fate = marks_stay | shown | hidden
 
 fn plain_fate(found: Core, marks: [Vortex]) -> Fate {

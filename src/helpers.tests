@@ -19,6 +19,11 @@ pub fn frame_of(columns: Size, values: [(Int, Int)]) -> Frame {
   frame_by(columns, values.size / columns, (column, row) => values[row * columns + column])
 }
 
+// The real and imaginary parts that a size and a phase are rounded to.
+pub fn rounded(size: F64, phase: F64) -> (Int, Int) {
+  ((size * phase.cos()).round().to_int_clamped(), (size * phase.sin()).round().to_int_clamped())
+}
+
 // Each part is drawn evenly from -limit to limit.
 pub fn random_frame(columns: Size, rows: Size, limit: Int, seed: Int) -> Frame {
   var rng = random.new(u64(seed))
@@ -80,10 +85,7 @@ pub fn pitted_frame(columns: Size, rows: Size, size: Int, seed: Int) -> Frame {
     var phase = 0.0
     for (x, y, charge) in centers { phase += charge * (y - F64(row)).atan2(F64(column) - x) }
     factor = F64(if rng.below(100) < damage { -rng.below(2) * size } else { size })
-    (
-      (factor * phase.cos()).round().to_int_clamped(),
-      (factor * phase.sin()).round().to_int_clamped(),
-    )
+    rounded(factor, phase)
   })
 }
 

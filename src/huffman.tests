@@ -12,7 +12,7 @@ fn expect_complete(counts: [Int]) {
   expect words.sum(word => 1 << (15 - word.size)) == 1 << 15
 }
 
-test "the example in RFC 1951" {
+test "the example in RFC 1951 gets its codes" {
   expect canonical_codes([3, 3, 3, 3, 3, 2, 4, 4]).map(spelled).join(" ")
     == "010 011 100 101 110 00 1110 1111"
 }

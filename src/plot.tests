@@ -1,7 +1,7 @@
 import math { tau }
 import random
 import ./band { channels }
-import ./helpers { blend_at, color_of, frame_by, frame_of, random_frame, value_at }
+import ./helpers { blend_at, color_of, frame_by, frame_of, random_frame, rounded, value_at }
 
 fn pixels(plot: Plot) -> List<List<Color>> {
   var rows = List<List<Color>>()
@@ -34,16 +34,16 @@ test "every pixel has the plain version's color" {
   expect_like_plain(random_frame(5, 4, each(1, 1000, 2_147_483_647), each(0..3)), each(1, 2, 9))
 }
 
-test "so does every pixel of any cell" (corners: [wave.Sample; 4]) {
+test "any cell has the plain version's colors" (corners: [wave.Sample; 4]) {
   expect_like_plain(Frame { columns: 2, rows: 2, samples: corners.list() }, 5)
 }
 
-test "and of a cell with the highest possible peak" {
+test "a cell with the highest possible peak has the plain version's colors" {
   low = -2_147_483_648
   expect_like_plain(frame_of(2, [(low, low), (0, low), (-1 - low, 7), (0, 0)]), 9)
 }
 
-test "and of a frame whose peak size is chosen, above its largest size or below" {
+test "a frame has the plain version's colors with a chosen peak above its largest size or below" {
   (limit, peak) = each(
     (1, 1),
     (1000, 1),
@@ -56,11 +56,14 @@ test "and of a frame whose peak size is chosen, above its largest size or below"
   expect_like_plain(random_frame(5, 4, limit, each(0..3)), each(1, 2, 9), peak)
 }
 
-test "and of any cell, with any peak size" (corners: [wave.Sample; 4], peak: scale.PeakSize) {
+test "any cell has the plain version's colors with any peak size" (
+  corners: [wave.Sample; 4],
+  peak: scale.PeakSize,
+) {
   expect_like_plain(Frame { columns: 2, rows: 2, samples: corners.list() }, 5, peak)
 }
 
-test "and where samples that are far above the peak size nearly cancel" {
+test "colors and contours are the plain version's where samples far above the peak nearly cancel" {
   (large, other, peak) = each(
     (2_145_577_793, -2_145_577_408, 1),
     (2_145_577_793, -2_145_577_408, 100),
@@ -132,10 +135,6 @@ test "contours fall at even steps of the size, across rows and down columns" {
   for at in 0..=40 {
     expect (before[at * stride] != after[at * stride]) == lines.has(at)
   }
-}
-
-fn rounded(size: F64, phase: F64) -> (Int, Int) {
-  ((size * phase.cos()).round().to_int_clamped(), (size * phase.sin()).round().to_int_clamped())
 }
 
 test "a wave of one size has no contours, though it's at a level or the peak, and is rounded" {
@@ -231,13 +230,13 @@ test "contours follow the corners' sizes in calm cells, and the value's size in 
   }
 }
 
-test "and so they do at the ends of the samples' range" {
+test "contours are the plain version's at the ends of the samples' range" {
   (low, high) = (-2_147_483_648, 2_147_483_647)
   other = each((low, low), (low, high), (high, low), (high, -high), (low, 0), (high, high), (-1, 0))
   expect_plain_contours(frame_of(2, [(low, low), other, (low, low), other]), 9)
 }
 
-test "and with a chosen peak size, where a cell can have corners on both sides of it" {
+test "contours are the plain version's where a cell has corners on both sides of a chosen peak" {
   (zoom, peak) = (each(1, 5), each(1, 1500, 4000, 20_000))
   var rng = random.new(u64(peak))
   for _ in 0..10 {

@@ -42,7 +42,7 @@ test "the default zoom fits the longer side into 640 pixels, if it can" {
   expect default_zoom(frame_by(columns, rows, (_, _) => (0, 0))) == zoom
 }
 
-test "a picture that's too large for PNG is refused" {
+test "a plot that's over 2^31 pixels wide is refused as too large, with its true size" {
   samples = List.filled(2_100_000, wave.Sample { re: 0, im: 0 })
   frame = Frame { columns: samples.size, rows: 1, samples }
   expect Series([frame], Choices { zoom: 1024 }) fails TooLarge {

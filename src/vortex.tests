@@ -1,6 +1,6 @@
 import graph
 import random
-import ./helpers { frame_by, frame_of, random_frame, value_at, vortices_of_each_cell }
+import ./helpers { frame_by, frame_of, random_frame, rounded, value_at, vortices_of_each_cell }
 import ./noise { default_floor }
 import ./scale { Scale }
 
@@ -31,7 +31,7 @@ test "a stationary state's nodes aren't marked, whatever its phase" {
   phase = F64(each(0..72) * 5).to_radians()
   frame = frame_by(12, 12, (column, row) => {
     size = 30_000.0 * (0.9 * F64(column) + 0.05 * F64(row * row) + 0.3).sin()
-    ((size * phase.cos()).round().to_int_clamped(), (size * phase.sin()).round().to_int_clamped())
+    rounded(size, phase)
   })
 
   expect find_all(frame, 0).is_empty()
@@ -42,7 +42,7 @@ test "a stationary state's nodes aren't marked, whatever its phase" {
 fn sampled(extent: F64, value: fn(F64, F64) -> (F64, F64)) -> Frame {
   frame_by(128, 128, (column, row) => {
     (size, phase) = value(extent * (F64(column) / 63.5 - 1.0), extent * (1.0 - F64(row) / 63.5))
-    ((size * phase.cos()).round().to_int_clamped(), (size * phase.sin()).round().to_int_clamped())
+    rounded(size, phase)
   })
 }
 
@@ -174,7 +174,9 @@ fn expect_center_at_zero(corners: [Sample]) {
   }
 }
 
-test "that holds for corners of very different sizes" (sizes: [u32; 8]) {
+test "the value is zero at the center of a cell with corners of very different sizes" (
+  sizes: [u32; 8],
+) {
   parts = sizes.map(size => i32(size / 2))
   expect_center_at_zero([
     Sample { re: -parts[0], im: parts[1] },
@@ -184,7 +186,8 @@ test "that holds for corners of very different sizes" (sizes: [u32; 8]) {
   ])
 }
 
-test "and for every cell with parts from -1 to 2, where the quadratic often degenerates" {
+test "the value is zero at the center of every cell with parts from -1 to 2" {
+  // The quadratic often degenerates in these.
   for digits in 0..1 << 16 {
     parts = List.filled_by(8, at => i32(((digits >> (2 * at)) & 3) - 1))
     expect_center_at_zero(parts.chunks(2).map(pair => Sample { re: pair[0], im: pair[1] }))

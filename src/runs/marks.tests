@@ -31,7 +31,8 @@ test "--floor sets the noise floor" with scenarios {
 // Its corners have a size of exactly 5.
 const faint_vortex = "-3,4 3,4\n-3,-4 3,-4\n"
 
-test "the default noise floor is a thousandth of the peak size of all the frames" with scenarios {
+test "the default noise floor is a thousandth of the largest size in all the frames"
+    with scenarios {
   (options, peak, is_marked) =
     each(("", "0,4999", true), ("", "3000,-4000", false), ("--floor 0", "3000,-4000", true))
 
