@@ -8,24 +8,19 @@ import time
 from contextlib import contextmanager
 from pathlib import Path
 
-COUNT = 480
-NAMES = [f"frame-{number:04}.png" for number in range(1, COUNT + 1)]
+from common import files, full_pipe, lines_for, start_program, write_frames
+
+NAMES = write_frames(480)
 REFUSAL = (3, b"", b"wavecolor: the folder is in use by another run\n")
 
 
 def start(folder, peak, stdout=subprocess.PIPE):
-    command = [os.environ["PROGRAM"], "-o", folder, "--zoom", "1", "--peak", str(peak), "frames.txt"]
-    return subprocess.Popen(command, stdout=stdout, stderr=subprocess.PIPE)
+    return start_program(folder, "--peak", str(peak), stdout=stdout)
 
 
 def outcome(run):
     stdout, stderr = run.communicate(timeout=60)
     return run.returncode, stdout, stderr
-
-
-def files(folder):
-    """Hidden ones are among them."""
-    return {path.name: path.read_bytes() for path in Path(folder).iterdir()}
 
 
 def wait_for(condition):
@@ -71,10 +66,7 @@ def test_a_killed_run_keeps_nobody_out():
 
 
 def test_a_run_that_waits_for_its_reader_keeps_nobody_out():
-    reader, writer = os.pipe()
-    os.set_blocking(writer, False)
-    os.write(writer, bytes(1 << 24))
-    os.set_blocking(writer, True)
+    reader, writer, _ = full_pipe()
     os.makedirs("out/frame-9999.png")  # Its warning tells when the saving is over.
     first = start("out", 1000, writer)
     os.close(writer)
@@ -93,8 +85,7 @@ def test_runs_that_start_together_leave_one_scale():
     assert any(files("out") == alone[peak] for peak in alone if outcomes[peak] == success)
 
 
-Path("frames.txt").write_text("".join(f"{n},0 9,9\n9,9 9,9\n\n" for n in range(1, COUNT + 1)))
-success = (0, "".join(f"{name}: no vortices\n" for name in NAMES).encode(), b"")
+success = (0, lines_for(NAMES), b"")
 alone = {}
 for peak in 998, 999, 1000:
     assert outcome(start(f"alone-{peak}", peak)) == success

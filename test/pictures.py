@@ -9,6 +9,8 @@ import zlib
 from collections import Counter
 
 MARGIN = 24
+LEGEND_HEIGHT = 512
+WHEEL_X, WHEEL_Y = 140, 124  # from the legend's top left
 
 
 def paint(frames, *options):
@@ -65,14 +67,15 @@ def test_each_pixel_has_the_color_of_its_value_in_the_wheel():
     paint(frames, "--zoom", "20", "--contours", "0", "--floor", "8400")
     first, second = pixels(1), pixels(2)
     legend_left = MARGIN + 21 + MARGIN
-    for y in range(MARGIN + 512):
+    for y in range(MARGIN + LEGEND_HEIGHT):
         assert first[y][legend_left:] == second[y][legend_left:]
 
     (a, b), (c, d) = frames[0]
     for y in range(21):
         for x in range(21):
             z = ((a * (20 - x) + b * x) * (20 - y) + (c * (20 - x) + d * x) * y) / 400 / 100
-            in_wheel = first[MARGIN + 124 - round(z.imag)][legend_left + 140 + round(z.real)]
+            wheel_row = first[MARGIN + WHEEL_Y - round(z.imag)]
+            in_wheel = wheel_row[legend_left + WHEEL_X + round(z.real)]
             in_plot = first[MARGIN + y][MARGIN + x]
             # The nearest pixel of the wheel is up to 0.7 of a pixel from the value.
             assert all(abs(p - q) <= 3 for p, q in zip(in_plot, in_wheel)), (x, y)
