@@ -4,7 +4,7 @@
 None.
 
 ## Rules that always hold
-README.md defines chains, clear sides, cores and the size that contours follow.
+README.md gives the exact rules for contours, rounding, chains, clear sides and cores.
 
 1. A pixel's hue is the angle of the interpolated value, so there's no false stripe where the phase wraps around.
 2. The same probability is equally bright in every frame. With the same `--peak`, `--zoom` and `--contours`, a frame's plot is the same in any run, apart from its marks and cores.
@@ -20,7 +20,6 @@ README.md defines chains, clear sides, cores and the size that contours follow.
 
 ## Other rules
 **Pictures**
-- A cell that winds isn't marked if rounding to integers can explain it: each pair of its corners is less than half a unit, in each part, from a line through zero. That's what the nodes of a stationary state look like.
 - A pixel on the plot's right or bottom edge has no cell beyond it, so for contours it belongs to the cell whose side it's on.
 - Marks aren't moved apart, so close ones can cover each other. Each is still counted.
 - A core's line has a black edge, and passes under marks. A clear side between two cells of one core isn't part of its border.
