@@ -75,7 +75,7 @@ pub fn place_all(cores: [Core], origin: Int, zoom: Zoom, edit space: Space) -> L
 }
 
 // The label beyond the cell that's furthest toward this side, where it can't cover its own line.
-// A tie goes to the cell that's listed first, so it's settled by `region.search_order`.
+// A tie goes to the cell that's listed first, so it goes by the order in `region.links_from`.
 fn beside(shown: Core, side: Side, origin: Int, zoom: Zoom, space_width: Int) -> Label {
   furthest = shown.cells.max_by(at => side.across * at.column + side.down * at.row)
     else panic("a core has cells")

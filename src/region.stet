@@ -4,11 +4,10 @@ must only panic explicitly
 
 part region_lemmas
 
-import arrays
 import bitset { BitSet }
 import ./calm
 import ./noise { NoiseFloor }
-import ./wave { Frame, Sample, Side }
+import ./wave { Cell, Frame, Sample, Side }
 
 // Names a cell, by its top left corner.
 pub data Position { column: Int, row: Int }
@@ -21,10 +20,6 @@ pub fn Position.beyond(self, side: Side) -> Position {
 
 // Sides that flip make chains, and sides that aren't clear make cores.
 pub type Rule = flipping | unclear(floor: NoiseFloor)
-
-// This sets the order of a region's cells, which breaks ties in `label.beside`. So any other order
-// would move some labels.
-const search_order: [Side; 4] = [:left, :right, :top, :bottom]
 
 // Returns the cells of a region that hasn't been explored, and adds them to `explored`.
 pub fn explore(frame: Frame, rule: Rule, start: Position, edit explored: BitSet) -> List<Position> {
@@ -73,24 +68,33 @@ pub fn explore(frame: Frame, rule: Rule, start: Position, edit explored: BitSet)
   cells
 }
 
-// For each of a cell's sides, the cell that it links to, if any.
+// For each of a cell's sides, the cell that it links to, if any. The sides aren't in the order of
+// `Side.all`, and have to stay as they are. They set the order of a region's cells, which breaks
+// ties in `label.beside`, so any other order would move some labels.
 fn links_from(frame: Frame, rule: Rule, at: Position) -> [Position?; 4] {
   require is_cell(frame, at)
   claim every next: Position { result.has(next) == are_linked(frame, rule, at, next) }
 
   cell = frame.cell(at.column, at.row)
-  arrays.map(search_order, side => {
-    next = at.beyond(side)
-    (from, to) = cell.ends(side)
-    if is_cell(frame, next) and is_link(rule, from, to) { next } else { none }
-  })
+  [
+    link_across(frame, rule, at, cell, :left),
+    link_across(frame, rule, at, cell, :right),
+    link_across(frame, rule, at, cell, :top),
+    link_across(frame, rule, at, cell, :bottom),
+  ]
 }
 
-inline fn is_link(rule: Rule, a: Sample, b: Sample) -> Bool {
-  match rule {
-    :flipping => flips(a, b)
-    :unclear(floor) => not is_clear(a, b, floor)
+inline fn link_across(frame: Frame, rule: Rule, at: Position, cell: Cell, side: Side) -> Position? {
+  next = at.beyond(side)
+  if not is_cell(frame, next) { return none }
+
+  (from, to) = cell.ends(side)
+  is_link = match rule {
+    :flipping => flips(from, to)
+    :unclear(floor) => not is_clear(from, to, floor)
   }
+
+  if is_link { next } else { none }
 }
 
 // Whether both ends of a side are above the noise floor, with phases less than 90 degrees apart.
